@@ -1,0 +1,3 @@
+# How New Words Spread
+
+An HTTP service that counts words and phrases in dated passages. SPEC.md describes it.

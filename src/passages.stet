@@ -1,0 +1,38 @@
+// The routes for passages.
+import error
+import json { Json }
+import time { Date }
+import server/http { Created, Reply, Request, Response, SignedIn }
+import server/verbs { Verbs }
+import ./corpus { Passage, PassageId }
+import ./state { database }
+import ./tags { Tag }
+
+pub fn add_routes(edit router: http.Router<Text>) { router.write("POST /passages", append) }
+
+type PassageText = Text where 1 <= it.size <= 20_000, "must have 1 to 20,000 bytes"
+
+data NewPassage is Json { date: Date, source: Tag, region: Tag, genre: Tag, text: PassageText }
+data Receipt is Json { id: PassageId }
+
+fn append(caller: SignedIn<Text>, request: Request, new: NewPassage) -> Response {
+  passage = Passage {
+    date: new.date,
+    source: tags.key(new.source),
+    region: tags.key(new.region),
+    genre: tags.key(new.genre),
+    text: new.text,
+  }
+
+  database.write(request, caller, (state, tx) => {
+    if not has_begun_somewhere(passage.date, tx.now) {
+      fail error.with_field(error.bad_request("can't be in the future"), "date")
+    }
+
+    id = state.corpus.append(tx.user_id, passage)
+    Created(Receipt { id }).respond()
+  })
+}
+
+// No time zone is more than 14 hours ahead of UTC.
+fn has_begun_somewhere(date: Date, now: Moment) -> Bool { date.start_of_day() <= now + 14h }

@@ -1,0 +1,21 @@
+// The stored data, and the rules that every change to it has to follow.
+import server/saved_state { Tx }
+import server/store
+import ./corpus { Corpus }
+
+pub type State { pub corpus: Corpus = Corpus() }
+pub State is store.Tables
+
+pub const database = saved_state.Database<State>.new()
+
+pub State is saved_state.Stored {
+  keeps_members = true
+
+  fn rules(before: State, after: State, edit tx: Tx) {
+    // A new table won't compile until it's listed here.
+    State { corpus: Corpus { passages } } = after
+
+    is_only_appended = passages.all_old_rows(before.corpus.passages, _ => false)
+    tx.guard_rule("a passage is never changed or removed", is_only_appended)
+  }
+}

@@ -1,0 +1,21 @@
+// The names that passages are tagged with: sources, regions and genres.
+import unicode
+
+// A name as a caller typed it.
+pub type Tag = Text
+  where it.char_count() <= 200 and not key(it).is_empty(), "must have 1 to 200 characters"
+
+// The one spelling under which a name is stored and looked up. Without it, "The Times" and
+// "the  times" would pass for two independent sources.
+pub fn key(name: Str) -> Text {
+  var visible = ""
+  for c in name.chars {
+    if not unicode.is_default_ignorable(c) { visible.push_char(c) }
+  }
+
+  unicode.name_key(unicode.words(visible).join(" "))
+}
+
+expect key(" The \u{a0} Ti\u{200b}mes\n") == "the times"
+expect key("Que\u{301}bec") == key("QUÉBEC")
+expect Tag.of(" \u{200b}") is none
