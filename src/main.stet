@@ -8,11 +8,17 @@ import server/auth
 import server/config
 import server/http
 import server/members
+import server/private_rows
 import server/saved_state
 import server/saved_state_disk
+import ./access
 import ./accounts
 import ./passages
+import ./roles { Role }
 import ./state { database }
+
+// A stored passage can only be opened for a researcher or an admin, whichever route tries.
+claim never uses private_rows.read_as except [access.Researcher.read]
 
 fn add_routes(edit router: http.Router<Text>) {
   accounts.add_routes(edit router)
@@ -29,12 +35,15 @@ fn main() {
   host = settings.host("HOST") else "127.0.0.1"
   port = settings.port("PORT") else 8080
 
-  // JSON can take six bytes to write one byte of a passage.
-  http_config = http.Config { max_body: 131_072 }
+  http_config = http.Config {
+    max_body: 131_072,  // JSON can take six bytes to write one byte of a passage.
+    staff_role: Role.admin.level,
+  }
 
   // Check the settings first, since opening the data may upgrade it, and that can't be undone.
   http_config.validate(host)
   with saved_state.Store = saved_state_disk.open(database) {
+    members.add_admin_from_env("ADMIN_NAME", "ADMIN_PASSWORD", database, Role.admin.level)
     cores.each(config.core_count(port), _ => {
       http.serve(
         host,

@@ -2,12 +2,31 @@
 // 2027-03-01, just after 09:00 UTC.
 import json
 import tasks
+import server/access_test { Customer }
+import server/request_search
 import server/scenarios { Reply, TestClient, anonymous, as_user, day, kill, start, wait }
 
-fn with_server(scenario: fn()) { scenarios.run(main, scenario) }
+fn with_server(scenario: fn()) {
+  scenarios.run(main, settings: ["ADMIN_NAME=head", "ADMIN_PASSWORD=head password"], scenario)
+}
+
+fn log_in(name: Str) -> TestClient {
+  as_user(name)
+    .with_login(anonymous().post("/login", "name={name}&password={name}+password", :form))
+}
 
 fn sign_up(name: Str) -> TestClient {
   as_user(name).with_login(anonymous().post("/join", "name={name}&password={name}+password", :form))
+}
+
+fn set_role(client: TestClient, name: Str, role: Role) -> Reply {
+  client.put("/members/{name}/role", json.object().put("role", role.name).finish())
+}
+
+fn member(name: Str, role: Role) -> TestClient {
+  client = sign_up(name)
+  expect set_role(log_in("head"), name, role).status() == 204
+  client
 }
 
 fn append(
@@ -24,7 +43,7 @@ fn append(
 
 test "a passage is saved once for each idempotency key, and survives a crash" with scenarios {
   with_server(() => {
-    ann = sign_up("ann")
+    ann = member("ann", :collector)
     for _ in 0..2 {
       keyed = ann.with_header("idempotency-key", "k")
       expect append(keyed, "2024-01-05", "blog", "Such rizz.").int_at("id") == 1
@@ -38,7 +57,7 @@ test "a passage is saved once for each idempotency key, and survives a crash" wi
 
 test "a bad passage is refused, and the reply names the field" with scenarios {
   with_server(() => {
-    ann = sign_up("ann")
+    ann = member("ann", :collector)
     refusals = [
       ("date", append(ann, "2024-02-30", "blog", "Hi.")),
       ("date", append(ann, "2027-03-02", "blog", "Hi.")),
@@ -60,7 +79,7 @@ test "a bad passage is refused, and the reply names the field" with scenarios {
 test "whatever fails, an acknowledged passage is kept and a retry doesn't save it twice"
     with scenarios {
   with_server(() => {
-    ann = sign_up("ann")
+    ann = member("ann", :collector)
     replies = simulate(() => tasks.map_index(3, i => append_keyed(ann, i)))
 
     // A client that got no reply can't tell if its passage was saved, so it tries again.
@@ -85,4 +104,65 @@ test "an old session needs the password to delete the account" with scenarios {
     expect ann.delete("/me").status() == 403
     expect ann.call("DELETE", "/me", `{"password":"ann password"}`).status() == 204
   })
+}
+
+test "each role can do its own work, and no other" with scenarios {
+  with_server(() => {
+    head = log_in("head")
+    _ = append(head, "2024-01-05", " The  Blog", "Such rizz.")
+    expect head.get("/passages/1").body
+      == `{"id":1,"date":"2024-01-05","source":"the blog","region":"north","genre":"chat","text":"Such rizz."}`
+    expect head.get("/passages/2").status() == 404
+    expect set_role(head, "nobody", :collector).status() == 404
+
+    statuses = [
+      (anonymous(), [401, 401, 401]),
+      (sign_up("gus"), [403, 403, 403]),
+      (member("ann", :collector), [201, 403, 403]),
+      (member("rae", :researcher), [403, 200, 403]),
+      (head, [201, 200, 204]),
+    ]
+
+    for (client, expected) in statuses {
+      expect append(client, "2024-01-05", "blog", "Hi.").status() == expected[0]
+      expect client.get("/passages/1").status() == expected[1]
+      expect set_role(client, "gus", :guest).status() == expected[2]
+    }
+  })
+}
+
+test "a researcher who is made a guest loses the text at once" with scenarios {
+  with_server(() => {
+    (head, rae) = (log_in("head"), member("rae", :researcher))
+    _ = append(head, "2024-01-05", "blog", "Such rizz.")
+    expect rae.get("/passages/1").status() == 200
+    _ = set_role(head, "rae", :guest)
+    expect rae.get("/passages/1").status() == 403
+  })
+}
+
+// The next two tests find each route by themselves, including any that's added later.
+fn set_up_department(name: Str) -> Customer {
+  (researcher, collector) = (member("{name}-r", :researcher), member("{name}-c", :collector))
+  guest = sign_up("{name}-g")
+  _ = append(collector, "2024-01-05", "{name} blog", "Such rizz, said {name}.", region: name)
+  Customer {
+    people: [researcher, collector, guest],
+    staff: [log_in("head")],
+    staff_only: ["/members/*"],
+    refused: [
+      (researcher, "POST /passages"),
+      (collector, "GET /* except /healthz"),
+      (guest, "/* except /healthz /join /login /logout /me"),
+    ],
+  }
+}
+
+test "no route lets in a role that it shouldn't" with scenarios {
+  set_time_limit(5m)
+  access_test.run(with_server, set_up_department, [:shared("/*")])
+}
+
+test "no sequence of requests breaks a rule" (seed: request_search.Seed) with scenarios {
+  request_search.run(with_server, seed, set_up_department)
 }

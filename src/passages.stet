@@ -2,20 +2,24 @@
 import error
 import json { Json }
 import time { Date }
-import server/http { Created, Reply, Request, Response, SignedIn }
+import server/http { Created, Reply, Request, Response }
 import server/verbs { Verbs }
+import ./access { Collector, Researcher }
 import ./corpus { Passage, PassageId }
 import ./state { database }
 import ./tags { Tag }
 
-pub fn add_routes(edit router: http.Router<Text>) { router.write("POST /passages", append) }
+pub fn add_routes(edit router: http.Router<Text>) {
+  router.write("POST /passages", append)
+  router.read("GET /passages/:id", show)
+}
 
 type PassageText = Text where 1 <= it.size <= 20_000, "must have 1 to 20,000 bytes"
 
 data NewPassage is Json { date: Date, source: Tag, region: Tag, genre: Tag, text: PassageText }
 data Receipt is Json { id: PassageId }
 
-fn append(caller: SignedIn<Text>, request: Request, new: NewPassage) -> Response {
+fn append(collector: Collector, request: Request, new: NewPassage) -> Response {
   passage = Passage {
     date: new.date,
     source: tags.key(new.source),
@@ -24,7 +28,7 @@ fn append(caller: SignedIn<Text>, request: Request, new: NewPassage) -> Response
     text: new.text,
   }
 
-  database.write(request, caller, (state, tx) => {
+  database.write(request, collector.caller, (state, tx) => {
     if not has_begun_somewhere(passage.date, tx.now) {
       fail error.with_field(error.bad_request("can't be in the future"), "date")
     }
@@ -36,3 +40,20 @@ fn append(caller: SignedIn<Text>, request: Request, new: NewPassage) -> Response
 
 // No time zone is more than 14 hours ahead of UTC.
 fn has_begun_somewhere(date: Date, now: Moment) -> Bool { date.start_of_day() <= now + 14h }
+
+data PassageReply is Json {
+  id: PassageId,
+  date: Date,
+  source: Text,
+  region: Text,
+  genre: Text,
+  text: Text,
+}
+
+fn show(researcher: Researcher, request: Request, id: PassageId) -> PassageReply {
+  database.read(request, state => {
+    Passage { date, source, region, genre, text } =
+      researcher.read(error.found(state.corpus.passages.get(id)))
+    PassageReply { id, date, source, region, genre, text }
+  })
+}

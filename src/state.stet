@@ -2,6 +2,7 @@
 import server/saved_state { Tx }
 import server/store
 import ./corpus { Corpus }
+import ./roles
 
 pub type State { pub corpus: Corpus = Corpus() }
 pub State is store.Tables
@@ -17,5 +18,11 @@ pub State is saved_state.Stored {
 
     is_only_appended = passages.all_old_rows(before.corpus.passages, _ => false)
     tx.guard_rule("a passage is never changed or removed", is_only_appended)
+
+    is_by_collector = passages.all_changes(before.corpus.passages, (_, _, passage) => {
+      roles.may_collect(tx.role) and passage?.owner == tx.user_id
+    })
+
+    tx.guard_rule("only a collector adds a passage, and in their own name", is_by_collector)
   }
 }

@@ -1,0 +1,17 @@
+// What each role may do. Someone who has only signed up is still a guest.
+
+// `level` is the role as the library stores it with an account, so it must never change.
+pub table Role | level: Int {
+  guest        | 0
+  collector    | 1
+  researcher   | 2
+  admin        | 3
+}
+
+pub fn may_collect(level: Int) -> Bool {
+  level == Role.collector.level or level == Role.admin.level
+}
+
+pub fn may_research(level: Int) -> Bool {
+  level == Role.researcher.level or level == Role.admin.level
+}
