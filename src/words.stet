@@ -1,0 +1,74 @@
+// Splits text into sentences and words. Passages and the terms that people look up both go through
+// `split`, so they can't be spelled in different ways.
+//
+// The stored counts were made by these rules. If the rules change, the passages have to be counted
+// again.
+import unicode
+import extra/ucd/breaks
+
+// A sentence's words, in the spelling that they're counted under. None has a space in it.
+pub type Sentence = List<Text>
+
+// Sentences that have no words are left out.
+pub fn split(text: Str) -> List<Sentence> {
+  var sentences = List<Sentence>(), start = 0
+  for (at, c) in unicode.char_indices(text) {
+    if is_end_mark(c) and not is_decimal_point(text, at) {
+      sentences.push(words_in(text[start..at]))
+      start = at + c.utf8_size()
+    }
+  }
+
+  sentences.push(words_in(text[start..]))
+  sentences.retain(sentence => not sentence.is_empty())
+  sentences
+}
+
+// The first and last code point of each range.
+const terminals: List<Int> =
+  unicode.property_ranges("Sentence_Terminal") else panic("Unicode has that property")
+
+// Unicode's own sentence rules read on past a full stop if a lowercase letter follows. New words
+// turn up in just such informal writing, so here every mark ends a sentence, even in "Dr. Who".
+// Missing a phrase does less harm than making one up.
+fn is_end_mark(c: Char) -> Bool {
+  match c {
+    '.' | '!' | '?' => true
+    '\n'..='\r' | '\u{85}' | '\u{2028}' | '\u{2029}' => true  // line breaks
+    '…' | '\u{37e}' | '\u{f0d}' => true  // with the Greek question mark and the Tibetan shad
+    else => Int(c) > 127 and terminals.chunks(2).any(range => range[0] <= Int(c) <= range[1])
+  }
+}
+
+fn is_decimal_point(text: Str, at: Int) -> Bool {
+  text[at] == '.' and text.get(at - 1) is some('0'..='9') and text.get(at + 1) is some('0'..='9')
+}
+
+fn words_in(sentence: Str) -> Sentence {
+  var found = Sentence()
+  for word in breaks.words(sentence) {
+    // Folding can bring out a space, such as the narrow one that French puts before a mark.
+    for part in fold(word.text).words() {
+      bare = part.trim_chars("_")  // as in _emphasis_
+      if not bare.is_empty() { found.push(bare) }
+    }
+  }
+
+  found
+}
+
+// Drops the differences that don't make another word: case, styled and full-width letters, curly
+// apostrophes and invisible characters. Accents are kept.
+fn fold(word: Str) -> Text {
+  if word.is_ascii() { return word.lower_ascii() }
+  var plain = ""
+  for c in unicode.nfkc(word).chars {
+    if c is '‘' | '’' {
+      plain.push('\'')
+    } else if not unicode.is_default_ignorable(c) {
+      plain.push_char(c)
+    }
+  }
+
+  unicode.nfc(unicode.fold_full(plain))
+}

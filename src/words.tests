@@ -1,0 +1,34 @@
+fn shown(text: Str) -> Text { split(text).map(sentence => sentence.join(" ")).join(" | ") }
+
+expect shown("") == ""
+expect shown(" ?! … 🙂") == ""
+expect shown("No cap, that's RIZZ! Is it?") == "no cap that's rizz | is it"
+expect shown("i said no. cap is a hat.cap it") == "i said no | cap is a hat | cap it"
+expect shown("\"No.\" Cap left") == "no | cap left"
+expect shown("A headline\r\nThe story") == "a headline | the story"
+expect shown("Web 3.0 came in 2014. 5 left") == "web 3.0 came in 2014 | 5 left"
+expect shown(".5 and 5.") == "5 and 5"
+expect shown("doom-scrolling #YOLO _so_ snake_case") == "doom scrolling yolo so snake_case"
+expect shown("That’s ＲＩＺＺ 𝐫𝐢𝐳𝐳 ri\u{ad}zz rizz™") == "that's rizz rizz rizz rizz"
+expect shown("Cafe\u{301} CAFÉ cafe Straße STRASSE") == "café café cafe strasse strasse"
+expect shown("«\u{202f}Wesh\u{202f}!\u{202f}» Quoi") == "wesh | quoi"
+expect shown("内卷。躺平！") == "内 卷 | 躺 平"
+expect shown("यह है। वह") == "यह है | वह"
+
+test "every kind of end mark parts two words, however it's spaced" {
+  mark =
+    each(".", "!", "?", "...", "…", "\n", "\r", "\u{2029}", "。", "？", "．", "؟", "।", "‽", "։")
+  gap = each("", " ", "\" ", ") ")
+  expect shown("no{mark}{gap}{each("cap", "Cap")}") == "no | cap"
+}
+
+test "what follows a full stop never joins what came before it" (first: Text, second: Text) {
+  expect split("{first}. {second}") == split(first) + split(second)
+}
+
+test "a word is never empty, and never has a space" (text: Text) {
+  for sentence in split(text) {
+    expect not sentence.is_empty()
+    expect sentence.all(word => not word.is_empty() and not word.has(' '))
+  }
+}
