@@ -1,24 +1,86 @@
-// The collected passages. The tables are private, so `append` is the only way to change them.
+// The collected passages, and the counts that are made from them. Only this module can change the
+// tables, so the two can't drift apart.
 import time { Date }
 import server/private_rows { Private }
 import server/store
+import ./periods { Period }
+import ./phrases { Fingerprint, Term }
+import ./usage { Observation }
+import ./words
 
 // Passages are numbered from 1, in the order that they arrive.
 pub type PassageId = Int
 
 pub data Passage { date: Date, source: Text, region: Text, genre: Text, text: Text }
 
+// What a count needs to know of a passage.
+pub data Sample { source: Text, region: Text, genre: Text, words: u32 }
+
 pub type Corpus {
   // A row's owner is its collector.
   pub readonly passages: store.Table<PassageId, Private<Passage>, store.OnDisk> = store.Table(),
+
+  // Every count walks these, so they're in memory.
+  pub readonly samples: store.Table<(Date, PassageId), Sample> = store.Table(),
+
+  // How many times each passage uses each of its phrases.
+  pub readonly uses: store.Table<(Fingerprint, Date, PassageId), u32, store.OnDisk> = store.Table(),
 }
 
 pub Corpus is store.Tables { may edit }
 
 pub fn Corpus.new() -> Corpus { Corpus {} }
 
-pub fn Corpus.append(edit self, collector_id: Str, take passage: Passage) -> PassageId {
+// A passage with its counts. They're made before a change begins, since other writers wait for it.
+pub type Counted {
+  pub readonly passage: Passage,
+  pub readonly words: u32,
+  uses: Map<Fingerprint, Int>,
+}
+
+pub fn Counted.new(take passage: Passage) -> Counted {
+  sentences = words.split(passage.text)
+  var uses = Map<Fingerprint, Int>()
+  for phrase in phrases.phrases_in(sentences) { uses.increment(phrases.fingerprint(phrase)) }
+  Counted { passage, words: u32(sentences.sum(sentence => sentence.size)), uses }
+}
+
+pub fn Corpus.append(edit self, collector_id: Str, counted: Counted) -> PassageId {
+  Passage { date, source, region, genre, .. } = counted.passage
   id = @passages.size() + 1
-  @passages.insert(id, Private(collector_id, passage))
+  @passages.insert(id, Private(collector_id, counted.passage))
+  @samples.insert((date, id), Sample { source, region, genre, words: counted.words })
+
+  // The id is new, so `put` replaces nothing, and it doesn't read the disk as `insert` would.
+  for phrase, count in counted.uses { @uses.put((phrase, date, id), u32(count)) }
   id
+}
+
+// A part of the corpus. With no region or no genre, it takes in them all.
+pub data Slice { period: Period, region: Text? = none, genre: Text? = none }
+
+fn Slice.has_tags_of(self, sample: Sample) -> Bool {
+  (@region is none or @region == sample.region) and (@genre is none or @genre == sample.genre)
+}
+
+// Returns every passage of the slice, oldest first, whether it has the term or not. A rate takes
+// both of its numbers from this one list, so they can't be for different slices.
+pub fn Corpus.observe(self, term: Term, slice: Slice) -> List<Observation> {
+  Period { from, to } = slice.period
+  phrase = phrases.fingerprint(term.words)
+  var uses = Map<PassageId, u32>()
+  for row in @uses.all().from((phrase, from)).through((phrase, to)) {
+    uses[row.key().2] = row.value()
+  }
+
+  var observations = List<Observation>()
+  for row in @samples.all().from(from).through(to) {
+    (date, id) = row.key()
+    sample = row.value()
+    if not slice.has_tags_of(sample) { continue }
+    Sample { source, region, words, .. } = sample
+    observations.push(Observation { id, date, source, region, words, uses: uses.get(id) else 0 })
+  }
+
+  observations
 }

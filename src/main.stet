@@ -13,6 +13,7 @@ import server/saved_state
 import server/saved_state_disk
 import ./access
 import ./accounts
+import ./counts
 import ./passages
 import ./roles { Role }
 import ./state { database }
@@ -23,6 +24,7 @@ claim never uses private_rows.read_as except [access.Researcher.read]
 fn add_routes(edit router: http.Router<Text>) {
   accounts.add_routes(edit router)
   passages.add_routes(edit router)
+  counts.add_routes(edit router)
   router.health("/healthz", () => true)
 }
 

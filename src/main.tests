@@ -64,6 +64,7 @@ test "a bad passage is refused, and the reply names the field" with scenarios {
       ("source", append(ann, "2024-01-05", " ", "Hi.")),
       ("region", append(ann, "2024-01-05", "blog", "Hi.", region: "r".repeat(201))),
       ("text", append(ann, "2024-01-05", "blog", "")),
+      ("text", append(ann, "2024-01-05", "blog", "?!")),
       ("text", append(ann, "2024-01-05", "blog", "a".repeat(20_001))),
     ]
 
@@ -90,6 +91,7 @@ test "whatever fails, an acknowledged passage is kept and a retry doesn't save i
     }
 
     expect append_keyed(ann, 3).int_at("id") == 4
+    expect anonymous().get("/counts?term=rizz").int_at("usage.uses") == 4
   })
 }
 
@@ -141,6 +143,50 @@ test "a researcher who is made a guest loses the text at once" with scenarios {
   })
 }
 
+test "a guest gets a term's uses, relative to the text of the slice" with scenarios {
+  with_server(() => {
+    ann = member("ann", :collector)
+    _ = append(ann, "2024-01-31", "a", "No cap, no CAP. I said no. Cap it.")
+    _ = append(ann, "2024-02-01", "b", "no cap", region: "South")
+    _ = append(ann, "2024-02-02", "c", "Nothing new here today.", genre: "news")
+
+    slices = [
+      ("", 3, 15, "200000.000"),
+      ("&to=2024-01-31", 2, 9, "222222.222"),
+      ("&from=2024-02-01", 1, 6, "166666.667"),
+      ("&from=2024-02-01&to=2024-02-01", 1, 2, "500000.000"),
+      ("&region=SOUTH", 1, 2, "500000.000"),
+      ("&genre=news", 0, 4, "0.000"),
+      ("&region=south&genre=news", 0, 0, "null"),
+    ]
+
+    for (slice, uses, words, rate) in slices {
+      reply = anonymous().get("/counts?term=No+Cap{slice}")
+      expect reply.text_at("term") == "no cap"
+      expect (reply.int_at("usage.uses"), reply.int_at("usage.words")) == (uses, words)
+      expect reply.json_at("usage.per_million") == rate
+    }
+  })
+}
+
+test "a question that can't be answered is refused, and not answered with 0" with scenarios {
+  with_server(() => {
+    refusals = [
+      ("term", ""),
+      ("term", "term=%3F"),
+      ("term", "term=no.+cap"),
+      ("term", "term=a+b+c+d"),
+      ("from", "term=a&from=2024"),
+      ("to", "term=a&from=2024-01-02&to=2024-01-01"),
+    ]
+
+    for (field, query) in refusals {
+      reply = anonymous().get("/counts?{query}")
+      expect reply.status() == 400 and reply.text_at("field") == field
+    }
+  })
+}
+
 // The next two tests find each route by themselves, including any that's added later.
 fn set_up_department(name: Str) -> Customer {
   (researcher, collector) = (member("{name}-r", :researcher), member("{name}-c", :collector))
@@ -152,8 +198,8 @@ fn set_up_department(name: Str) -> Customer {
     staff_only: ["/members/*"],
     refused: [
       (researcher, "POST /passages"),
-      (collector, "GET /* except /healthz"),
-      (guest, "/* except /healthz /join /login /logout /me"),
+      (collector, "GET /* except /counts /healthz"),
+      (guest, "/* except /counts /healthz /join /login /logout /me"),
     ],
   }
 }

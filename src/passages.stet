@@ -5,7 +5,8 @@ import time { Date }
 import server/http { Created, Reply, Request, Response }
 import server/verbs { Verbs }
 import ./access { Collector, Researcher }
-import ./corpus { Passage, PassageId }
+import ./corpus { Counted, Passage, PassageId }
+import ./questions { bad_field }
 import ./state { database }
 import ./tags { Tag }
 
@@ -17,7 +18,7 @@ pub fn add_routes(edit router: http.Router<Text>) {
 type PassageText = Text where 1 <= it.size <= 20_000, "must have 1 to 20,000 bytes"
 
 data NewPassage is Json { date: Date, source: Tag, region: Tag, genre: Tag, text: PassageText }
-data Receipt is Json { id: PassageId }
+data Receipt is Json { id: PassageId, words: Int }
 
 fn append(collector: Collector, request: Request, new: NewPassage) -> Response {
   passage = Passage {
@@ -28,13 +29,15 @@ fn append(collector: Collector, request: Request, new: NewPassage) -> Response {
     text: new.text,
   }
 
+  counted = request.compute(() => Counted(passage))
+  if counted.words == 0 { fail bad_field("text", "must have a word") }
   database.write(request, collector.caller, (state, tx) => {
     if not has_begun_somewhere(passage.date, tx.now) {
-      fail error.with_field(error.bad_request("can't be in the future"), "date")
+      fail bad_field("date", "can't be in the future")
     }
 
-    id = state.corpus.append(tx.user_id, passage)
-    Created(Receipt { id }).respond()
+    id = state.corpus.append(tx.user_id, counted)
+    Created(Receipt { id, words: counted.words }).respond()
   })
 }
 

@@ -14,9 +14,10 @@ pub State is saved_state.Stored {
 
   fn rules(before: State, after: State, edit tx: Tx) {
     // A new table won't compile until it's listed here.
-    State { corpus: Corpus { passages } } = after
+    State { corpus: Corpus { passages, samples, uses: _ } } = after
 
     is_only_appended = passages.all_old_rows(before.corpus.passages, _ => false)
+      and samples.all_old_rows(before.corpus.samples, _ => false)
     tx.guard_rule("a passage is never changed or removed", is_only_appended)
 
     is_by_collector = passages.all_changes(before.corpus.passages, (_, _, passage) => {

@@ -1,13 +1,13 @@
 // These tests break each rule in `State.rules` on purpose. The routes never do, so nothing else
 // would notice if a rule were weakened or removed.
 import time { Date }
-import ./corpus { Passage }
+import ./corpus { Counted, Passage }
 import ./roles { Role }
 
 fn append(edit state: State, collector_id: Str) {
   date = Date { year: 2024, month: 1, day: 5 }
   passage = Passage { date, source: "blog", region: "north", genre: "chat", text: "Such rizz." }
-  _ = state.corpus.append(collector_id, passage)
+  _ = state.corpus.append(collector_id, Counted(passage))
 }
 
 // Returns whether the rules let Ann make this edit to a State that has one passage.

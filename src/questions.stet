@@ -1,0 +1,30 @@
+// The part of a query string that every count and report has: a term, and where to look for it.
+import error
+import time { Date }
+import server/http
+import ./corpus { Slice }
+import ./periods { Period, all_time }
+import ./phrases { Term }
+import ./tags { Tag }
+
+pub data Question { term: Text, from: Date?, to: Date?, region: Tag?, genre: Tag? }
+pub Question is http.Query
+
+pub fn Question.read(self) -> (Term, Slice) {
+  term = Term.parse(@term) catch problem {
+    fail bad_field("term", match problem {
+      :no_words => "must have a word"
+      :too_long => "can have at most {phrases.max_words} words"
+      :crosses_sentences => "can't cross the end of a sentence"
+    })
+  }
+
+  (from, to) = (@from else all_time.from, @to else all_time.to)
+  if to < from { fail bad_field("to", "can't be before from") }
+  (region, genre) = (@region.map(name => tags.key(name)), @genre.map(name => tags.key(name)))
+  (term, Slice { period: Period { from, to }, region, genre })
+}
+
+pub fn bad_field(field: Str, take reason: error.Sentence) -> error.Error {
+  error.with_field(error.bad_request(reason), field)
+}
