@@ -3,6 +3,7 @@
 import time { Date }
 import server/private_rows { Private }
 import server/store
+import ./copies { Overlap }
 import ./periods { Period }
 import ./phrases { Fingerprint, Term }
 import ./usage { Observation }
@@ -14,17 +15,24 @@ pub type PassageId = Int
 pub data Passage { date: Date, source: Text, region: Text, genre: Text, text: Text }
 
 // What a count needs to know of a passage.
-pub data Sample { source: Text, region: Text, genre: Text, words: u32 }
+pub data Sample { source: Text, region: Text, genre: Text, words: u32, overlap: Overlap }
+
+// Passages are ordered by date, and within a day by when they arrived.
+pub type Position = (Date, PassageId)
 
 pub type Corpus {
   // A row's owner is its collector.
   pub readonly passages: store.Table<PassageId, Private<Passage>, store.OnDisk> = store.Table(),
 
   // Every count walks these, so they're in memory.
-  pub readonly samples: store.Table<(Date, PassageId), Sample> = store.Table(),
+  pub readonly samples: store.Table<Position, Sample> = store.Table(),
 
-  // How many times each passage uses each of its phrases.
+  // How many times each passage uses each of its phrases. Copies are here too, since any passage
+  // may turn out to be one.
   pub readonly uses: store.Table<(Fingerprint, Date, PassageId), u32, store.OnDisk> = store.Table(),
+
+  // The earliest passage that has each run of words.
+  origins: store.Table<Fingerprint, Position, store.OnDisk> = store.Table(),
 }
 
 pub Corpus is store.Tables { may edit }
@@ -36,24 +44,53 @@ pub type Counted {
   pub readonly passage: Passage,
   pub readonly words: u32,
   uses: Map<Fingerprint, Int>,
+  runs: Set<Fingerprint>,
 }
 
 pub fn Counted.new(take passage: Passage) -> Counted {
   sentences = words.split(passage.text)
   var uses = Map<Fingerprint, Int>()
   for phrase in phrases.phrases_in(sentences) { uses.increment(phrases.fingerprint(phrase)) }
-  Counted { passage, words: u32(sentences.sum(sentence => sentence.size)), uses }
+  size = u32(sentences.sum(sentence => sentence.size))
+  Counted { passage, words: size, uses, runs: copies.runs_in(sentences) }
 }
 
 pub fn Corpus.append(edit self, collector_id: Str, counted: Counted) -> PassageId {
   Passage { date, source, region, genre, .. } = counted.passage
   id = @passages.size() + 1
   @passages.insert(id, Private(collector_id, counted.passage))
-  @samples.insert((date, id), Sample { source, region, genre, words: counted.words })
+  overlap = @trace_runs((date, id), counted.runs)
+  @samples.insert((date, id), Sample { source, region, genre, words: counted.words, overlap })
 
   // The id is new, so `put` replaces nothing, and it doesn't read the disk as `insert` would.
   for phrase, count in counted.uses { @uses.put((phrase, date, id), u32(count)) }
   id
+}
+
+// Finds how much of a new passage was written before it. Collectors don't work in order of date, so
+// it may also be the original of passages that are already here, whose overlap then grows.
+fn Corpus.trace_runs(edit self, position: Position, runs: Set<Fingerprint>) -> Overlap {
+  var copied: u32 = 0
+  for run in runs {
+    if @origins.get(run) is some(origin) {
+      if origin < position {
+        copied += 1
+        continue
+      }
+
+      is_found = @samples.update(origin, later => { later.overlap.copied += 1 })
+      if not is_found { panic("every origin has a sample") }
+    }
+
+    @origins.put(run, position)
+  }
+
+  Overlap { runs: u32(runs.size), copied }
+}
+
+pub fn Corpus.is_copy(self, position: Position) -> Bool {
+  sample = @samples.get(position) else panic("every passage has a sample")
+  sample.overlap.is_copy()
 }
 
 // A part of the corpus. With no region or no genre, it takes in them all.
@@ -78,8 +115,15 @@ pub fn Corpus.observe(self, term: Term, slice: Slice) -> List<Observation> {
     (date, id) = row.key()
     sample = row.value()
     if not slice.has_tags_of(sample) { continue }
-    Sample { source, region, words, .. } = sample
-    observations.push(Observation { id, date, source, region, words, uses: uses.get(id) else 0 })
+    observations.push(Observation {
+      id,
+      date,
+      source: sample.source,
+      region: sample.region,
+      is_copy: sample.overlap.is_copy(),
+      words: sample.words,
+      uses: uses.get(id) else 0,
+    })
   }
 
   observations

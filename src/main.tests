@@ -113,7 +113,7 @@ test "each role can do its own work, and no other" with scenarios {
     head = log_in("head")
     _ = append(head, "2024-01-05", " The  Blog", "Such rizz.")
     expect head.get("/passages/1").body
-      == `{"id":1,"date":"2024-01-05","source":"the blog","region":"north","genre":"chat","text":"Such rizz."}`
+      == `{"id":1,"date":"2024-01-05","source":"the blog","region":"north","genre":"chat","is_copy":false,"text":"Such rizz."}`
     expect head.get("/passages/2").status() == 404
     expect set_role(head, "nobody", :collector).status() == 404
 
@@ -184,6 +184,55 @@ test "a question that can't be answered is refused, and not answered with 0" wit
       reply = anonymous().get("/counts?{query}")
       expect reply.status() == 400 and reply.text_at("field") == field
     }
+  })
+}
+
+const story = "The new mayor has real rizz, said the crowd outside the hall on Monday night."
+
+fn is_copy(reply: Reply) -> Bool { reply.json_at("is_copy") == "true" }
+
+test "a reworded copy is discounted, and a short quotation isn't" with scenarios {
+  with_server(() => {
+    ann = member("ann", :collector)
+    reworded = "RT: " + story.replace("Monday", "Tuesday").replace(",", ".")
+    quoting = "The new mayor has real rizz? I can't say that I ever noticed any."
+    expect not is_copy(append(ann, "2024-01-05", "wire", story))
+    expect is_copy(append(ann, "2024-01-06", "paper", reworded, region: "south"))
+    expect not is_copy(append(ann, "2024-01-07", "blog", quoting))
+
+    counts = anonymous().get("/counts?term=rizz")
+    expect (counts.int_at("usage.uses"), counts.int_at("usage.copied_uses")) == (2, 1)
+    expect counts.int_at("usage.words") == 15 + 14
+
+    // It's a copy even in a slice that leaves out the original.
+    expect anonymous().get("/counts?term=rizz&region=south").int_at("usage.uses") == 0
+  })
+}
+
+test "an original that arrives late takes the place of its copy" with scenarios {
+  with_server(() => {
+    head = log_in("head")
+    expect not is_copy(append(head, "2024-06-01", "paper", story))
+    kill()
+    start([])
+    expect not is_copy(append(head, "2024-01-05", "wire", story))
+    expect is_copy(head.get("/passages/1"))
+    expect head.get("/counts?term=rizz&to=2024-01-31").int_at("usage.uses") == 1
+    expect head.get("/counts?term=rizz&from=2024-02-01").int_at("usage.uses") == 0
+  })
+}
+
+test "when collectors send the same story at once, only the oldest counts" with scenarios {
+  with_server(() => {
+    collectors = [member("ann", :collector), member("bo", :collector), log_in("head")]
+    dates = ["2024-01-06", "2024-01-05", "2024-01-05"]
+    _ = simulate(only: [], () => {
+      tasks.map_index(3, i => append(collectors[i], dates[i], "paper {i}", story))
+    })
+
+    counts = anonymous().get("/counts?term=rizz")
+    expect (counts.int_at("usage.uses"), counts.int_at("usage.copied_uses")) == (1, 2)
+    expect anonymous().get("/counts?term=rizz&to=2024-01-05").int_at("usage.uses") == 1
   })
 }
 

@@ -18,7 +18,7 @@ pub fn add_routes(edit router: http.Router<Text>) {
 type PassageText = Text where 1 <= it.size <= 20_000, "must have 1 to 20,000 bytes"
 
 data NewPassage is Json { date: Date, source: Tag, region: Tag, genre: Tag, text: PassageText }
-data Receipt is Json { id: PassageId, words: Int }
+data Receipt is Json { id: PassageId, words: Int, is_copy: Bool }
 
 fn append(collector: Collector, request: Request, new: NewPassage) -> Response {
   passage = Passage {
@@ -37,7 +37,8 @@ fn append(collector: Collector, request: Request, new: NewPassage) -> Response {
     }
 
     id = state.corpus.append(tx.user_id, counted)
-    Created(Receipt { id, words: counted.words }).respond()
+    is_copy = state.corpus.is_copy((passage.date, id))
+    Created(Receipt { id, words: counted.words, is_copy }).respond()
   })
 }
 
@@ -50,6 +51,7 @@ data PassageReply is Json {
   source: Text,
   region: Text,
   genre: Text,
+  is_copy: Bool,
   text: Text,
 }
 
@@ -57,6 +59,14 @@ fn show(researcher: Researcher, request: Request, id: PassageId) -> PassageReply
   database.read(request, state => {
     Passage { date, source, region, genre, text } =
       researcher.read(error.found(state.corpus.passages.get(id)))
-    PassageReply { id, date, source, region, genre, text }
+    PassageReply {
+      id,
+      date,
+      source,
+      region,
+      genre,
+      is_copy: state.corpus.is_copy((date, id)),
+      text,
+    }
   })
 }

@@ -1,6 +1,7 @@
 // These tests break each rule in `State.rules` on purpose. The routes never do, so nothing else
 // would notice if a rule were weakened or removed.
 import time { Date }
+import ./copies { Overlap }
 import ./corpus { Counted, Passage }
 import ./roles { Role }
 
@@ -28,4 +29,13 @@ test "only a collector adds a passage, and in their own name" {
 
 test "a passage is never removed" {
   expect not is_allowed(:admin, state => { state.corpus = Corpus() })
+}
+
+test "a sample keeps its tags and size, and a copy stays a copy" {
+  overlap = Overlap { runs: 4, copied: 3 }
+  was = Sample { source: "blog", region: "north", genre: "chat", words: 8, overlap }
+  expect only_overlap_grew(was, Sample { ..was, overlap: Overlap { runs: 4, copied: 4 } })
+  expect not only_overlap_grew(was, Sample { ..was, overlap: Overlap { runs: 4, copied: 2 } })
+  expect not only_overlap_grew(was, Sample { ..was, overlap: Overlap { runs: 6, copied: 3 } })
+  expect not only_overlap_grew(was, Sample { ..was, source: "paper" })
 }

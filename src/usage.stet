@@ -3,18 +3,34 @@ import json { Json }
 import time { Date }
 
 // One passage, and how many times it uses the term.
-pub data Observation { id: Int, date: Date, source: Text, region: Text, words: u32, uses: u32 }
+pub data Observation {
+  id: Int,
+  date: Date,
+  source: Text,
+  region: Text,
+  is_copy: Bool,
+  words: u32,
+  uses: u32,
+}
 
 pub type Rate = Decimal(3)
 
-// This is what guests see, so it holds only numbers.
-pub data Usage { uses: Int, words: Int, per_million: Rate? }
+// This is what guests see, so it holds only numbers. Copies count toward `copied_uses` alone.
+pub data Usage { uses: Int, words: Int, per_million: Rate?, copied_uses: Int }
 pub Usage is Json { writes_null = true }
 
 pub fn measure(observations: [Observation]) -> Usage {
-  uses = observations.sum(passage => Int(passage.uses))
-  words = observations.sum(passage => Int(passage.words))
-  Usage { uses, words, per_million: per_million(uses, words) }
+  var uses = 0, words = 0, copied_uses = 0
+  for passage in observations {
+    if passage.is_copy {
+      copied_uses += passage.uses
+    } else {
+      uses += passage.uses
+      words += passage.words
+    }
+  }
+
+  Usage { uses, words, per_million: per_million(uses, words), copied_uses }
 }
 
 // Where no text was collected, there's no rate. A 0 would say that nobody used the term.
