@@ -70,7 +70,7 @@ test "a slice has the same counts as in the model" (
   genre: Name?,
 ) {
   (first, last) = (min(days.0, days.1), max(days.0, days.1))
-  var uses = 0, size = 0, copied_uses = 0
+  var uses = 0, size = 0, copied_uses = 0, users = Set<Name>(), sampled = Set<Name>()
   for at, draft in drafts {
     if not (first <= draft.day <= last) { continue }
     if (region else draft.region) != draft.region or (genre else draft.genre) != draft.genre {
@@ -84,6 +84,8 @@ test "a slice has the same counts as in the model" (
     } else {
       uses += found
       size += lines.sum(line => line.size)
+      _ = sampled.add(draft.source)
+      if found > 0 { _ = users.add(draft.source) }
     }
   }
 
@@ -96,4 +98,5 @@ test "a slice has the same counts as in the model" (
   term = Term { words: phrase.map(word => "{word}") }
   measured = usage.measure(corpus_of(drafts).observe(term, slice))
   expect (measured.uses, measured.words, measured.copied_uses) == (uses, size, copied_uses)
+  expect (measured.sources, measured.sampled_sources) == (users.size, sampled.size)
 }

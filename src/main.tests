@@ -187,6 +187,20 @@ test "a question that can't be answered is refused, and not answered with 0" wit
   })
 }
 
+test "a guest can tell broad use from one source repeating itself" with scenarios {
+  with_server(() => {
+    ann = member("ann", :collector)
+    _ = append(ann, "2024-01-05", "The Blog", "Rizz yeet yeet")
+    _ = append(ann, "2024-01-06", "the  blog", "yeet")
+    for source in ["b", "c"] { _ = append(ann, "2024-01-05", source, "Rizz is the word") }
+
+    expect anonymous().get("/counts?term=rizz").json_at("usage")
+      == `{"uses":3,"words":12,"per_million":250000.000,"copied_uses":0,"sources":3,"sampled_sources":3,"evenness":1.0000,"top_source_share":0.3333}`
+    expect anonymous().get("/counts?term=yeet").json_at("usage")
+      == `{"uses":3,"words":12,"per_million":250000.000,"copied_uses":0,"sources":1,"sampled_sources":3,"evenness":0.3333,"top_source_share":1.0000}`
+  })
+}
+
 const story = "The new mayor has real rizz, said the crowd outside the hall on Monday night."
 
 fn is_copy(reply: Reply) -> Bool { reply.json_at("is_copy") == "true" }

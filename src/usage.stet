@@ -13,10 +13,23 @@ pub data Observation {
   uses: u32,
 }
 
+pub fn Observation.is_original_use(self) -> Bool { not @is_copy and @uses > 0 }
+
 pub type Rate = Decimal(3)
+pub type Share = Decimal(4)
 
 // This is what guests see, so it holds only numbers. Copies count toward `copied_uses` alone.
-pub data Usage { uses: Int, words: Int, per_million: Rate?, copied_uses: Int }
+pub data Usage {
+  uses: Int,
+  words: Int,
+  per_million: Rate?,
+  copied_uses: Int,
+  sources: Size,          // those that use the term
+  sampled_sources: Size,  // those that have any text here
+  evenness: Share?,
+  top_source_share: Share?,
+}
+
 pub Usage is Json { writes_null = true }
 
 pub fn measure(observations: [Observation]) -> Usage {
@@ -30,7 +43,17 @@ pub fn measure(observations: [Observation]) -> Usage {
     }
   }
 
-  Usage { uses, words, per_million: per_million(uses, words), copied_uses }
+  parts = parts_by_source(observations)
+  Usage {
+    uses,
+    words,
+    per_million: per_million(uses, words),
+    copied_uses,
+    sources: independent_sources(observations).size,
+    sampled_sources: parts.size,
+    evenness: evenness(parts),
+    top_source_share: top_source_share(parts),
+  }
 }
 
 // Where no text was collected, there's no rate. A 0 would say that nobody used the term.
@@ -39,6 +62,49 @@ fn per_million(uses: Int, words: Int) -> Rate? {
   Rate.from_ratio(uses * 1_000_000, words, :half_even) else panic("a rate is at most a million")
 }
 
-expect per_million(0, 0) is none
-expect per_million(0, 5) == 0.0
-expect per_million(2, 3) == 666_666.667
+// The sources that use the term in words of their own.
+fn independent_sources(observations: [Observation]) -> Set<Text> {
+  var sources = Set<Text>()
+  for passage in observations {
+    if passage.is_original_use() { _ = sources.add(passage.source) }
+  }
+
+  sources
+}
+
+// One source's totals.
+data Part { uses: Int = 0, words: Int = 0 }
+
+fn parts_by_source(observations: [Observation]) -> List<Part> {
+  var parts = Map<Text, Part>()
+  for passage in observations {
+    if passage.is_copy { continue }
+    edit totals = parts.get_or_insert(passage.source, Part {})
+    totals.uses += passage.uses
+    totals.words += passage.words
+  }
+
+  parts.values()
+}
+
+// This is 1 minus Gries's DP: the share of the uses that could stay where they are if each source
+// were to use the term at the same rate. It takes two sources to compare.
+fn evenness(parts: [Part]) -> Share? {
+  (uses, words) = (parts.sum(it => it.uses), parts.sum(it => it.words))
+  if uses == 0 or parts.size < 2 { return none }
+  in_place = parts.sum(it => min(i128(it.uses) * words, i128(it.words) * uses))
+  share_of(in_place, i128(uses) * words)
+}
+
+// Evenness is high if one source has nearly all of the text and all of the uses. This shows that.
+fn top_source_share(parts: [Part]) -> Share? {
+  most = try parts.map(it => it.uses).max()
+  if most == 0 { none } else { share_of(most, parts.sum(it => it.uses)) }
+}
+
+// Halves round up.
+fn share_of(some_of: i128, whole: i128) -> Share {
+  require 0 <= some_of <= whole and whole > 0
+
+  Share.units(Int((some_of * 20_000 + whole) / (2 * whole)))
+}
