@@ -15,6 +15,7 @@ import ./access
 import ./accounts
 import ./counts
 import ./passages
+import ./reports
 import ./roles { Role }
 import ./state { database }
 
@@ -25,6 +26,7 @@ fn add_routes(edit router: http.Router<Text>) {
   accounts.add_routes(edit router)
   passages.add_routes(edit router)
   counts.add_routes(edit router)
+  reports.add_routes(edit router)
   router.health("/healthz", () => true)
 }
 

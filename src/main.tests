@@ -250,6 +250,36 @@ test "when collectors send the same story at once, only the oldest counts" with 
   })
 }
 
+test "a timeline has every period, and they add up to its total" with scenarios {
+  with_server(() => {
+    head = log_in("head")
+    _ = append(head, "2024-03-01", "b", "Rizz")
+    _ = append(head, "2024-01-15", "a", "Rizz, rizz")
+    _ = append(head, "2024-01-31", "a", "Such rizz")
+
+    months = head.get("/timeline?term=rizz")
+    expect months.int_at("periods.size") == 3 and months.int_at("total.uses") == 4
+    expected = [
+      ("2024-01-15", "2024-01-31", 3, "750000.000"),
+      ("2024-02-01", "2024-02-29", 0, "null"),
+      ("2024-03-01", "2024-03-01", 1, "1000000.000"),
+    ]
+
+    for i, (from, to, uses, rate) in expected {
+      expect (months.text_at("periods.{i}.from"), months.text_at("periods.{i}.to")) == (from, to)
+      expect months.int_at("periods.{i}.usage.uses") == uses
+      expect months.json_at("periods.{i}.usage.per_million") == rate
+      expect months.json_at("periods.{i}.usage")
+        == anonymous().get("/counts?term=rizz&from={from}&to={to}").json_at("usage")
+    }
+
+    expect head.get("/timeline?term=rizz&by=year&from=2022-06-01").int_at("periods.size") == 3
+    expect head.get("/timeline?term=rizz&by=week&to=2024-01-22").int_at("periods.size") == 2
+    expect head.get("/timeline?term=rizz&from=2025-01-01").int_at("periods.size") == 0
+    expect head.get("/timeline?term=rizz&by=day&from=1900-01-01").status() == 400
+  })
+}
+
 // The next two tests find each route by themselves, including any that's added later.
 fn set_up_department(name: Str) -> Customer {
   (researcher, collector) = (member("{name}-r", :researcher), member("{name}-c", :collector))

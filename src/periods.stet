@@ -8,3 +8,31 @@ pub const all_time = Period {
   from: Date { year: 0, month: 1, day: 1 },
   to: Date { year: 9999, month: 12, day: 31 },
 }
+
+// Weeks begin on Monday.
+pub type Unit = day | week | month | year
+
+fn Unit.last_day(self, date: Date) -> Date {
+  match self {
+    :day => date
+    :week => date.plus_days(7 - date.weekday()) else all_time.to  // The calendar ends on a Friday.
+    :month => date.year_month().last_day()
+    :year => Date { year: date.year, month: 12, day: 31 }
+  }
+}
+
+pub const max_periods = 10_000
+
+// Cuts the period wherever a unit of the calendar ends, so the first and last parts may be short.
+// Returns none if there would be more than `max_periods`.
+pub fn Period.divide(self, unit: Unit) -> List<Period>? {
+  var parts = List<Period>(), from = @from
+  while parts.size < max_periods {
+    to = unit.last_day(from)
+    if to >= @to { return parts + [Period { from, to: @to }] }
+    parts.push(Period { from, to })
+    from = to.plus_days(1) else panic("a later day exists")
+  }
+
+  none
+}
