@@ -280,6 +280,36 @@ test "a timeline has every period, and they add up to its total" with scenarios 
   })
 }
 
+test "a term spreads when more sources take it up, and not when they copy it" with scenarios {
+  with_server(() => {
+    head = log_in("head")
+    months = [
+      ("2024-01-05", [story, "Hello", "Hello"]),
+      ("2024-02-05", ["Rizz rizz rizz", story, story]),
+      ("2024-04-05", ["Rizz", "Such rizz", "Hello"]),
+    ]
+
+    for (date, texts) in months {
+      for source, text in texts { _ = append(head, date, "source {source}", text) }
+    }
+
+    reply = head.get("/timeline?term=rizz")
+    expect List.filled_by(4, i => reply.text_at("periods.{i}.trend"))
+      == ["unclear", "repeating", "unclear", "unclear"]
+
+    spread = head.get("/spread?term=rizz&split=2024-04-05")
+    expect spread.text_at("trend") == "spreading"
+    expect (spread.int_at("before.sources"), spread.int_at("after.sources")) == (1, 2)
+    expect head.get("/spread?term=rizz&split=2024-02-01&to=2024-03-31").text_at("trend")
+      == "repeating"
+    expect head.get("/spread?term=rizz&split=2024-02-01&from=2024-02-01").status() == 400
+
+    // With more of February's own text, April can be compared with it, across the gap in March.
+    for source in 1..3 { _ = append(head, "2024-02-06", "source {source}", "Hello") }
+    expect head.get("/timeline?term=rizz").text_at("periods.3.trend") == "spreading"
+  })
+}
+
 // The next two tests find each route by themselves, including any that's added later.
 fn set_up_department(name: Str) -> Customer {
   (researcher, collector) = (member("{name}-r", :researcher), member("{name}-c", :collector))

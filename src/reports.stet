@@ -1,5 +1,6 @@
 // The routes for researchers' reports.
 import json { Json }
+import time { Date }
 import server/http { Request }
 import server/verbs { Verbs }
 import ./access { Researcher }
@@ -7,9 +8,13 @@ import ./periods { Period, Unit, max_periods }
 import ./questions { Question, bad_field }
 import ./state { database }
 import ./timeline { Point }
+import ./trend { Trend }
 import ./usage { Observation, Usage }
 
-pub fn add_routes(edit router: http.Router<Text>) { router.read("GET /timeline", show_timeline) }
+pub fn add_routes(edit router: http.Router<Text>) {
+  router.read("GET /timeline", show_timeline)
+  router.read("GET /spread", show_spread)
+}
 
 data Steps is http.Query { by: Unit = :month }
 data Timeline is Json { term: Text, total: Usage, periods: List<Point> }
@@ -32,4 +37,31 @@ fn periods_for(question: Question, unit: Unit, observations: [Observation]) -> L
   to = question.to else observations.last()?.date else return []
   Period { from, to }.divide(unit)
     else fail bad_field("by", "would make more than {max_periods} periods")
+}
+
+// For a report that compares two periods. `split` is the first day of the second.
+data Comparison is http.Query { split: Date }
+
+fn Comparison.check_within(self, period: Period) {
+  if not (period.from < @split <= period.to) {
+    fail bad_field("split", "must be after from, and not after to")
+  }
+}
+
+data Spread is Json { term: Text, trend: Trend, before: Usage, after: Usage }
+
+fn show_spread(
+  _: Researcher,
+  request: Request,
+  question: Question,
+  comparison: Comparison,
+) -> Spread {
+  (term, slice) = question.read()
+  comparison.check_within(slice.period)
+  database.read(request, state => {
+    observations = state.corpus.observe(term, slice)
+    middle = observations.partition_point(passage => passage.date < comparison.split)
+    (before, after) = (usage.measure(observations[..middle]), usage.measure(observations[middle..]))
+    Spread { term: term.spelling(), trend: trend.between(before, after), before, after }
+  })
 }
