@@ -310,6 +310,35 @@ test "a term spreads when more sources take it up, and not when they copy it" wi
   })
 }
 
+test "a region takes up a term when a second source there uses it" with scenarios {
+  with_server(() => {
+    head = log_in("head")
+    passages = [
+      ("2024-01-01", "east", "e1", story),
+      ("2024-01-02", "east", "e1", "Rizz"),
+      ("2024-01-03", "east", "e2", story),
+      ("2024-02-01", "north", "n1", "Rizz"),
+      ("2024-05-01", "north", "n2", "Rizz"),
+      ("2023-01-01", "south", "s1", "Hello"),
+      ("2024-03-01", "south", "s1", "Rizz"),
+      ("2024-04-01", "south", "s2", "Rizz"),
+    ]
+
+    for (date, region, source, text) in passages { _ = append(head, date, source, text, region) }
+    reply = head.get("/regions?term=rizz")
+    expect List.filled_by(3, i => reply.text_at("regions.{i}.region")) == ["south", "north", "east"]
+    expect List.filled_by(3, i => reply.json_at("regions.{i}.rank")) == ["1", "2", "null"]
+    expect reply.text_at("regions.0.taken_up") == "2024-04-01"
+    expect reply.text_at("regions.0.first_use") == "2024-03-01"
+    expect reply.text_at("regions.0.first_sampled") == "2023-01-01"
+    expect reply.json_at("regions.0.usage")
+      == head.get("/counts?term=rizz&region=south").json_at("usage")
+
+    expect head.get("/regions?term=rizz&min_sources=1").text_at("regions.0.region") == "east"
+    expect head.get("/regions?term=rizz&min_sources=0").status() == 400
+  })
+}
+
 // The next two tests find each route by themselves, including any that's added later.
 fn set_up_department(name: Str) -> Customer {
   (researcher, collector) = (member("{name}-r", :researcher), member("{name}-c", :collector))

@@ -6,6 +6,7 @@ import server/verbs { Verbs }
 import ./access { Researcher }
 import ./periods { Period, Unit, max_periods }
 import ./questions { Question, bad_field }
+import ./regions { Adoption }
 import ./state { database }
 import ./timeline { Point }
 import ./trend { Trend }
@@ -14,6 +15,7 @@ import ./usage { Observation, Usage }
 pub fn add_routes(edit router: http.Router<Text>) {
   router.read("GET /timeline", show_timeline)
   router.read("GET /spread", show_spread)
+  router.read("GET /regions", show_regions)
 }
 
 data Steps is http.Query { by: Unit = :month }
@@ -63,5 +65,27 @@ fn show_spread(
     middle = observations.partition_point(passage => passage.date < comparison.split)
     (before, after) = (usage.measure(observations[..middle]), usage.measure(observations[middle..]))
     Spread { term: term.spelling(), trend: trend.between(before, after), before, after }
+  })
+}
+
+type SourceCount = Int where it >= 1
+
+// By default, one source can't take up a term for its whole region.
+data Threshold is http.Query { min_sources: SourceCount = 2 }
+data Regions is Json { term: Text, regions: List<Adoption> }
+
+fn show_regions(
+  _: Researcher,
+  request: Request,
+  question: Question,
+  threshold: Threshold,
+) -> Regions {
+  (term, slice) = question.read()
+  database.read(request, state => {
+    observations = state.corpus.observe(term, slice)
+    Regions {
+      term: term.spelling(),
+      regions: regions.in_order(observations, threshold.min_sources),
+    }
   })
 }

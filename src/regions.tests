@@ -1,0 +1,39 @@
+type Name = a | b | c
+type Day = Int where 1 <= it <= 4
+type Needed = Int where 1 <= it <= 3
+data Drawn { day: Day, source: Name, region: Name, is_copy: Bool, has_term: Bool }
+
+fn january(day: Day) -> Date { Date { year: 2024, month: 1, day } }
+
+// A plain model, which tries each day in turn.
+fn model_day(drawn: [Drawn], region: Str, needed: Int) -> Date? {
+  users = drawn.filter(it => it.region.name == region and it.has_term and not it.is_copy)
+  for day in 1..=4 {
+    so_far = Name.all.count(source => users.any(it => it.source == source and it.day <= day))
+    if so_far >= needed { return january(day) }
+  }
+
+  none
+}
+
+test "regions are ranked as in the model" (drawn: List<Drawn>, needed: Needed) {
+  observations = drawn.sorted_by(it => it.day).map(it => Observation {
+    id: 0,
+    date: january(it.day),
+    source: it.source.name,
+    region: it.region.name,
+    is_copy: it.is_copy,
+    words: 10,
+    uses: if it.has_term { 3 } else { 0 },
+  })
+
+  adoptions = in_order(observations, needed)
+  days = Name.all.filter_map(region => model_day(drawn, region.name, needed))
+  expect adoptions.size == Set.of(drawn.map(it => it.region)).size
+  expect adoptions.map(it => (it.rank else 99, it.region)).is_sorted()
+  for adoption in adoptions {
+    expect adoption.taken_up == model_day(drawn, adoption.region, needed)
+    expect adoption.first_use == model_day(drawn, adoption.region, 1)
+    expect adoption.rank == adoption.taken_up.map(own => 1 + days.count(other => other < own))
+  }
+}
