@@ -2,9 +2,9 @@
 
 import error
 import server/http { SignedIn }
-import server/private_rows { Private }
+import server/private_rows
 import server/verbs { NoDatabase }
-import ./corpus { Passage }
+import ./corpus { Corpus, Passage, PassageId }
 import ./roles { Role }
 
 pub check Collector { pub readonly caller: SignedIn<Text> }
@@ -29,7 +29,8 @@ pub Researcher is verbs.Caller<Text> {
   }
 }
 
-// A researcher may read every collector's passages.
-pub fn Researcher.read(self, stored: Private<Passage>) -> Passage {
+// A researcher may read every collector's passages. Returns none if there's no such passage.
+pub fn Researcher.read(self, corpus: Corpus, id: PassageId) -> Passage? {
+  stored = try corpus.passages.get(id)
   stored.read(private_rows.read_as(stored.owner)) else panic("a row's owner can read it")
 }

@@ -339,6 +339,24 @@ test "a region takes up a term when a second source there uses it" with scenario
   })
 }
 
+test "a term's neighbors are compared across a date, without those in copies" with scenarios {
+  with_server(() => {
+    head = log_in("head")
+    _ = append(head, "2024-01-05", "wire", story)
+    _ = append(head, "2024-02-01", "paper", story)
+    _ = append(head, "2024-02-01", "blog", "Unspoken rizz. Real rizz.")
+    _ = append(head, "2024-02-02", "blog", "Good morning, all")
+
+    reply = head.get("/neighbors?term=rizz&split=2024-02-01")
+    expect List.filled_by(reply.int_at("neighbors.size"), i => reply.text_at("neighbors.{i}.word"))
+      == ["said", "real", "unspoken"]
+    expect reply.json_at("neighbors.1")
+      == `{"word":"real","side":"left","before":{"uses":1,"per_million":66666.667,"share":1.0000},"after":{"uses":1,"per_million":142857.143,"share":0.5000},"change":-0.5000}`
+    expect head.get("/neighbors?term=rizz&split=2024-02-01&limit=1").int_at("neighbors.size") == 1
+    expect head.get("/neighbors?term=rizz").status() == 400
+  })
+}
+
 // The next two tests find each route by themselves, including any that's added later.
 fn set_up_department(name: Str) -> Customer {
   (researcher, collector) = (member("{name}-r", :researcher), member("{name}-c", :collector))

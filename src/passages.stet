@@ -57,8 +57,7 @@ data PassageReply is Json {
 
 fn show(researcher: Researcher, request: Request, id: PassageId) -> PassageReply {
   database.read(request, state => {
-    Passage { date, source, region, genre, text } =
-      researcher.read(error.found(state.corpus.passages.get(id)))
+    Passage { date, source, region, genre, text } = error.found(researcher.read(state.corpus, id))
     PassageReply {
       id,
       date,

@@ -25,6 +25,8 @@ pub fn Question.read(self) -> (Term, Slice) {
   (term, Slice { period: Period { from, to }, region, genre })
 }
 
+pub type ListSize = Int where 1 <= it <= 1000
+
 pub fn bad_field(field: Str, take reason: error.Sentence) -> error.Error {
   error.with_field(error.bad_request(reason), field)
 }

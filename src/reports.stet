@@ -4,18 +4,23 @@ import time { Date }
 import server/http { Request }
 import server/verbs { Verbs }
 import ./access { Researcher }
+import ./corpus { Corpus }
+import ./neighbors { Neighbor, Tally }
 import ./periods { Period, Unit, max_periods }
-import ./questions { Question, bad_field }
+import ./phrases { Term }
+import ./questions { ListSize, Question, bad_field }
 import ./regions { Adoption }
 import ./state { database }
 import ./timeline { Point }
 import ./trend { Trend }
 import ./usage { Observation, Usage }
+import ./words
 
 pub fn add_routes(edit router: http.Router<Text>) {
   router.read("GET /timeline", show_timeline)
   router.read("GET /spread", show_spread)
   router.read("GET /regions", show_regions)
+  router.read("GET /neighbors", show_neighbors)
 }
 
 data Steps is http.Query { by: Unit = :month }
@@ -50,6 +55,11 @@ fn Comparison.check_within(self, period: Period) {
   }
 }
 
+// How many of the observations are in the first period.
+fn Comparison.middle_of(self, observations: [Observation]) -> Int {
+  observations.partition_point(passage => passage.date < @split)
+}
+
 data Spread is Json { term: Text, trend: Trend, before: Usage, after: Usage }
 
 fn show_spread(
@@ -62,7 +72,7 @@ fn show_spread(
   comparison.check_within(slice.period)
   database.read(request, state => {
     observations = state.corpus.observe(term, slice)
-    middle = observations.partition_point(passage => passage.date < comparison.split)
+    middle = comparison.middle_of(observations)
     (before, after) = (usage.measure(observations[..middle]), usage.measure(observations[middle..]))
     Spread { term: term.spelling(), trend: trend.between(before, after), before, after }
   })
@@ -88,4 +98,45 @@ fn show_regions(
       regions: regions.in_order(observations, threshold.min_sources),
     }
   })
+}
+
+data Top is http.Query { limit: ListSize = 50 }
+data Neighbors is Json { term: Text, neighbors: List<Neighbor> }
+
+fn show_neighbors(
+  researcher: Researcher,
+  request: Request,
+  question: Question,
+  comparison: Comparison,
+  top: Top,
+) -> Neighbors {
+  (term, slice) = question.read()
+  comparison.check_within(slice.period)
+  database.read(request, state => {
+    observations = state.corpus.observe(term, slice)
+    middle = comparison.middle_of(observations)
+    before = tally_neighbors(researcher, state.corpus, term, observations[..middle])
+    after = tally_neighbors(researcher, state.corpus, term, observations[middle..])
+    Neighbors {
+      term: term.spelling(),
+      neighbors: neighbors.compare(before, after).first_items(top.limit),
+    }
+  })
+}
+
+// Neighbors would give the text away, so they aren't in the tables that guests' counts come from.
+fn tally_neighbors(
+  researcher: Researcher,
+  corpus: Corpus,
+  term: Term,
+  observations: [Observation],
+) -> Tally {
+  var tally = Tally(usage.measure(observations).words)
+  for observation in observations {
+    if not observation.is_original_use() { continue }
+    passage = researcher.read(corpus, observation.id) else panic("every sample has a passage")
+    for sentence in words.split(passage.text) { tally.add(term, sentence) }
+  }
+
+  tally
 }

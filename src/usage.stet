@@ -57,7 +57,7 @@ pub fn measure(observations: [Observation]) -> Usage {
 }
 
 // Where no text was collected, there's no rate. A 0 would say that nobody used the term.
-fn per_million(uses: Int, words: Int) -> Rate? {
+pub fn per_million(uses: Int, words: Int) -> Rate? {
   if words == 0 { return none }
   Rate.from_ratio(uses * 1_000_000, words, :half_even) else panic("a rate is at most a million")
 }
@@ -103,7 +103,7 @@ fn top_source_share(parts: [Part]) -> Share? {
 }
 
 // Halves round up.
-fn share_of(some_of: i128, whole: i128) -> Share {
+pub fn share_of(some_of: i128, whole: i128) -> Share {
   require 0 <= some_of <= whole and whole > 0
 
   Share.units(Int((some_of * 20_000 + whole) / (2 * whole)))

@@ -1,0 +1,61 @@
+// The words that stand next to a term, and how they differ between two periods.
+import json { Json }
+import ./phrases { Term }
+import ./usage { Rate, Share }
+import ./words { Sentence }
+
+pub type Side = left | right
+
+// What one period's passages have next to the term.
+pub type Tally { uses: Int = 0, words: Int = 0, beside: Map<(Side, Text), Int> = Map() }
+
+// `words` is the amount of the period's text, with or without the term.
+pub fn Tally.new(words: Int) -> Tally { Tally { words } }
+
+// A neighbor is always in the term's own sentence.
+pub fn Tally.add(edit self, term: Term, sentence: Sentence) {
+  for end in term.words.size..sentence.size + 1 {
+    start = end - term.words.size
+    if sentence[start..end] != term.words { continue }
+    @uses += 1
+    if start > 0 { @beside.increment((:left, sentence[start - 1])) }
+    if end < sentence.size { @beside.increment((:right, sentence[end])) }
+  }
+}
+
+// `share` is of the term's uses in the period, and is none if it had none.
+pub data Presence { uses: Int, per_million: Rate?, share: Share? }
+pub Presence is Json { writes_null = true }
+
+fn Tally.presence(self, neighbor: (Side, Text)) -> Presence {
+  uses = @beside.get(neighbor) else 0
+  share: Share? = if @uses == 0 { none } else { usage.share_of(uses, @uses) }
+  Presence { uses, per_million: usage.per_million(uses, @words), share }
+}
+
+// `change` is in the share. The rate would rise for every neighbor of a term that's catching on.
+pub data Neighbor { word: Text, side: Side, before: Presence, after: Presence, change: Share? }
+pub Neighbor is Json { writes_null = true }
+
+// Returns the largest changes first, up or down, and among equal ones the most frequent.
+pub fn compare(earlier: Tally, later: Tally) -> List<Neighbor> {
+  var found = List<Neighbor>()
+  for neighbor in Set.of(earlier.beside.keys() + later.beside.keys()) {
+    (before, after) = (earlier.presence(neighbor), later.presence(neighbor))
+    found.push(Neighbor {
+      word: neighbor.1,
+      side: neighbor.0,
+      before,
+      after,
+      change: change(before, after),
+    })
+  }
+
+  found.sort_by(it => {
+    (-(it.change?.units else 0).abs(), -(it.before.uses + it.after.uses), it.word[..], Int(it.side))
+  })
+
+  found
+}
+
+fn change(before: Presence, after: Presence) -> Share? { (try after.share) - (try before.share) }
