@@ -357,6 +357,23 @@ test "a term's neighbors are compared across a date, without those in copies" wi
   })
 }
 
+test "a researcher pages through the passages that use a term" with scenarios {
+  with_server(() => {
+    head = log_in("head")
+    _ = append(head, "2024-03-01", "paper", story)
+    _ = append(head, "2024-01-05", "wire", story)
+    _ = append(head, "2024-02-01", "blog", "Hello")
+    _ = append(head, "2024-02-01", "blog", "Rizz!")
+
+    first = head.get("/passages?term=rizz&limit=2")
+    expect (first.text_at("passages.0.text"), first.text_at("passages.1.text")) == (story, "Rizz!")
+    second = head.get("/passages?term=rizz&limit=2&after={first.int_at("next")}")
+    expect second.int_at("passages.size") == 1 and second.json_at("next") == "null"
+    expect second.json_at("passages.0") == head.get("/passages/1").body
+    expect head.get("/passages?term=rizz&after=3").status() == 400
+  })
+}
+
 // The next two tests find each route by themselves, including any that's added later.
 fn set_up_department(name: Str) -> Customer {
   (researcher, collector) = (member("{name}-r", :researcher), member("{name}-c", :collector))

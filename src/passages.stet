@@ -5,14 +5,15 @@ import time { Date }
 import server/http { Created, Reply, Request, Response }
 import server/verbs { Verbs }
 import ./access { Collector, Researcher }
-import ./corpus { Counted, Passage, PassageId }
-import ./questions { bad_field }
+import ./corpus { Corpus, Counted, Passage, PassageId }
+import ./questions { ListSize, Question, bad_field }
 import ./state { database }
 import ./tags { Tag }
 
 pub fn add_routes(edit router: http.Router<Text>) {
   router.write("POST /passages", append)
   router.read("GET /passages/:id", show)
+  router.read("GET /passages", search)
 }
 
 type PassageText = Text where 1 <= it.size <= 20_000, "must have 1 to 20,000 bytes"
@@ -56,16 +57,36 @@ data PassageReply is Json {
 }
 
 fn show(researcher: Researcher, request: Request, id: PassageId) -> PassageReply {
+  database.read(request, state => error.found(reply_for(researcher, state.corpus, id)))
+}
+
+fn reply_for(researcher: Researcher, corpus: Corpus, id: PassageId) -> PassageReply? {
+  Passage { date, source, region, genre, text } = try researcher.read(corpus, id)
+  PassageReply { id, date, source, region, genre, is_copy: corpus.is_copy((date, id)), text }
+}
+
+// `after` is the previous page's `next`, which is the id of its last passage.
+data Paging is http.Query { after: PassageId?, limit: ListSize = 50 }
+
+data Page { passages: List<PassageReply>, next: PassageId? }
+Page is Json { writes_null = true }
+
+// Lists the passages that use a term, copies included, oldest first.
+fn search(researcher: Researcher, request: Request, question: Question, paging: Paging) -> Page {
+  (term, slice) = question.read()
   database.read(request, state => {
-    Passage { date, source, region, genre, text } = error.found(researcher.read(state.corpus, id))
-    PassageReply {
-      id,
-      date,
-      source,
-      region,
-      genre,
-      is_copy: state.corpus.is_copy((date, id)),
-      text,
+    ids = state.corpus.observe(term, slice).filter(it => it.uses > 0).map(it => it.id)
+    var start = 0
+    if paging.after is some(last) {
+      start = 1 + (ids.find(last) else fail bad_field("after", "isn't one of these passages"))
+    }
+
+    shown = ids[start..].first_items(paging.limit)
+    Page {
+      passages: shown.map(
+        id => reply_for(researcher, state.corpus, id) else panic("every sample has a passage")
+      ),
+      next: if start + shown.size < ids.size { shown.last() } else { none },
     }
   })
 }
