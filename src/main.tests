@@ -5,6 +5,7 @@ import tasks
 import server/access_test { Customer }
 import server/request_search
 import server/scenarios { Reply, TestClient, anonymous, as_user, day, kill, start, wait }
+import server/two_worlds
 
 fn with_server(scenario: fn()) {
   scenarios.run(main, settings: ["ADMIN_NAME=head", "ADMIN_PASSWORD=head password"], scenario)
@@ -374,11 +375,39 @@ test "a researcher pages through the passages that use a term" with scenarios {
   })
 }
 
+// The passages have the same phrases, so they get the same counts. Outsiders try every route in
+// both worlds, and the test fails if they're sent anything different.
+test "a guest learns nothing of a passage but its counts" with scenarios {
+  set_time_limit(10m)
+  two_worlds.run(with_server, worlds => {
+    (head, gus) = (log_in("head"), sign_up("gus"))
+    _ = worlds.secretly_either(
+      owner: head,
+      outsiders: [gus, anonymous()],
+      () => append(head, "2024-01-05", "diary", "Such rizz. No cap."),
+      () => append(head, "2024-01-05", "letter", "no CAP! such rizz"),
+    )
+    worlds.also_get(["/counts?term=rizz", "/passages?term=rizz", "/passages/1"])
+  })
+}
+
+test "a guest can't try a whole dictionary at once" with scenarios {
+  with_server(() => {
+    statuses = List.filled_by(650, i => anonymous().get("/counts?term=no+cap+{i}").status())
+    expect statuses[..600].all(status => status == 200) and statuses.has(429)
+    wait(1m)
+    expect anonymous().get("/counts?term=rizz").status() == 200
+  })
+}
+
 // The next two tests find each route by themselves, including any that's added later.
 fn set_up_department(name: Str) -> Customer {
   (researcher, collector) = (member("{name}-r", :researcher), member("{name}-c", :collector))
   guest = sign_up("{name}-g")
   _ = append(collector, "2024-01-05", "{name} blog", "Such rizz, said {name}.", region: name)
+  _ = append(collector, "2024-02-05", "{name} paper", "More rizz from {name}.", region: name)
+  _ = researcher.get("/passages?term=rizz&after=1")
+  _ = researcher.get("/neighbors?term=rizz&split=2024-02-01")
   Customer {
     people: [researcher, collector, guest],
     staff: [log_in("head")],
