@@ -8,7 +8,9 @@ import ./questions { Question }
 import ./state { database }
 import ./usage { Usage }
 
-pub fn add_routes(edit router: http.Router<Text>) { router.read("GET /counts", count) }
+pub fn add_routes(edit router: http.Router<Text>) {
+  router.with(questions.limits, group => group.read("GET /counts", count))
+}
 
 // A count confirms a guess at a phrase, so someone who tried every word after a known pair could
 // piece a sentence together. This is plenty for people, and makes that slow.

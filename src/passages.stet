@@ -11,9 +11,10 @@ import ./state { database }
 import ./tags { Tag }
 
 pub fn add_routes(edit router: http.Router<Text>) {
-  router.write("POST /passages", append)
+  // The densest passage writes some 40,000 rows in its one change.
+  router.with(http.Options { cpu: 3s }, group => group.write("POST /passages", append))
   router.read("GET /passages/:id", show)
-  router.read("GET /passages", search)
+  router.with(questions.limits, group => group.read("GET /passages", search))
 }
 
 type PassageText = Text where 1 <= it.size <= 20_000, "must have 1 to 20,000 bytes"

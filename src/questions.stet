@@ -25,6 +25,10 @@ pub fn Question.read(self) -> (Term, Slice) {
   (term, Slice { period: Period { from, to }, region, genre })
 }
 
+// For the routes that answer one. They walk every passage in the slice, which in a large corpus
+// takes more than a request's usual time and memory.
+pub const limits = http.Options { slow: :cut, memory: 1 << 30 }
+
 pub type ListSize = Int where 1 <= it <= 1000
 
 pub fn bad_field(field: Str, take reason: error.Sentence) -> error.Error {

@@ -17,10 +17,12 @@ import ./usage { Observation, Usage }
 import ./words
 
 pub fn add_routes(edit router: http.Router<Text>) {
-  router.read("GET /timeline", show_timeline)
-  router.read("GET /spread", show_spread)
-  router.read("GET /regions", show_regions)
-  router.read("GET /neighbors", show_neighbors)
+  router.with(questions.limits, group => {
+    group.read("GET /timeline", show_timeline)
+    group.read("GET /spread", show_spread)
+    group.read("GET /regions", show_regions)
+    group.read("GET /neighbors", show_neighbors)
+  })
 }
 
 data Steps is http.Query { by: Unit = :month }

@@ -1,8 +1,10 @@
-// Checks the built server for what a simulation can't show: real sockets and files.
+// Checks the built server for what a simulation can't show: real sockets and files, and the
+// largest passages and reports.
 // It runs in an empty folder, with the program's path in PROGRAM, a free port in PORT, and its
 // address in URL.
 import exec
 import json { Json }
+import random
 import settings
 import unix
 import web
@@ -11,6 +13,9 @@ data Login is Json { name: Text, password: Text }
 data Session is Json { token: Text }
 data Draft is Json { date: Text, source: Text, region: Text, genre: Text, text: Text }
 data Receipt is Json { id: Int }
+
+const passage_count = 12
+const words_each = 10_000
 
 // Starts the server, and waits until it says that it's ready.
 fn start() -> exec.Child {
@@ -30,21 +35,59 @@ fn start() -> exec.Child {
   server
 }
 
+// The most words that fit in a passage, with few repeated phrases. "z" is the first, and no other.
+fn densest_text(seed: Int) -> Text {
+  var rng = random.new(u64(seed)), text = "z "
+  for _ in 1..words_each { text.add("{rng.below(35).to_radix(36, 1)} ") }
+  text
+}
+
+fn check_number(api: web.Client, path: Url, field: [Str], expected: Int) {
+  reply = json.parse(api.get(path).body)
+  var node = reply.root()
+  for name in field { node = node.at(name) }
+  if node.int() != expected {
+    panic("{field.join(".")} is {node.int()}, and not {expected}")
+  }
+}
+
+fn check_size(api: web.Client, path: Url, field: Str, expected: Int) {
+  size = json.parse(api.get(path).body).at(field).items().count()
+  if size != expected { panic("{field} has {size} items, and not {expected}") }
+}
+
 fn main() {
   url = settings.url("URL") else panic("URL isn't set")
   var api = web.Client { site: web.site(url) }, server = start()
   login = Login { name: "head", password: "a long password" }
   token = api.post_json<Session>("/login", json.encode(login)).token
   api.auth = web.bearer_from_secret(copy token, url)
-  draft = Draft { date: "2024-01-05", source: "blog", region: "north", genre: "chat", text: "Hi." }
-  _ = api.post_json<Receipt>("/passages", json.encode(draft))
 
-  // The passage is really on the disk.
+  // Each text is sent twice, and the second is the older, so it takes over all of the first's runs.
+  for i in 0..passage_count {
+    for year in [2025, 2024] {
+      draft = Draft {
+        date: "{year}-01-05",
+        source: "{i}".pad_start(200, 's'),
+        region: "{i % 3}".pad_start(200, 'r'),
+        genre: "g".repeat(200),
+        text: densest_text(i),
+      }
+
+      _ = api.post_json<Receipt>("/passages", json.encode(draft))
+    }
+  }
+
+  // The passages are really on the disk.
   _ = exec.stop(server, :kill, 0s)
   server = start()
-  if api.post_json<Receipt>("/passages", json.encode(draft)).id != 2 {
-    panic("the passage is lost")
-  }
+  check_number(api, "/counts?term=z", ["usage", "words"], passage_count * words_each)
+  check_number(api, "/counts?term=z", ["usage", "copied_uses"], passage_count)
+  check_number(api, "/spread?term=z&split=2025-01-01", ["before", "sources"], passage_count)
+  check_size(api, "/timeline?term=a&by=year&from=0000-01-01&to=9999-12-31", "periods", 10_000)
+  check_size(api, "/regions?term=a", "regions", 3)
+  check_size(api, "/neighbors?term=a&split=2025-01-01&limit=70", "neighbors", 70)
+  check_size(api, "/passages?term=a&limit=1000", "passages", 2 * passage_count)
 
   // On Windows, :term is a kill.
   stopped = exec.stop(server, :term, 10s)
