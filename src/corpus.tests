@@ -1,5 +1,6 @@
 // Compares the corpus with a plain model, which keeps the passages in a list and works everything
 // out again for each question. The model calls none of the code that it checks.
+import ./timeline
 
 // There are few of each, so that passages often share runs, days and sources.
 type Word = ha | no | cap
@@ -99,4 +100,22 @@ test "a slice has the same counts as in the model" (
   measured = usage.measure(corpus_of(drafts).observe(term, slice))
   expect (measured.uses, measured.words, measured.copied_uses) == (uses, size, copied_uses)
   expect (measured.sources, measured.sampled_sources) == (users.size, sampled.size)
+}
+
+// The proofs start from a list of observations. This starts from the tables, as requests do.
+test "adjoining slices add up, and each is what the timeline shows" (
+  drafts: Drafts,
+  phrase: Phrase,
+) {
+  (corpus, term) = (corpus_of(drafts), Term { words: phrase.map(word => "{word}") })
+  whole = Period { from: january(1), to: january(4) }
+  days = whole.divide(:day) else panic("four days are within the limit")
+  observations = corpus.observe(term, Slice { period: whole })
+  parts = days.map(period => usage.measure(corpus.observe(term, Slice { period })))
+  expect timeline.points(observations, days).map(point => point.usage) == parts
+
+  total = usage.measure(observations)
+  expect parts.sum(it => it.uses) == total.uses
+  expect parts.sum(it => it.words) == total.words
+  expect parts.sum(it => it.copied_uses) == total.copied_uses
 }

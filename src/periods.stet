@@ -26,6 +26,15 @@ pub const max_periods = 10_000
 // Cuts the period wherever a unit of the calendar ends, so the first and last parts may be short.
 // Returns none if there would be more than `max_periods`.
 pub fn Period.divide(self, unit: Unit) -> List<Period>? {
+  // The parts leave no day out, and have none twice.
+  claim if result is some(parts) {
+    parts.size > 0 and parts[0].from == @from and parts[parts.size - 1].to == @to
+  }
+
+  claim if result is some(parts) {
+    every i in 1..parts.size { some(parts[i].from) == parts[i - 1].to.plus_days(1) }
+  }
+
   var parts = List<Period>(), from = @from
   while parts.size < max_periods {
     to = unit.last_day(from)

@@ -18,6 +18,10 @@ pub fn fingerprint(phrase: [Text]) -> Fingerprint {
 // Returns each use of a phrase of up to `max_words` words. Uses may overlap, so "ha ha ha" has
 // "ha ha" twice.
 pub fn phrases_in(sentences: [Sentence]) -> List<[Text]> {
+  claim every phrase in result {
+    any sentence in sentences { is_within(phrase, sentence) }
+  }
+
   var found = List<[Text]>()
   for sentence in sentences {
     for start in 0..sentence.size {
@@ -28,6 +32,12 @@ pub fn phrases_in(sentences: [Sentence]) -> List<[Text]> {
   }
 
   found
+}
+
+spec fn is_within(phrase: [Text], sentence: [Text]) -> Bool {
+  any start in 0..sentence.size {
+    start + phrase.size <= sentence.size and phrase == sentence[start..start + phrase.size]
+  }
 }
 
 // A word or a phrase that could have been counted.

@@ -16,7 +16,8 @@ pub State is saved_state.Stored {
     State { corpus: Corpus { passages, samples, .. } } = after
 
     is_only_appended = passages.all_old_rows(before.corpus.passages, _ => false)
-    tx.guard_rule("a passage is never changed or removed", is_only_appended)
+    kept_is_only_appended = tx.keeps_rule("a passage is never changed or removed", is_only_appended)
+    proved require kept_is_only_appended
 
     keeps_samples = samples.all_changes(before.corpus.samples, (_, was, now) => {
       was is none or (was is some(a) and now is some(b) and only_overlap_grew(a, b))

@@ -1,5 +1,5 @@
 // Says whether a term is spreading, from its usage in two periods.
-import ./usage { Usage }
+import ./usage { Observation, Usage }
 
 pub type Trend =
   | spreading  // More sources use it, and they're a larger share of those that were sampled.
@@ -9,6 +9,13 @@ pub type Trend =
   | unclear    // A period has no text, the sampling explains the change, or just one source began.
 
 pub fn between(before: Usage, after: Usage) -> Trend {
+  claim (result is :spreading)
+    == (before.words != 0
+      and after.words != 0
+      and after.sources > before.sources
+      and after.sources >= 2
+      and after.sources * before.sampled_sources > before.sources * after.sampled_sources)
+
   if before.words == 0 or after.words == 0 { return :unclear }
   if after.sources == before.sources {
     is_more_frequent = exceeds((after.uses, after.words), (before.uses, before.words))
@@ -21,6 +28,24 @@ pub fn between(before: Usage, after: Usage) -> Trend {
   if after.sources > max(before.sources, 1) and exceeds(now, was) { return :spreading }
   if after.sources < before.sources and exceeds(was, now) { return :receding }
   :unclear
+}
+
+// Nothing that a term's old users write, and nothing that's copied, can make it look as if it
+// spread.
+pub fn spreading_takes_a_new_source(earlier: [Observation], later: [Observation]) -> Bool {
+  proved require every it in later {
+    it.is_copy or it.uses == 0 or usage.is_used_by(earlier, it.source)
+  }
+
+  claim result
+
+  (before, after) = (usage.measure(earlier), usage.measure(later))
+  proof pigeonhole(
+    usage.independent_sources(later).keys(),
+    source => source,
+    usage.independent_sources(earlier).keys(),
+  )
+  between(before, after) is not :spreading
 }
 
 // Compares two fractions exactly. Each is a numerator and a denominator.

@@ -11,7 +11,7 @@ pub data Observation {
   is_copy: Bool,
   words: u32,
   uses: u32,
-}
+} where uses <= words
 
 pub fn Observation.is_original_use(self) -> Bool { not @is_copy and @uses > 0 }
 
@@ -32,7 +32,34 @@ pub data Usage {
 
 pub Usage is Json { writes_null = true }
 
+pub spec fn original_uses(observations: [Observation]) -> Int {
+  observations.sum(it => if it.is_copy { 0 } else { Int(it.uses) })
+}
+
+pub spec fn original_words(observations: [Observation]) -> Int {
+  observations.sum(it => if it.is_copy { 0 } else { Int(it.words) })
+}
+
+pub spec fn uses_in_copies(observations: [Observation]) -> Int {
+  observations.sum(it => if it.is_copy { Int(it.uses) } else { 0 })
+}
+
+pub spec fn is_used_by(observations: [Observation], source: Text) -> Bool {
+  any it in observations { it.source == source and not it.is_copy and it.uses > 0 }
+}
+
 pub fn measure(observations: [Observation]) -> Usage {
+  claim result.uses == original_uses(observations)
+  claim result.words == original_words(observations)
+  claim result.copied_uses == uses_in_copies(observations)
+  claim result.sources == independent_sources(observations).size
+
+  // The rate is these uses over these words, to the nearest thousandth.
+  claim (result.per_million is none) == (result.words == 0)
+  claim if result.per_million is some(rate) {
+    2 * (rate.units * result.words - result.uses * 1_000_000_000).abs() <= result.words
+  }
+
   var uses = 0, words = 0, copied_uses = 0
   for passage in observations {
     if passage.is_copy {
@@ -56,6 +83,18 @@ pub fn measure(observations: [Observation]) -> Usage {
   }
 }
 
+// However a list of passages is cut in two, the counts of the parts add up to those of the whole.
+pub fn counts_add_up(observations: [Observation], cut: Size) -> Bool {
+  require cut <= observations.size
+  claim result
+
+  whole = measure(observations)
+  (earlier, later) = (measure(observations[..cut]), measure(observations[cut..]))
+  whole.uses == earlier.uses + later.uses
+    and whole.words == earlier.words + later.words
+    and whole.copied_uses == earlier.copied_uses + later.copied_uses
+}
+
 // Where no text was collected, there's no rate. A 0 would say that nobody used the term.
 pub fn per_million(uses: Int, words: Int) -> Rate? {
   if words == 0 { return none }
@@ -63,7 +102,9 @@ pub fn per_million(uses: Int, words: Int) -> Rate? {
 }
 
 // The sources that use the term in words of their own.
-fn independent_sources(observations: [Observation]) -> Set<Text> {
+pub fn independent_sources(observations: [Observation]) -> Set<Text> {
+  claim every source: Text { result.has(source) == is_used_by(observations, source) }
+
   var sources = Set<Text>()
   for passage in observations {
     if passage.is_original_use() { _ = sources.add(passage.source) }
