@@ -2,8 +2,8 @@
 import ./usage { Observation, Usage }
 
 pub type Trend =
-  | spreading  // More sources use it, and they're a larger share of those that were sampled.
-  | receding   // Fewer sources use it, and they're a smaller share.
+  | spreading  // More sources use it, and that isn't just because more was collected.
+  | receding   // Fewer sources use it, and that isn't just because less was collected.
   | repeating  // As many sources use it as before, but at a higher rate.
   | steady     // As many sources use it as before, at no higher a rate.
   | unclear    // A period has no text, the sampling explains the change, or just one source began.
@@ -14,21 +14,28 @@ pub fn between(before: Usage, after: Usage) -> Trend {
       and after.words != 0
       and after.sources > before.sources
       and after.sources >= 2
-      and after.sources * before.sampled_sources > before.sources * after.sampled_sources)
+      and after.sources * before.sampled_sources > before.sources * after.sampled_sources
+      and (after.uses * before.words > before.uses * after.words
+        or after.sources * before.words > before.sources * after.words))
 
   if before.words == 0 or after.words == 0 { return :unclear }
   if after.sources == before.sources {
-    is_more_frequent = exceeds((after.uses, after.words), (before.uses, before.words))
-    return if is_more_frequent { :repeating } else { :steady }
+    return if is_more_frequent(after, before) { :repeating } else { :steady }
   }
 
-  // Collecting from more sources finds more users of any word, so their share has to move too.
-  was: (Int, Int) = (before.sources, before.sampled_sources)
-  now: (Int, Int) = (after.sources, after.sampled_sources)
-  if after.sources > max(before.sources, 1) and exceeds(now, was) { return :spreading }
-  if after.sources < before.sources and exceeds(was, now) { return :receding }
-  :unclear
+  if after.sources >= 2 and is_broader(after, before) { return :spreading }
+  if is_broader(before, after) { :receding } else { :unclear }
 }
+
+// Collecting more finds more users of any word. So they have to gain on the sampled sources too,
+// and either they or their uses have to gain on the amount of text.
+fn is_broader(a: Usage, b: Usage) -> Bool {
+  a.sources > b.sources
+    and exceeds((a.sources, a.sampled_sources), (b.sources, b.sampled_sources))
+    and (is_more_frequent(a, b) or exceeds((a.sources, a.words), (b.sources, b.words)))
+}
+
+fn is_more_frequent(a: Usage, b: Usage) -> Bool { exceeds((a.uses, a.words), (b.uses, b.words)) }
 
 // Nothing that a term's old users write, and nothing that's copied, can make it look as if it
 // spread.

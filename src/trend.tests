@@ -36,3 +36,10 @@ test "nor does collecting from more sources" {
   expect between(measured([]), measured([1, 1])) == :unclear
   expect between(measured([1, 1]), measured([])) == :unclear
 }
+
+test "nor does collecting more text from the same sources" {
+  little = measured([1, 0, 0])
+  much = Usage { ..measured([1, 1, 1]), words: 3 * little.words }
+  expect between(little, much) == :unclear and between(much, little) == :unclear
+  expect between(little, Usage { ..much, uses: 4 }) == :spreading
+}
