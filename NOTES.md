@@ -11,6 +11,11 @@
   reported.
 - **When are two sources independent?** When their names differ, and each has used the term in a
   passage that isn't a copy. Nothing knows that two names have one owner.
+- **May guests count rare phrases?** They may, since hiding small counts would stop them adding up.
+  But a count confirms a guess, so a patient guest could piece a sentence together. Each address
+  gets 600 counts at once and 3,600 an hour, which only slows that down.
+- **Can one person both collect and research?** Only as an admin. An account has one role, and a
+  collector can't read passages back.
 
 ## Rules that must always hold
 1. Counts over adjoining periods add up exactly.
@@ -19,4 +24,27 @@
 4. A rate is always relative to the amount of text collected for that slice.
 5. A passage that largely copies earlier ones never adds to a count.
 6. Guests never see the underlying text.
-7. Only collectors add passages, and one that was accepted is never lost or changed.
+7. Only collectors and admins add passages, and one that was accepted is never lost or changed.
+
+## Other rules
+- A sentence ends at every line break, ellipsis, full stop, question mark and exclamation mark, in
+  any script, except at a full stop between two digits. So "Dr. Who" and "node.js" can't be terms,
+  and hard-wrapped text should be unwrapped before it's sent.
+- Words are split by Unicode's rules (UAX 29). A hyphen parts two words, other punctuation between
+  words doesn't break a phrase, emoji aren't words, and each Chinese character is one word.
+- Words ignore case, styled letters, curly apostrophes and underscores at either end. Accents count.
+- Uses may overlap, so "ha ha ha" has "ha ha" twice.
+- A term that has no words, has more than three or crosses a sentence's end gets 400.
+- Sources, regions and genres have up to 200 characters, ignore case and extra spaces, and are shown
+  in lower case.
+- A passage needs at least one word, and a date that has begun somewhere on Earth.
+- A passage of under five words is never a copy. A longer one can be a copy of its own source's
+  passages, or of ones outside the slice. One that only quotes a little counts in full.
+- A timeline follows the calendar, with weeks from Monday, and has at most 10,000 periods. With no
+  `from` or `to`, it starts or ends at the slice's first or last passage.
+- A period's trend is since the latest earlier period of that timeline that has any text.
+- Regions that took a term up on the same day share a rank. Those that haven't come last, with no
+  rank. Only uses inside the slice count toward taking it up.
+- A neighbor is in the term's own sentence, and never in a copy.
+- `limit` is at most 1,000.
+- An admin can't change an admin's role. Deleting an account leaves its passages.
