@@ -30,8 +30,10 @@
 - A sentence ends at every line break, ellipsis, full stop, question mark and exclamation mark, in
   any script, except at a full stop between two digits. So "Dr. Who" and "node.js" can't be terms,
   and hard-wrapped text should be unwrapped before it's sent.
-- Words are split by Unicode's rules (UAX 29). A hyphen parts two words, other punctuation between
-  words doesn't break a phrase, emoji aren't words, and each Chinese character is one word.
+- A word is a run of letters and digits, and may have an apostrophe inside. A hyphen parts two words,
+  punctuation within a sentence doesn't break a phrase, and emoji aren't words.
+- In scripts without spaces (Chinese, Japanese but for katakana, Thai, Lao, Khmer and Burmese), each
+  character is one word.
 - Words ignore case, styled letters, curly apostrophes and underscores at either end. Accents count.
 - Uses may overlap, so "ha ha ha" has "ha ha" twice.
 - A term that has no words, has more than three or crosses a sentence's end gets 400.

@@ -77,13 +77,16 @@ These are proved of the whole server:
 Checked on every change: only a collector or an admin adds a passage, its tags and size stay as
 they are, and a copy stays a copy.
 
-Only tested: finding sentences and words; finding copies, a slice's passages and their uses, and
-the order of regions (each against a plain model); which period of a timeline a passage falls in;
-evenness, neighbors and the other trends; what the routes send, and that guests learn only counts;
-and that an accepted passage survives crashes and disk faults.
+Only tested:
+- Against a plain model: finding copies, finding a slice's passages and their uses, and the order of
+  regions.
+- Finding sentences and words, which period of a timeline a passage falls in, `sampled_sources`,
+  evenness, neighbors and the other trends.
+- What the routes send, and that guests learn only counts.
+- That an accepted passage survives crashes and disk faults.
 
 ## Size
 
 A query walks every passage in its slice. With 400,000 passages and 8 million words, one over the
-whole corpus took 0.1 to 0.6 s, and the neighbors of the commonest word took 4 s. The server used
-280 MB of memory and 1.1 GB of disk.
+whole corpus took 0.1 to 0.4 s, and the neighbors of the commonest word took 3 s. The server used
+270 MB of memory and 1.1 GB of disk.

@@ -4,7 +4,6 @@
 // The stored counts were made by these rules. If the rules change, the passages have to be counted
 // again.
 import unicode
-import extra/ucd/breaks
 
 // A sentence's words, in the spelling that they're counted under. None has a space in it.
 pub type Sentence = List<Text>
@@ -46,14 +45,67 @@ fn is_decimal_point(text: Str, at: Int) -> Bool {
 
 fn words_in(sentence: Str) -> Sentence {
   var found = Sentence()
-  for word in breaks.words(sentence) {
-    // Folding can bring out a space, such as the narrow one that French puts before a mark.
-    for part in fold(word.text).words() {
+  for word in written_words(sentence) {
+    // Folding can bring out a space, as in an Arabic ligature that stands for several words.
+    for part in fold(word).words() {
       bare = part.trim_chars("_")  // as in _emphasis_
       if not bare.is_empty() { found.push(bare) }
     }
   }
 
+  found
+}
+
+// How a character takes part in a word.
+type Kind =
+  | letter    // It joins other letters. Digits and underscores are letters here.
+  | katakana  // It only joins other katakana.
+  | alone     // Its script has no spaces, and finding its words would take a dictionary.
+  | mark      // It belongs to the character before it.
+  | gap
+
+fn kind_of(c: Char) -> Kind {
+  if c is 'a'..='z' | 'A'..='Z' | '0'..='9' | '_' { return :letter }
+  if Int(c) < 128 or c == '\u{200b}' { return :gap }  // That's the zero-width space.
+
+  // Unicode gives these no script.
+  if c is 'ー' | 'ｰ' | '\u{ff9e}' | '\u{ff9f}' { return :katakana }
+  category = unicode.category(c)
+  if category is :nonspacing_mark | :spacing_mark | :enclosing_mark | :format { return :mark }
+  if not (unicode.is_letter(c) or category is :decimal_number | :letter_number) { return :gap }
+  match unicode.script(c) {
+    :katakana => :katakana
+    :han | :hiragana | :thai | :lao | :khmer | :myanmar => :alone
+    else => :letter
+  }
+}
+
+// Whether punctuation is inside a word, as in "can't", "col·lecció" or "1,000.5".
+fn joins(before: Char, c: Char, after: Char) -> Bool {
+  match c {
+    '\'' | '‘' | '’' | '·' | '\u{05f3}' | '\u{05f4}' =>
+      unicode.is_letter(after) and kind_of(after) is :letter
+    '.' | ',' => before.is_digit() and after.is_digit()
+    else => false
+  }
+}
+
+fn written_words(sentence: Str) -> List<Str> {
+  chars = unicode.char_indices(sentence).list()
+  var found = List<Str>(), start = 0, current = Kind.gap
+  for i, (at, c) in chars {
+    kind = kind_of(c)
+    if kind is :mark or (kind == current and kind is not :alone) { continue }
+    if current is :letter and i + 1 < chars.size and joins(chars[i - 1].1, c, chars[i + 1].1) {
+      continue
+    }
+
+    if current is not :gap { found.push(sentence[start..at]) }
+    start = at
+    current = kind
+  }
+
+  if current is not :gap { found.push(sentence[start..]) }
   found
 }
 
