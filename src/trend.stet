@@ -55,5 +55,18 @@ pub fn spreading_takes_a_new_source(earlier: [Observation], later: [Observation]
   between(before, after) is not :spreading
 }
 
+// Nor can collecting from more sources. If every source that was sampled used the term already,
+// it has nowhere to spread, however many new sources are found to use it too.
+pub fn spreading_takes_more_than_sampling(earlier: [Observation], later: [Observation]) -> Bool {
+  proved require every it in earlier { it.is_copy or usage.is_used_by(earlier, it.source) }
+
+  claim result
+
+  (before, after) = (usage.measure(earlier), usage.measure(later))
+  (sampled, users) = (usage.parts_by_source(earlier), usage.independent_sources(earlier))
+  proof pigeonhole(sampled.keys(), source => source, users.keys())
+  sampled.size == users.size and between(before, after) is not :spreading
+}
+
 // Compares two fractions exactly. Each is a numerator and a denominator.
 fn exceeds(a: (Int, Int), b: (Int, Int)) -> Bool { i128(a.0) * b.1 > i128(b.0) * a.1 }

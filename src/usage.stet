@@ -48,11 +48,17 @@ pub spec fn is_used_by(observations: [Observation], source: Text) -> Bool {
   any it in observations { it.source == source and not it.is_copy and it.uses > 0 }
 }
 
+pub spec fn is_sampled(observations: [Observation], source: Text) -> Bool {
+  any it in observations { it.source == source and not it.is_copy }
+}
+
 pub fn measure(observations: [Observation]) -> Usage {
   claim result.uses == original_uses(observations)
   claim result.words == original_words(observations)
   claim result.copied_uses == uses_in_copies(observations)
   claim result.sources == independent_sources(observations).size
+  claim result.sampled_sources == parts_by_source(observations).size
+  claim result.sources <= result.sampled_sources
 
   // The rate is these uses over these words, to the nearest thousandth.
   claim (result.per_million is none) == (result.words == 0)
@@ -70,13 +76,15 @@ pub fn measure(observations: [Observation]) -> Usage {
     }
   }
 
-  parts = parts_by_source(observations)
+  (users, sampled) = (independent_sources(observations), parts_by_source(observations))
+  proof pigeonhole(users.keys(), source => source, sampled.keys())
+  parts = sampled.values()
   Usage {
     uses,
     words,
     per_million: per_million(uses, words),
     copied_uses,
-    sources: independent_sources(observations).size,
+    sources: users.size,
     sampled_sources: parts.size,
     evenness: evenness(parts),
     top_source_share: top_source_share(parts),
@@ -114,18 +122,41 @@ pub fn independent_sources(observations: [Observation]) -> Set<Text> {
 }
 
 // One source's totals.
-data Part { uses: Int = 0, words: Int = 0 }
+pub data Part { uses: Int = 0, words: Int = 0 }
 
-fn parts_by_source(observations: [Observation]) -> List<Part> {
+// The sources that have any text of their own, and how much.
+pub fn parts_by_source(observations: [Observation]) -> Map<Text, Part> {
+  claim every source: Text { result.has(source) == is_sampled(observations, source) }
+  claim every source: Text {
+    is_total_of(result.get(source) else Part {}, observations, source)
+  }
+
   var parts = Map<Text, Part>()
-  for passage in observations {
+  for done, passage in observations {
+    invariant every source: Text {
+      is_total_of(parts.get(source) else Part {}, observations[..done], source)
+    }
+
     if passage.is_copy { continue }
     edit totals = parts.get_or_insert(passage.source, Part {})
     totals.uses += passage.uses
     totals.words += passage.words
   }
 
-  parts.values()
+  parts
+}
+
+spec fn is_total_of(part: Part, observations: [Observation], source: Text) -> Bool {
+  part.uses == observations.sum(it => if it.source == source and not it.is_copy {
+    Int(it.uses)
+  } else {
+    0
+  })
+    and part.words == observations.sum(it => if it.source == source and not it.is_copy {
+      Int(it.words)
+    } else {
+      0
+    })
 }
 
 // This is 1 minus Gries's DP: the share of the uses that could stay where they are if each source
