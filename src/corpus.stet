@@ -1,5 +1,7 @@
 // The collected passages, and the counts that are made from them. Only this module can change the
 // tables, so the two can't drift apart.
+part proofs/corpus
+
 import time { Date }
 import server/private_rows { Private }
 import server/store
@@ -103,15 +105,32 @@ fn Slice.has_tags_of(self, sample: Sample) -> Bool {
 // Returns every passage of the slice, oldest first, whether it has the term or not. A rate takes
 // both of its numbers from this one list, so they can't be for different slices.
 pub fn Corpus.observe(self, term: Term, slice: Slice) -> List<Observation> {
+  claim @is_observed_as(result, phrases.fingerprint(term.words), slice)
+
   Period { from, to } = slice.period
   phrase = phrases.fingerprint(term.words)
-  var uses = Map<PassageId, u32>()
-  for row in @uses.all().from((phrase, from)).through((phrase, to)) {
-    uses[row.key().2] = row.value()
-  }
-
+  uses = @uses_during(phrase, slice.period)
+  proof sample_keys_go_by_date(from)
+  proof sample_keys_go_by_date(to)
   var observations = List<Observation>()
   for row in @samples.all().from(from).through(to) {
+    invariant usage.is_oldest_first(observations)
+    invariant every it in observations {
+      @agrees_with(it, phrase) and @is_in(slice, (it.date, it.id))
+    }
+
+    invariant every position: Position {
+      if @is_in(slice, position) and _rest.rows_left().get(position) is none {
+        any it in observations { (it.date, it.id) == position }
+      }
+    }
+
+    invariant every it in observations {
+      every position: Position {
+        if _rest.rows_left().get(position) is not none { (it.date, it.id) < position }
+      }
+    }
+
     (date, id) = row.key()
     sample = row.value()
     if not slice.has_tags_of(sample) { continue }
@@ -122,9 +141,94 @@ pub fn Corpus.observe(self, term: Term, slice: Slice) -> List<Observation> {
       region: sample.region,
       is_copy: sample.overlap.is_copy(),
       words: sample.words,
-      uses: uses.get(id) else 0,
+      uses: uses.get((date, id)) else 0,
     })
   }
 
   observations
+}
+
+fn Corpus.uses_during(self, phrase: Fingerprint, period: Period) -> Map<Position, u32> {
+  claim every at: Position {
+    if period.from <= at.0 <= period.to { result.get(at) == @uses.row((phrase, at.0, at.1)) }
+  }
+
+  proof use_keys_go_by_date(phrase, period.from)
+  proof use_keys_go_by_date(phrase, period.to)
+  var uses = Map<Position, u32>()
+  for row in @uses.all().from((phrase, period.from)).through((phrase, period.to)) {
+    invariant every at: Position {
+      if period.from <= at.0 <= period.to {
+        uses.get(at)
+          == if _rest.rows_left().get((phrase, at.0, at.1)) is none {
+            @uses.row((phrase, at.0, at.1))
+          } else {
+            none
+          }
+      }
+    }
+
+    (_, date, id) = row.key()
+    uses[(date, id)] = row.value()
+  }
+
+  uses
+}
+
+// The list has each passage of the slice once, and no other, with the numbers that are stored.
+pub spec fn Corpus.is_observed_as(
+  self,
+  observations: [Observation],
+  phrase: Fingerprint,
+  slice: Slice,
+) -> Bool {
+  usage.is_oldest_first(observations)
+    and every it in observations { @agrees_with(it, phrase) and @is_in(slice, (it.date, it.id)) }
+    and every position: Position {
+      if @is_in(slice, position) {
+        any it in observations { (it.date, it.id) == position }
+      }
+    }
+}
+
+pub spec fn Corpus.is_in(self, slice: Slice, position: Position) -> Bool {
+  @samples.row(position) is some(sample)
+    and slice.period.from <= position.0 <= slice.period.to
+    and (slice.region else sample.region) == sample.region
+    and (slice.genre else sample.genre) == sample.genre
+}
+
+pub spec fn Corpus.agrees_with(self, seen: Observation, phrase: Fingerprint) -> Bool {
+  @samples.row((seen.date, seen.id)) is some(sample)
+    and seen.source == sample.source
+    and seen.region == sample.region
+    and seen.words == sample.words
+    and seen.is_copy == (2 * sample.overlap.copied > sample.overlap.runs)
+    and seen.uses == (@uses.row((phrase, seen.date, seen.id)) else 0)
+}
+
+// The counts of two adjoining periods, each fetched from the tables by itself, add up to those of
+// the period that they make together.
+pub fn Corpus.counts_add_up(self, term: Term, first: Slice, next: Period) -> Bool {
+  require first.period.to.plus_days(1) == next.from
+  claim result
+
+  proof periods.no_day_is_between(first.period.to, next.from)
+  second = Slice { ..first, period: next }
+  both = Slice { ..first, period: Period { from: first.period.from, to: next.to } }
+  (earlier, later, whole) = (@observe(term, first), @observe(term, second), @observe(term, both))
+  proof slices_join(
+    self,
+    phrases.fingerprint(term.words),
+    first,
+    second,
+    both,
+    earlier,
+    later,
+    whole,
+  )
+  (a, b, total) = (usage.measure(earlier), usage.measure(later), usage.measure(whole))
+  total.uses == a.uses + b.uses
+    and total.words == a.words + b.words
+    and total.copied_uses == a.copied_uses + b.copied_uses
 }

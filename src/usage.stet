@@ -15,6 +15,15 @@ pub data Observation {
 
 pub fn Observation.is_original_use(self) -> Bool { not @is_copy and @uses > 0 }
 
+// By date, and within a day by when they arrived. No passage comes twice.
+pub spec fn is_oldest_first(observations: [Observation]) -> Bool {
+  every j in 0..observations.size {
+    every i in 0..j {
+      (observations[i].date, observations[i].id) < (observations[j].date, observations[j].id)
+    }
+  }
+}
+
 pub type Rate = Decimal(3)
 pub type Share = Decimal(4)
 
