@@ -4,6 +4,13 @@ import time { Date }
 // Both ends are included.
 pub data Period { from: Date, to: Date } where from <= to
 
+pub spec fn Period.has(self, date: Date) -> Bool { @from <= date <= @to }
+
+// Each period begins on the day after the one before it ends.
+pub spec fn adjoin(periods: [Period]) -> Bool {
+  every i in 1..periods.size { some(periods[i].from) == periods[i - 1].to.plus_days(1) }
+}
+
 pub const all_time = Period {
   from: Date { year: 0, month: 1, day: 1 },
   to: Date { year: 9999, month: 12, day: 31 },
@@ -31,9 +38,7 @@ pub fn Period.divide(self, unit: Unit) -> List<Period>? {
     parts.size > 0 and parts[0].from == @from and parts[parts.size - 1].to == @to
   }
 
-  claim if result is some(parts) {
-    every i in 1..parts.size { some(parts[i].from) == parts[i - 1].to.plus_days(1) }
-  }
+  claim if result is some(parts) { adjoin(parts) }
 
   var parts = List<Period>(), from = @from
   while parts.size < max_periods {

@@ -20,3 +20,14 @@ test "each day is in exactly one part" (from: Date, length: u8, unit: Unit) {
   parts = Period { from, to }.divide(unit) else panic("it's within the limit")
   expect parts.flat_map(it => it.from.through(it.to)) == from.through(to)
 }
+
+test "a part ends just where its unit of the calendar does" (from: Date, length: u8, unit: Unit) {
+  to = from.plus_days(3 * Int(length)) else all_time.to
+  parts = Period { from, to }.divide(unit) else panic("it's within the limit")
+  expect parts[1..].map(it => it.from) == from.through(to)[1..].filter(date => match unit {
+    :day => true
+    :week => date.weekday() == 1
+    :month => date.day == 1
+    :year => (date.month, date.day) == (1, 1)
+  })
+}

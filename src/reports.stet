@@ -59,6 +59,9 @@ fn Comparison.check_within(self, period: Period) {
 
 // How many of the observations are in the first period.
 fn Comparison.middle_of(self, observations: [Observation]) -> Int {
+  proved require usage.is_oldest_first(observations)
+  claim every i, it in observations { (i < result) == (it.date < @split) }
+
   observations.partition_point(passage => passage.date < @split)
 }
 

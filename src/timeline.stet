@@ -9,37 +9,60 @@ import ./usage { Observation, Usage }
 pub data Point { from: Date, to: Date, usage: Usage, trend: Trend }
 pub Point is Json { writes_null = true }
 
-// The observations are oldest first, and the periods adjoin and take in all of them.
-pub fn points(observations: [Observation], periods: [Period]) -> List<Point> {
-  claim result.size == periods.size
+pub fn points(observations: [Observation], spans: [Period]) -> List<Point> {
+  proved require usage.is_oldest_first(observations) and periods.adjoin(spans)
+  proved require every it in observations {
+    spans.size > 0 and spans[0].from <= it.date <= spans[spans.size - 1].to
+  }
+
+  claim result.size == spans.size
   claim every i in 0..result.size {
-    result[i].from == periods[i].from and result[i].to == periods[i].to
+    result[i].from == spans[i].from and result[i].to == spans[i].to
   }
 
-  claim if periods.last() is some(last) and observations.all(it => it.date <= last.to) {
-    result.sum(it => it.usage.uses) == usage.original_uses(observations)
-      and result.sum(it => it.usage.words) == usage.original_words(observations)
+  // Each period is measured from the passages that are dated in it, and from no others.
+  claim every i in 0..result.size {
+    result[i].usage == usage.measure(observations.filter(it => spans[i].has(it.date)))
   }
 
+  claim result.sum(it => it.usage.uses) == usage.original_uses(observations)
+  claim result.sum(it => it.usage.words) == usage.original_words(observations)
+  claim result.sum(it => it.usage.copied_uses) == usage.uses_in_copies(observations)
+
+  claim every i in 0..result.size {
+    match latest_with_text(result[..i]) {
+      some(before) => result[i].trend == trend.between(before, result[i].usage)
+      none => result[i].trend is :unclear
+    }
+  }
+
+  // An empty period, or a low point further back, can't make a term look as if it's spreading.
   claim every i in 0..result.size {
     if result[i].trend is :spreading {
-      result[..i].any(it => it.usage.sources < result[i].usage.sources)
+      latest_with_text(result[..i]) is some(before) and before.sources < result[i].usage.sources
     }
   }
 
   var found = List<Point>(), start = 0, previous = usage.measure([])
-  for done, period in periods {
+  for done, period in spans {
     invariant 0 <= start <= observations.size and found.size == done
     invariant found.sum(it => it.usage.uses) == usage.original_uses(observations[..start])
     invariant found.sum(it => it.usage.words) == usage.original_words(observations[..start])
-    invariant if done > 0 and observations.all(it => it.date <= periods[done - 1].to) {
-      start == observations.size
+    invariant found.sum(it => it.usage.copied_uses) == usage.uses_in_copies(observations[..start])
+    invariant every i in 0..observations.size {
+      (i < start) == (done > 0 and observations[i].date <= spans[done - 1].to)
     }
 
-    invariant previous.words == 0 or found.any(it => it.usage.sources == previous.sources)
+    invariant latest_with_text(found) == if previous.words == 0 { none } else { some(previous) }
 
     end = start + observations[start..].partition_point(passage => passage.date <= period.to)
     current = usage.measure(observations[start..end])
+    proof {
+      if done > 0 { periods.no_day_is_between(spans[done - 1].to, period.from) }
+    }
+
+    prove every i in 0..observations.size { (i < end) == (observations[i].date <= period.to) }
+    proof dated_in(observations, period, start, end)
     prove observations[..end] == observations[..start] + observations[start..end]
     found.push(Point {
       from: period.from,
@@ -53,4 +76,17 @@ pub fn points(observations: [Observation], periods: [Period]) -> List<Point> {
   }
 
   found
+}
+
+spec fn latest_with_text(points: [Point]) -> Usage? {
+  last = try points.last()
+  if last.usage.words > 0 { last.usage } else { latest_with_text(points[..points.size - 1]) }
+}
+
+proof fn dated_in(observations: [Observation], period: Period, start: Int, end: Int) {
+  require 0 <= start <= end <= observations.size
+  require every i in 0..observations.size { period.has(observations[i].date) == (start <= i < end) }
+  claim observations.filter(it => period.has(it.date)) == observations[start..end]
+
+  prove observations == observations[..start] + observations[start..end] + observations[end..]
 }
