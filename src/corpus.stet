@@ -1,6 +1,6 @@
 // The collected passages, and the counts that are made from them. Only this module can change the
 // tables, so the two can't drift apart.
-part proofs/corpus
+part corpus_claims, proofs/corpus
 
 import time { Date }
 import server/private_rows { Private }
@@ -39,7 +39,11 @@ pub type Corpus {
 
 pub Corpus is store.Tables { may edit }
 
-pub fn Corpus.new() -> Corpus { Corpus {} }
+pub fn Corpus.new() -> Corpus {
+  claim result.is_counted()
+
+  Corpus {}
+}
 
 // A passage with its counts. They're made before a change begins, since other writers wait for it.
 pub type Counted {
@@ -48,16 +52,22 @@ pub type Counted {
   uses: Map<Fingerprint, Int>,
   runs: Set<Fingerprint>,
 }
+  claim if words.split(@passage.text) returns sentences {
+    @words == sentences.sum(sentence => sentence.size) and phrases.are_counts_of(@uses, sentences)
+  }
 
 pub fn Counted.new(take passage: Passage) -> Counted {
+  claim result.passage == passage
+
   sentences = words.split(passage.text)
-  var uses = Map<Fingerprint, Int>()
-  for phrase in phrases.phrases_in(sentences) { uses.increment(phrases.fingerprint(phrase)) }
   size = u32(sentences.sum(sentence => sentence.size))
-  Counted { passage, words: size, uses, runs: copies.runs_in(sentences) }
+  Counted { passage, words: size, uses: phrases.count(sentences), runs: copies.runs_in(sentences) }
 }
 
 pub fn Corpus.append(edit self, collector_id: Str, counted: Counted) -> PassageId {
+  claim @passage_at(result) == counted.passage
+  claim if (old self).is_counted() { @is_counted() }
+
   Passage { date, source, region, genre, .. } = counted.passage
   id = @passages.size() + 1
   @passages.insert(id, Private(collector_id, counted.passage))
@@ -65,15 +75,31 @@ pub fn Corpus.append(edit self, collector_id: Str, counted: Counted) -> PassageI
   @samples.insert((date, id), Sample { source, region, genre, words: counted.words, overlap })
 
   // The id is new, so `put` replaces nothing, and it doesn't read the disk as `insert` would.
-  for phrase, count in counted.uses { @uses.put((phrase, date, id), u32(count)) }
+  spec earlier_uses = @uses
+  for phrase, count in counted.uses {
+    invariant every key: (Fingerprint, Date, PassageId) {
+      if (key.1, key.2) == (date, id) and counted.uses.has(key.0) and not _rest.has(key.0) {
+        @uses.row(key) is some(n) and n == counted.uses[key.0]
+      } else {
+        @uses.row(key) == earlier_uses.row(key)
+      }
+    }
+
+    @uses.put((phrase, date, id), u32(count))
+  }
+
   id
 }
 
 // Finds how much of a new passage was written before it. Collectors don't work in order of date, so
 // it may also be the original of passages that are already here, whose overlap then grows.
 fn Corpus.trace_runs(edit self, position: Position, runs: Set<Fingerprint>) -> Overlap {
+  claim every at: Position { only_overlap_grew((old @samples).row(at), @samples.row(at)) }
+
   var copied: u32 = 0
   for run in runs {
+    invariant every at: Position { only_overlap_grew((old @samples).row(at), @samples.row(at)) }
+
     if @origins.get(run) is some(origin) {
       if origin < position {
         copied += 1
@@ -173,62 +199,4 @@ fn Corpus.uses_during(self, phrase: Fingerprint, period: Period) -> Map<Position
   }
 
   uses
-}
-
-// The list has each passage of the slice once, and no other, with the numbers that are stored.
-pub spec fn Corpus.is_observed_as(
-  self,
-  observations: [Observation],
-  phrase: Fingerprint,
-  slice: Slice,
-) -> Bool {
-  usage.is_oldest_first(observations)
-    and every it in observations { @agrees_with(it, phrase) and @is_in(slice, (it.date, it.id)) }
-    and every position: Position {
-      if @is_in(slice, position) {
-        any it in observations { (it.date, it.id) == position }
-      }
-    }
-}
-
-pub spec fn Corpus.is_in(self, slice: Slice, position: Position) -> Bool {
-  @samples.row(position) is some(sample)
-    and slice.period.from <= position.0 <= slice.period.to
-    and (slice.region else sample.region) == sample.region
-    and (slice.genre else sample.genre) == sample.genre
-}
-
-pub spec fn Corpus.agrees_with(self, seen: Observation, phrase: Fingerprint) -> Bool {
-  @samples.row((seen.date, seen.id)) is some(sample)
-    and seen.source == sample.source
-    and seen.region == sample.region
-    and seen.words == sample.words
-    and seen.is_copy == (2 * sample.overlap.copied > sample.overlap.runs)
-    and seen.uses == (@uses.row((phrase, seen.date, seen.id)) else 0)
-}
-
-// The counts of two adjoining periods, each fetched from the tables by itself, add up to those of
-// the period that they make together.
-pub fn Corpus.counts_add_up(self, term: Term, first: Slice, next: Period) -> Bool {
-  require first.period.to.plus_days(1) == next.from
-  claim result
-
-  proof periods.no_day_is_between(first.period.to, next.from)
-  second = Slice { ..first, period: next }
-  both = Slice { ..first, period: Period { from: first.period.from, to: next.to } }
-  (earlier, later, whole) = (@observe(term, first), @observe(term, second), @observe(term, both))
-  proof slices_join(
-    self,
-    phrases.fingerprint(term.words),
-    first,
-    second,
-    both,
-    earlier,
-    later,
-    whole,
-  )
-  (a, b, total) = (usage.measure(earlier), usage.measure(later), usage.measure(whole))
-  total.uses == a.uses + b.uses
-    and total.words == a.words + b.words
-    and total.copied_uses == a.copied_uses + b.copied_uses
 }

@@ -22,10 +22,31 @@ pub fn phrases_in(sentences: [Sentence]) -> List<[Text]> {
     any sentence in sentences { is_within(phrase, sentence) }
   }
 
+  // Each use is listed once, and nothing else is.
+  claim every phrase: List<Text> {
+    result.count(it => it == phrase) == uses_in(sentences, phrase)
+  }
+
   var found = List<[Text]>()
-  for sentence in sentences {
+  for done, sentence in sentences {
+    invariant every phrase: List<Text> {
+      found.count(it => it == phrase) == uses_in(sentences[..done], phrase)
+    }
+
     for start in 0..sentence.size {
+      invariant every phrase: List<Text> {
+        found.count(it => it == phrase)
+          == uses_in(sentences[..done], phrase) + uses_before(sentence, phrase, start)
+      }
+
       for end in start + 1..min(start + max_words, sentence.size) + 1 {
+        invariant every phrase: List<Text> {
+          found.count(it => it == phrase)
+            == uses_in(sentences[..done], phrase)
+              + uses_before(sentence, phrase, start)
+              + if is_at(phrase, sentence, start) and start + phrase.size < end { 1 } else { 0 }
+        }
+
         found.push(sentence[start..end])
       }
     }
@@ -37,6 +58,61 @@ pub fn phrases_in(sentences: [Sentence]) -> List<[Text]> {
 spec fn is_within(phrase: [Text], sentence: [Text]) -> Bool {
   any start in 0..sentence.size {
     start + phrase.size <= sentence.size and phrase == sentence[start..start + phrase.size]
+  }
+}
+
+// How many times the sentences use a phrase of one to three words. Each is searched by itself.
+pub spec fn uses_in(sentences: [Sentence], phrase: [Text]) -> Int {
+  sentences.sum(sentence => uses_before(sentence, phrase, sentence.size))
+}
+
+// The uses that begin in the first `limit` words.
+pub spec fn uses_before(sentence: [Text], phrase: [Text], limit: Int) -> Int {
+  range_list(0, limit).count(start => is_at(phrase, sentence, start))
+}
+
+pub spec fn is_at(phrase: [Text], sentence: [Text], start: Int) -> Bool {
+  1 <= phrase.size <= 3
+    and 0 <= start
+    and start + phrase.size <= sentence.size
+    and phrase == sentence[start..start + phrase.size]
+}
+
+// Returns how many uses there are under each fingerprint.
+pub fn count(sentences: [Sentence]) -> Map<Fingerprint, Int> {
+  claim are_counts_of(result, sentences)
+
+  var counts = Map<Fingerprint, Int>()
+  listed = phrases_in(sentences)
+  for done, phrase in listed {
+    invariant every wanted: List<Text> {
+      every key: Fingerprint {
+        if every it in listed { (fingerprint(it) == key) == (it == wanted) } {
+          (counts.get(key) else 0) == listed[..done].count(it => it == wanted)
+        }
+      }
+    }
+
+    counts.increment(fingerprint(phrase))
+  }
+
+  counts
+}
+
+pub spec fn are_counts_of(counts: Map<Fingerprint, Int>, sentences: [Sentence]) -> Bool {
+  every phrase: List<Text> {
+    if has_own_fingerprint(phrase, sentences) {
+      (counts.get(fingerprint(phrase)) else 0) == uses_in(sentences, phrase)
+    }
+  }
+}
+
+// No other phrase in the sentences has the same fingerprint.
+pub spec fn has_own_fingerprint(phrase: [Text], sentences: [Sentence]) -> Bool {
+  phrase.size <= 3 and every other: List<Text> {
+    if uses_in(sentences, other) > 0 and fingerprint(other) == fingerprint(phrase) {
+      other == phrase
+    }
   }
 }
 
