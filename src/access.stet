@@ -12,9 +12,13 @@ pub check Collector { pub readonly caller: SignedIn<Text> }
 pub Collector is verbs.Caller<Text> {
   checks = ["collector or admin"]
   fn admit(take by: SignedIn<Text>, _given: (), edit _tx: NoDatabase) -> Collector {
-    if not roles.may_collect(by.role) { fail error.forbidden(code: "collectors_only") }
+    check_may_collect(by.role)
     Collector { caller: by }
   }
+}
+
+pub fn check_may_collect(level: Int) {
+  if not roles.may_collect(level) { fail error.forbidden(code: "collectors_only") }
 }
 
 pub check Researcher {}

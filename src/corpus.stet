@@ -34,7 +34,7 @@ pub type Corpus {
   pub readonly uses: store.Table<(Fingerprint, Date, PassageId), u32, store.OnDisk> = store.Table(),
 
   // The earliest passage that has each run of words.
-  origins: store.Table<Fingerprint, Position, store.OnDisk> = store.Table(),
+  pub readonly origins: store.Table<Fingerprint, Position, store.OnDisk> = store.Table(),
 }
 
 pub Corpus is store.Tables { may edit }

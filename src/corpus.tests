@@ -1,5 +1,6 @@
 // Compares the corpus with a plain model, which keeps the passages in a list and works everything
 // out again for each question. The model calls none of the code that it checks.
+import ./rule_trials { stored_on, stored_text }
 import ./timeline
 
 // There are few of each, so that passages often share runs, days and sources.
@@ -19,7 +20,7 @@ fn lines_of(drafts: [Draft], at: Int) -> List<Line> {
   if at == 0 { drafts[at].lines } else { lines_of(drafts, borrowed % at) + drafts[at].lines }
 }
 
-fn january(day: Day) -> Date { Date { year: 2024, month: 1, day } }
+fn january(day: time.Day) -> Date { Date { year: 2024, month: 1, day } }
 
 fn corpus_of(drafts: [Draft]) -> Corpus {
   var corpus = Corpus()
@@ -118,4 +119,60 @@ test "adjoining slices add up, and each is what the timeline shows" (
   expect parts.sum(it => it.uses) == total.uses
   expect parts.sum(it => it.words) == total.words
   expect parts.sum(it => it.copied_uses) == total.copied_uses
+}
+
+// The tests below break the rules in `State.rules` on purpose. Most hide the edit in a change that
+// also adds a passage, as a slip in `append` would.
+fn rule_broken_by(tamper: fn(edit Corpus), adds_on: Date? = january(9)) -> Text? {
+  rule_trials.broken_rule(:collector, state => {
+    if adds_on is some(date) { rule_trials.append(edit state, "ann", date) }
+    tamper(edit state.corpus)
+  })
+}
+
+test "the rules accept a new passage, even one that makes an old one a copy" {
+  expect rule_broken_by(_ => {}, adds_on: january(each(4, 5, 6))) is none
+}
+
+test "a stored count can't be changed, removed or added to" {
+  rule = "a stored passage's counts never change"
+  (rizz, yeet) = (phrases.fingerprint(["rizz"]), phrases.fingerprint(["yeet"]))
+  adds_on = each(none, some(january(9)))
+  expect rule_broken_by(it => it.uses.put((rizz, stored_on, 1), 2), adds_on) == rule
+  expect rule_broken_by(it => it.uses.remove((rizz, stored_on, 1)), adds_on) == rule
+  expect rule_broken_by(it => it.uses.put((yeet, stored_on, 1), 1), adds_on) == rule
+  expect rule_broken_by(it => it.uses.put((yeet, stored_on, 3), 1), adds_on) == rule
+}
+
+test "an origin can't be removed, made later, or given to a passage that isn't new" {
+  rule = "a run's origin only moves to a new passage that's earlier"
+  (run, other) = (phrases.fingerprint(words.split(stored_text)[0]), phrases.fingerprint(["yeet"]))
+  expect rule_broken_by(it => it.origins.remove(run)) == rule
+  expect rule_broken_by(it => it.origins.put(run, (january(9), 2))) == rule
+  expect rule_broken_by(it => it.origins.put(run, (january(1), 3))) == rule
+  expect rule_broken_by(it => it.origins.put(other, (stored_on, 1))) == rule
+}
+
+test "a sample can't be removed or resized" {
+  rule = "a sample keeps its tags and size, and a copy stays a copy"
+  expect rule_broken_by(it => it.samples.remove((stored_on, 1))) == rule
+  expect rule_broken_by(it => {
+    _ = it.samples.update((stored_on, 1), row => { row.words += 1 })
+  }) == rule
+}
+
+test "text can't be added to a slice, or discounted, without a new passage" {
+  rule = "only a new passage adds a sample, or makes one a copy"
+  sample = Sample {
+    source: "b",
+    region: "b",
+    genre: "b",
+    words: 9,
+    overlap: Overlap { runs: 5, copied: 0 },
+  }
+
+  expect rule_broken_by(it => it.samples.put((january(1), each(1, 3)), sample)) == rule
+  expect rule_broken_by(it => {
+    _ = it.samples.update((stored_on, 1), row => { row.overlap.copied += 1 })
+  }, adds_on: none) == rule
 }

@@ -144,6 +144,25 @@ test "a researcher who is made a guest loses the text at once" with scenarios {
   })
 }
 
+test "a collector who loses the role as they send a passage is either accepted or refused"
+    with scenarios {
+  with_server(() => {
+    (head, ann) = (log_in("head"), member("ann", :collector))
+    replies = simulate(only: [], () => {
+      tasks.map_index(3, i => if i == 0 {
+        set_role(head, "ann", :guest)
+      } else {
+        append(ann, "2024-01-05", "blog", "Such rizz.")
+      })
+    })
+
+    expect replies[0].status() == 204
+    expect replies[1..].all(reply => reply.status() is 201 | 403)
+    expect head.get("/counts?term=rizz").int_at("usage.uses")
+      == replies.count(reply => reply.status() == 201)
+  })
+}
+
 test "a guest gets a term's uses, relative to the text of the slice" with scenarios {
   with_server(() => {
     ann = member("ann", :collector)

@@ -34,6 +34,7 @@ fn append(collector: Collector, request: Request, new: NewPassage) -> Response {
   counted = request.compute(() => Counted(passage))
   if counted.words == 0 { fail bad_field("text", "must have a word") }
   database.write(request, collector.caller, (state, tx) => {
+    access.check_may_collect(tx.role)  // The rule is about the role that the change is made with.
     if not has_begun_somewhere(passage.date, tx.now) {
       fail bad_field("date", "can't be in the future")
     }

@@ -9,6 +9,11 @@ pub table Role | level: Int {
 }
 
 pub fn may_collect(level: Int) -> Bool {
+  // The route and the rule on every change both ask this, so a slip here would get past both.
+  claim every role: Role {
+    if level == role.level { result == (role is :collector | :admin) }
+  }
+
   level == Role.collector.level or level == Role.admin.level
 }
 

@@ -1,7 +1,7 @@
 // The stored data, and the rules that every change to it has to follow.
 import server/saved_state { Tx }
 import server/store
-import ./corpus { Corpus, Sample }
+import ./corpus { Corpus, Position, Sample }
 import ./roles
 
 pub type State { pub corpus: Corpus = Corpus() }
@@ -13,7 +13,7 @@ pub State is saved_state.Stored {
   keeps_members = true
 
   fn rules(before: State, after: State, edit tx: Tx) {
-    State { corpus: Corpus { passages, samples, .. } } = after
+    State { corpus: Corpus { passages, samples, uses, origins } } = after
 
     is_only_appended = passages.all_old_rows(before.corpus.passages, _ => false)
     kept_is_only_appended = tx.keeps_rule("a passage is never changed or removed", is_only_appended)
@@ -23,14 +23,47 @@ pub State is saved_state.Stored {
       was is none or (was is some(a) and now is some(b) and only_overlap_grew(a, b))
     })
 
-    tx.guard_rule("a sample keeps its tags and size, and a copy stays a copy", keeps_samples)
+    kept_samples =
+      tx.keeps_rule("a sample keeps its tags and size, and a copy stays a copy", keeps_samples)
+    proved require kept_samples
+
+    comes_with_passage = samples.all_changes(before.corpus.samples, (at, was, _) => {
+      if was is none {
+        passages.has(at.1) and not before.corpus.passages.has(at.1)
+      } else {
+        passages.size() > before.corpus.passages.size()
+      }
+    })
+
+    kept_comes_with_passage =
+      tx.keeps_rule("only a new passage adds a sample, or makes one a copy", comes_with_passage)
+    proved require kept_comes_with_passage
+
+    keeps_uses =
+      uses.all_changes(before.corpus.uses, (key, _, _) => is_new(before, after, (key.1, key.2)))
+    kept_uses = tx.keeps_rule("a stored passage's counts never change", keeps_uses)
+    proved require kept_uses
+
+    keeps_origins = origins.all_changes(before.corpus.origins, (_, was, now) => {
+      now is some(at) and is_new(before, after, at) and at <= (was else at)
+    })
+
+    kept_origins =
+      tx.keeps_rule("a run's origin only moves to a new passage that's earlier", keeps_origins)
+    proved require kept_origins
 
     is_by_collector = passages.all_changes(before.corpus.passages, (_, _, passage) => {
       roles.may_collect(tx.role) and passage?.owner == tx.user_id
     })
 
-    tx.guard_rule("only a collector adds a passage, and in their own name", is_by_collector)
+    kept_is_by_collector =
+      tx.keeps_rule("only a collector adds a passage, and in their own name", is_by_collector)
+    proved require kept_is_by_collector
   }
+}
+
+fn is_new(before: State, after: State, at: Position) -> Bool {
+  after.corpus.samples.has(at) and not before.corpus.samples.has(at)
 }
 
 fn only_overlap_grew(was: Sample, now: Sample) -> Bool {

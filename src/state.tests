@@ -1,24 +1,12 @@
 // These tests break each rule in `State.rules` on purpose. The routes never do, so nothing else
-// would notice if a rule were weakened or removed.
-import time { Date }
+// would notice if a rule were weakened or removed. Only corpus.stet can edit single rows, so the
+// tests that do are in corpus.tests.
 import ./copies { Overlap }
-import ./corpus { Counted, Passage }
 import ./roles { Role }
+import ./rule_trials { append, broken_rule }
 
-fn append(edit state: State, collector_id: Str) {
-  date = Date { year: 2024, month: 1, day: 5 }
-  passage = Passage { date, source: "blog", region: "north", genre: "chat", text: "Such rizz." }
-  _ = state.corpus.append(collector_id, Counted(passage))
-}
-
-// Returns whether the rules let Ann make this edit to a State that has one passage.
 fn is_allowed(role: Role, make_edit: fn(edit State)) -> Bool {
-  var before = State {}
-  append(edit before, "ann")
-  var after = copy before, tx = saved_state.fake_tx("ann", Moment.epoch(), role.level)
-  make_edit(edit after)
-  saved_state.run_rules(before, after, edit tx)
-  tx.broken_rule is none
+  broken_rule(role, make_edit) is none
 }
 
 test "only a collector adds a passage, and in their own name" {
