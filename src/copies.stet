@@ -9,13 +9,29 @@ const run_length = 5
 // Returns the distinct runs. They read on across sentences, so that a copy can't hide behind new
 // punctuation or line breaks. They're never counted as phrases.
 pub fn runs_in(sentences: [Sentence]) -> Set<Fingerprint> {
-  all = sentences.flat_map(sentence => sentence)
+  claim every run: Fingerprint { result.has(run) == has_run(all_words(sentences), run) }
+
+  all = all_words(sentences)
   var runs = Set<Fingerprint>()
   for end in run_length..all.size + 1 {
+    invariant every run: Fingerprint {
+      runs.has(run) == any done in 5..end { phrases.fingerprint(all[done - 5..done]) == run }
+    }
+
     _ = runs.add(phrases.fingerprint(all[end - run_length..end]))
   }
 
   runs
+}
+
+fn all_words(sentences: [Sentence]) -> List<Text> {
+  claim result == sentences.flat_map(sentence => sentence)
+
+  sentences.flat_map(sentence => sentence)
+}
+
+spec fn has_run(text: [Text], run: Fingerprint) -> Bool {
+  any end in 5..text.size + 1 { phrases.fingerprint(text[end - 5..end]) == run }
 }
 
 // How many distinct runs a passage has, and how many of them an earlier passage has too.

@@ -40,7 +40,7 @@ pub type Corpus {
 pub Corpus is store.Tables { may edit }
 
 pub fn Corpus.new() -> Corpus {
-  claim result.is_counted()
+  claim result.is_counted() and result.is_traced()
 
   Corpus {}
 }
@@ -56,6 +56,8 @@ pub type Counted {
     @words == sentences.sum(sentence => sentence.size) and phrases.are_counts_of(@uses, sentences)
   }
 
+  claim runs_of(@passage) is some(runs) and identical(runs, @runs)
+
 pub fn Counted.new(take passage: Passage) -> Counted {
   claim result.passage == passage
 
@@ -67,6 +69,7 @@ pub fn Counted.new(take passage: Passage) -> Counted {
 pub fn Corpus.append(edit self, collector_id: Str, counted: Counted) -> PassageId {
   claim @passage_at(result) == counted.passage
   claim if (old self).is_counted() { @is_counted() }
+  claim if (old self).is_counted() and (old self).is_traced() { @is_traced() }
 
   Passage { date, source, region, genre, .. } = counted.passage
   id = @passages.size() + 1
@@ -88,6 +91,19 @@ pub fn Corpus.append(edit self, collector_id: Str, counted: Counted) -> PassageI
     @uses.put((phrase, date, id), u32(count))
   }
 
+  prove @passage_at(id) == counted.passage
+  prove every other: PassageId {
+    if other != id { identical(@passage_at(other), (old self).passage_at(other)) }
+  }
+
+  prove identical(@passage_at(id), some(counted.passage))
+  prove identical(@runs_at((date, id)), runs_of(counted.passage))
+  proof {
+    if (old self).is_counted() and (old self).is_traced() {
+      stays_traced(old self, self, (date, id), counted.runs)
+    }
+  }
+
   id
 }
 
@@ -95,9 +111,42 @@ pub fn Corpus.append(edit self, collector_id: Str, counted: Counted) -> PassageI
 // it may also be the original of passages that are already here, whose overlap then grows.
 fn Corpus.trace_runs(edit self, position: Position, runs: Set<Fingerprint>) -> Overlap {
   claim every at: Position { only_overlap_grew((old @samples).row(at), @samples.row(at)) }
+  claim result.runs == runs.size
+  claim result.copied == runs.keys().count(run => (old self).has_before(run, position))
+  claim every run: Fingerprint {
+    @origins.row(run)
+      == if runs.has(run) and not (old self).has_before(run, position) {
+        some(position)
+      } else {
+        (old @origins).row(run)
+      }
+  }
+
+  claim every at: Position {
+    @copied_at(at)
+      == (old self).copied_at(at)
+        + runs.keys().count(run => (old @origins).row(run) == at and position <= at)
+  }
 
   var copied: u32 = 0
   for run in runs {
+    invariant copied
+      == runs.keys()[..runs.size - _rest.size()].count(it => (old self).has_before(it, position))
+    invariant every it: Fingerprint {
+      @origins.row(it)
+        == if runs.has(it) and not _rest.has(it) and not (old self).has_before(it, position) {
+          some(position)
+        } else {
+          (old @origins).row(it)
+        }
+    }
+
+    invariant every at: Position {
+      @copied_at(at)
+        == (old self).copied_at(at) + runs.keys()[..runs.size - _rest.size()]
+          .count(it => (old @origins).row(it) == at and position <= at)
+    }
+
     invariant every at: Position { only_overlap_grew((old @samples).row(at), @samples.row(at)) }
 
     if @origins.get(run) is some(origin) {

@@ -37,6 +37,67 @@ pub spec fn Corpus.has_counts_of(self, id: PassageId, passage: Passage) -> Bool 
     }
 }
 
+// To a proof, this is none if the calls don't return.
+pub fn runs_of(passage: Passage) -> Set<Fingerprint>? { copies.runs_in(words.split(passage.text)) }
+
+pub spec fn Corpus.runs_at(self, at: Position) -> Set<Fingerprint>? {
+  passage = try @passage_at(at.1)
+  if passage.date == at.0 { runs_of(passage) } else { none }
+}
+
+pub spec fn Corpus.has_run(self, at: Position, run: Fingerprint) -> Bool {
+  @runs_at(at) is some(runs) and runs.has(run)
+}
+
+spec fn Corpus.has_before(self, run: Fingerprint, at: Position) -> Bool {
+  @origins.row(run) is some(origin) and origin < at
+}
+
+spec fn Corpus.copied_at(self, at: Position) -> Int { Int(@samples.row(at)?.overlap.copied else 0) }
+
+// Each run's origin is the earliest passage that has it, and each overlap goes by those origins.
+pub spec fn Corpus.is_traced(self) -> Bool {
+  origins_have_runs = every run: Fingerprint {
+    if @origins.row(run) is some(origin) { @has_run(origin, run) }
+  }
+
+  origins_are_earliest = every at: Position {
+    every run: Fingerprint {
+      if @has_run(at, run) { @origins.row(run) is some(origin) and origin <= at }
+    }
+  }
+
+  origins_have_runs and origins_are_earliest and every at: Position { @has_right_overlap(at) }
+}
+
+spec fn Corpus.has_right_overlap(self, at: Position) -> Bool {
+  sample = @samples.row(at) else return true
+  @runs_at(at) is some(runs)
+    and sample.overlap.runs == runs.size
+    and sample.overlap.copied == runs.keys().count(run => @has_before(run, at))
+}
+
+// A passage is marked as a copy just when more than half of its runs are in earlier passages, in
+// whatever order they arrived.
+pub proof fn copies_match_the_text(corpus: Corpus, seen: Observation, phrase: Fingerprint) {
+  require corpus.is_traced() and corpus.agrees_with(seen, phrase)
+
+  spec at = (seen.date, seen.id)
+  claim corpus.runs_at(at) is some(runs)
+    and seen.is_copy
+      == (2 * runs.keys().count(run => corpus.is_written_before(run, at)) > runs.size)
+
+  prove every run: Fingerprint {
+    corpus.is_written_before(run, at) == corpus.has_before(run, at)
+  }
+
+  prove corpus.has_right_overlap(at)
+}
+
+pub spec fn Corpus.is_written_before(self, run: Fingerprint, at: Position) -> Bool {
+  any earlier: Position { earlier < at and @has_run(earlier, run) }
+}
+
 spec fn only_overlap_grew(before: Sample?, after: Sample?) -> Bool {
   was = before else return after is none
   now = after else return false

@@ -52,3 +52,92 @@ proof fn slices_join(
 
   same_members_sorted(whole, earlier + later, (a, b) => (a.date, a.id) < (b.date, b.id))
 }
+
+// `after` is `before` with a new passage, whose runs `trace_runs` has gone through.
+spec fn is_added(before: Corpus, after: Corpus, new: Position, runs: Set<Fingerprint>) -> Bool {
+  before.samples.row(new) is none
+    and before.runs_at(new) is none
+    and after.runs_at(new) is some(stored)
+    and identical(stored, runs)
+    and after.samples.row(new) is some(sample)
+    and sample.overlap.runs == runs.size
+    and sample.overlap.copied == runs.keys().count(run => before.has_before(run, new))
+    and every run: Fingerprint {
+      after.origins.row(run)
+        == if runs.has(run) and not before.has_before(run, new) {
+          some(new)
+        } else {
+          before.origins.row(run)
+        }
+    }
+    and every at: Position {
+      if at != new {
+        identical(after.runs_at(at), before.runs_at(at))
+          and only_overlap_grew(before.samples.row(at), after.samples.row(at))
+          and after.copied_at(at)
+            == before.copied_at(at)
+              + runs.keys().count(run => before.origins.row(run) == at and new <= at)
+      }
+    }
+}
+
+proof fn stays_traced(before: Corpus, after: Corpus, new: Position, runs: Set<Fingerprint>) {
+  require before.is_traced() and is_added(before, after, new, runs)
+  claim after.is_traced()
+
+  prove every at: Position { after.has_right_overlap(at) } by {
+    overlap_stays_right(before, after, new, runs, at)
+  }
+}
+
+proof fn overlap_stays_right(
+  before: Corpus,
+  after: Corpus,
+  new: Position,
+  runs: Set<Fingerprint>,
+  at: Position,
+) {
+  require before.is_traced() and is_added(before, after, new, runs)
+  claim after.has_right_overlap(at)
+
+  prove before.has_right_overlap(at)
+
+  if at == new {
+    prove every run in runs.keys() { after.has_before(run, at) == before.has_before(run, at) }
+  } else if before.runs_at(at) is some(own) {
+    count_in_both(runs, own, run => runs.has(run) and before.origins.row(run) == at and new <= at)
+    prove every run in own.keys() { before.has_run(at, run) }
+    count_apart(
+      own.keys(),
+      run => after.has_before(run, at),
+      run => before.has_before(run, at),
+      run => runs.has(run) and before.origins.row(run) == at and new <= at,
+    )
+    prove runs.keys().count(run => before.origins.row(run) == at and new <= at)
+      == runs.keys().count(run => runs.has(run) and before.origins.row(run) == at and new <= at)
+  }
+}
+
+proof fn count_apart(
+  runs: [Fingerprint],
+  either: fn(Fingerprint) -> Bool,
+  f: fn(Fingerprint) -> Bool,
+  g: fn(Fingerprint) -> Bool,
+) {
+  require every run in runs {
+    either(run) == (f(run) or g(run)) and not (f(run) and g(run))
+  }
+
+  claim runs.count(either) == runs.count(f) + runs.count(g)
+}
+
+proof fn count_in_both(a: Set<Fingerprint>, b: Set<Fingerprint>, f: fn(Fingerprint) -> Bool) {
+  require every run: Fingerprint {
+    if f(run) { a.has(run) and b.has(run) }
+  }
+
+  claim a.keys().count(f) == b.keys().count(f)
+
+  pigeonhole(a.keys().filter(f), run => run, b.keys().filter(f))
+  pigeonhole(b.keys().filter(f), run => run, a.keys().filter(f))
+}
