@@ -35,6 +35,8 @@ pub Researcher is verbs.Caller<Text> {
 
 // A researcher may read every collector's passages. Returns none if there's no such passage.
 pub fn Researcher.read(self, corpus: Corpus, id: PassageId) -> Passage? {
+  claim result == corpus.passage_at(id)
+
   stored = try corpus.passages.get(id)
   stored.read(private_rows.read_as(stored.owner)) else panic("a row's owner can read it")
 }

@@ -37,7 +37,9 @@ pub spec fn Corpus.has_counts_of(self, id: PassageId, passage: Passage) -> Bool 
     }
 }
 
-// To a proof, this is none if the calls don't return.
+// To a proof, these two are none if their calls don't return.
+pub fn sentences_of(passage: Passage) -> List<words.Sentence>? { words.split(passage.text) }
+
 pub fn runs_of(passage: Passage) -> Set<Fingerprint>? { copies.runs_in(words.split(passage.text)) }
 
 pub spec fn Corpus.runs_at(self, at: Position) -> Set<Fingerprint>? {
@@ -138,6 +140,12 @@ pub spec fn Corpus.agrees_with(self, seen: Observation, phrase: Fingerprint) -> 
     and seen.uses == (@uses.row((phrase, seen.date, seen.id)) else 0)
 }
 
+pub spec fn Corpus.has_uses_in_text(self, seen: Observation, term: Term) -> Bool {
+  @passage_at(seen.id) is some(passage)
+    and sentences_of(passage) is some(sentences)
+    and seen.uses == phrases.uses_in(sentences, term.words)
+}
+
 // What a count or a report is given is what's in the text: each stored passage of the slice, with
 // its own words, and its uses of the term within a sentence.
 pub proof fn observations_match_the_text(
@@ -155,13 +163,15 @@ pub proof fn observations_match_the_text(
       and (slice.region else passage.region) == passage.region
       and (slice.genre else passage.genre) == passage.genre)
 
-  claim every it in seen {
-    if it.id == id {
-      (it.date, it.source, it.region) == (passage.date, passage.source, passage.region)
-        and it.words == words.split(passage.text).sum(sentence => sentence.size)
-        and if phrases.has_own_fingerprint(term.words, words.split(passage.text)) {
-          it.uses == phrases.uses_in(words.split(passage.text), term.words)
-        }
+  claim if words.split(passage.text) returns sentences {
+    every it in seen {
+      if it.id == id {
+        (it.date, it.source, it.region) == (passage.date, passage.source, passage.region)
+          and it.words == sentences.sum(sentence => sentence.size)
+          and if phrases.has_own_fingerprint(term.words, sentences) {
+            corpus.has_uses_in_text(it, term)
+          }
+      }
     }
   }
 }

@@ -7,20 +7,55 @@ import ./words { Sentence }
 pub type Side = left | right
 
 // What one period's passages have next to the term.
-pub type Tally { uses: Int = 0, words: Int = 0, beside: Map<(Side, Text), Int> = Map() }
+pub type Tally {
+  pub readonly uses: Size = 0,
+  pub readonly words: Int = 0,
+  pub readonly beside: Map<(Side, Text), Int> = Map(),
+}
+  claim every _, count in @beside { 0 < count <= @uses }
 
 // `words` is the amount of the period's text, with or without the term.
 pub fn Tally.new(words: Int) -> Tally { Tally { words } }
 
 // A neighbor is always in the term's own sentence.
 pub fn Tally.add(edit self, term: Term, sentence: Sentence) {
+  claim @words == old @words
+  claim @uses == old @uses + phrases.uses_before(sentence, term.words, sentence.size)
+  claim every neighbor: (Side, Text) {
+    (@beside.get(neighbor) else 0)
+      == ((old @beside).get(neighbor) else 0) + uses_beside(neighbor, term, sentence, sentence.size)
+  }
+
   for end in term.words.size..sentence.size + 1 {
+    invariant @uses == old @uses + phrases.uses_before(sentence, term.words, end - term.words.size)
+    invariant every neighbor: (Side, Text) {
+      (@beside.get(neighbor) else 0)
+        == ((old @beside).get(neighbor) else 0)
+          + uses_beside(neighbor, term, sentence, end - term.words.size)
+    }
+
     start = end - term.words.size
     if sentence[start..end] != term.words { continue }
     @uses += 1
     if start > 0 { @beside.increment((:left, sentence[start - 1])) }
     if end < sentence.size { @beside.increment((:right, sentence[end])) }
   }
+}
+
+pub fn Tally.add_all(edit self, term: Term, sentences: [Sentence]) {
+  claim @words == old @words
+  claim @uses == old @uses + phrases.uses_in(sentences, term.words)
+
+  for sentence in sentences { @add(term, sentence) }
+}
+
+// Of the uses that begin in the sentence's first `limit` words, how many have this neighbor.
+pub spec fn uses_beside(neighbor: (Side, Text), term: Term, sentence: [Text], limit: Int) -> Int {
+  (side, word) = neighbor
+  range_list(0, limit).count(start => {
+    phrases.is_at(term.words, sentence, start)
+      and sentence.get(if side is :left { start - 1 } else { start + term.words.size }) == word
+  })
 }
 
 // `share` is of the term's uses in the period, and is none if it had none.

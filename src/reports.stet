@@ -136,11 +136,21 @@ fn tally_neighbors(
   term: Term,
   observations: [Observation],
 ) -> Tally {
+  // Reading the text again finds just the uses and words that the stored counts have.
+  // `observations_match_the_text` proves the condition.
+  claim result.words == usage.original_words(observations)
+  claim if every it in observations { corpus.has_uses_in_text(it, term) } {
+    result.uses == usage.original_uses(observations)
+  }
+
   var tally = Tally(usage.measure(observations).words)
-  for observation in observations {
+  spec counts_are_right = every it in observations { corpus.has_uses_in_text(it, term) }
+  for done, observation in observations {
+    invariant if counts_are_right { tally.uses == usage.original_uses(observations[..done]) }
+
     if not observation.is_original_use() { continue }
     passage = researcher.read(corpus, observation.id) else panic("every sample has a passage")
-    for sentence in words.split(passage.text) { tally.add(term, sentence) }
+    tally.add_all(term, words.split(passage.text))
   }
 
   tally
