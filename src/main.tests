@@ -6,6 +6,7 @@ import server/access_test { Customer }
 import server/request_search
 import server/scenarios { Reply, TestClient, anonymous, as_user, day, kill, start, wait }
 import server/two_worlds
+import ./plain_model { Drafts, Name, Phrase, Scope, Totals, Word, january }
 
 fn with_server(scenario: fn()) {
   scenarios.run(main, settings: ["ADMIN_NAME=head", "ADMIN_PASSWORD=head password"], scenario)
@@ -392,6 +393,180 @@ test "a researcher pages through the passages that use a term" with scenarios {
     expect second.json_at("passages.0") == head.get("/passages/1").body
     expect head.get("/passages?term=rizz&after=3").status() == 400
   })
+}
+
+test "every report keeps to the region and genre that it's given" with scenarios {
+  with_server(() => {
+    head = log_in("head")
+    passages = [
+      ("2024-01-05", "a", "north", "chat", "Real rizz"),
+      ("2024-01-05", "b", "north", "chat", "Hello there"),
+      ("2024-02-05", "a", "north", "chat", "Real rizz"),
+      ("2024-02-05", "b", "north", "chat", "Such rizz"),
+      ("2023-12-05", "c", "north", "news", "Political rizz"),
+      ("2024-01-05", "d", "north", "news", "Royal rizz"),
+      ("2024-02-05", "c", "north", "news", "Nothing to report"),
+      ("2024-01-05", "e", "south", "chat", "Southern rizz"),
+      ("2024-03-05", "e", "south", "chat", "Rizz rizz rizz"),
+    ]
+
+    for (date, source, region, genre, text) in passages {
+      _ = append(head, date, source, text, region, genre)
+    }
+
+    // Each has the months' uses, the trend, the regions' uses and the neighbors.
+    slices = [
+      ("region=North&genre=CHAT", "1 2", "spreading", "3", "real such"),
+      ("region=North", "1 2 2", "receding", "5", "political real royal such"),
+      ("genre=CHAT", "2 2 3", "spreading", "3 4", "real rizz rizz southern such"),
+      ("genre=news", "1 1 0", "receding", "2", "political royal"),
+      ("region=south", "1 0 3", "repeating", "4", "rizz rizz southern"),
+      ("region=south&genre=news", "", "unclear", "", ""),
+    ]
+
+    for (tags, by_month, trend, by_region, beside) in slices {
+      query = "term=rizz&{tags}"
+      expect column(head.get("/timeline?{query}"), "periods", "usage.uses").join(" ") == by_month
+      expect head.get("/spread?{query}&split=2024-02-01").text_at("trend") == trend
+      expect column(head.get("/regions?{query}"), "regions", "usage.uses").join(" ") == by_region
+      found = column(head.get("/neighbors?{query}&split=2024-02-01"), "neighbors", "word")
+      expect found.sorted().join(" ") == beside
+    }
+  })
+}
+
+// One field of each item of a list, without any quotes.
+fn column(reply: Reply, list: Str, field: Str) -> List<Text> {
+  List.filled_by(
+    reply.int_at("{list}.size"),
+    i => reply.json_at("{list}.{i}.{field}").replace(`"`, ""),
+  )
+}
+
+// Drafts are dated January 1 to 4, so this takes in all of them or cuts some off at either end.
+data Span { skips_first: Bool, skips_last: Bool }
+
+test "every count and report agrees with the plain model" (
+  drafts: Drafts,
+  phrase: Phrase,
+  span: Span,
+) with scenarios {
+  set_time_limit(120s)
+  with_server(() => {
+    head = log_in("head")
+    for at, draft in drafts {
+      text = plain_model.text_of(drafts, at)
+      reply = append(
+        head,
+        "{january(draft.day)}",
+        draft.source.name,
+        text,
+        draft.region.name,
+        draft.genre.name,
+      )
+      expect reply.status() == 201
+    }
+
+    (first, last) = (if span.skips_first { 2 } else { 1 }, if span.skips_last { 3 } else { 4 })
+    choices: List<Name?> = [none, some(:a), some(:b)]
+    for region in choices {
+      for genre in choices {
+        scope = Scope { first, last, region, genre }
+        check_counts(head, drafts, phrase, scope)
+        check_timeline(head, drafts, phrase, scope)
+        check_comparisons(head, drafts, phrase, scope)
+      }
+    }
+  })
+}
+
+fn query_for(phrase: Phrase, scope: Scope) -> Text {
+  term = phrase.map(word => word.name).join("+")
+  tags = "region={scope.region?.name else ""}&genre={scope.genre?.name else ""}"
+  "term={term}&from={january(scope.first)}&to={january(scope.last)}&{tags}"
+}
+
+fn totals_at(reply: Reply, usage: Str) -> Totals {
+  Totals {
+    uses: reply.int_at("{usage}.uses"),
+    words: reply.int_at("{usage}.words"),
+    copied_uses: reply.int_at("{usage}.copied_uses"),
+    sources: reply.int_at("{usage}.sources"),
+    sampled_sources: reply.int_at("{usage}.sampled_sources"),
+  }
+}
+
+fn check_counts(head: TestClient, drafts: Drafts, phrase: Phrase, scope: Scope) {
+  (query, found) = (query_for(phrase, scope), plain_model.within(drafts, scope))
+  expect totals_at(anonymous().get("/counts?{query}"), "usage")
+    == plain_model.totals(drafts, phrase, scope)
+  expect column(head.get("/passages?{query}"), "passages", "id")
+    == found.filter(at => plain_model.uses_in(drafts, at, phrase) > 0).map(at => "{at + 1}")
+
+  reply = head.get("/regions?{query}")
+  names = column(reply, "regions", "region")
+  expect names.sorted() == Set.of(found.map(at => "{drafts[at].region}")).keys().sorted()
+  for i, name in names {
+    expect totals_at(reply, "regions.{i}.usage")
+      == plain_model.totals(drafts, phrase, Scope { ..scope, region: Name.from_name(name) })
+  }
+}
+
+fn check_timeline(head: TestClient, drafts: Drafts, phrase: Phrase, scope: Scope) {
+  reply = head.get("/timeline?{query_for(phrase, scope)}&by=day")
+  expect totals_at(reply, "total") == plain_model.totals(drafts, phrase, scope)
+  days = List.filled_by(scope.last - scope.first + 1, i => {
+    plain_model.totals(drafts, phrase, Scope {
+      ..scope,
+      first: scope.first + i,
+      last: scope.first + i,
+    })
+  })
+
+  expect reply.int_at("periods.size") == days.size
+  for i, now in days {
+    expect totals_at(reply, "periods.{i}.usage") == now
+    trend = days[..i].last_where(it => it.words > 0).map(before => plain_model.trend(before, now))
+    expect reply.text_at("periods.{i}.trend") == (trend else "unclear")
+  }
+}
+
+// A neighbor's rate and share have to be over the words and uses that /counts gives for its period.
+fn check_comparisons(head: TestClient, drafts: Drafts, phrase: Phrase, scope: Scope) {
+  query = "{query_for(phrase, scope)}&split={january(3)}"
+  halves = [("before", Scope { ..scope, last: 2 }), ("after", Scope { ..scope, first: 3 })]
+  (spread, reply) = (head.get("/spread?{query}"), head.get("/neighbors?{query}"))
+  expect spread.text_at("trend")
+    == plain_model.trend(totals_at(spread, "before"), totals_at(spread, "after"))
+
+  (sides, beside) = (column(reply, "neighbors", "side"), column(reply, "neighbors", "word"))
+  expect sides.size == ["left", "right"].sum(side => {
+    Word.all.count(word => plain_model.uses_beside(drafts, phrase, scope, side, word) > 0)
+  })
+
+  for (half, part) in halves {
+    counts = totals_at(anonymous().get("/counts?{query_for(phrase, part)}"), "usage")
+    expect counts == plain_model.totals(drafts, phrase, part) and totals_at(spread, half) == counts
+    for i, side in sides {
+      word = Word.from_name(beside[i]) else panic("it's one of the model's words")
+      uses = plain_model.uses_beside(drafts, phrase, part, side, word)
+      expect reply.int_at("neighbors.{i}.{half}.uses") == uses
+      expect is_ratio(
+        reply.json_at("neighbors.{i}.{half}.per_million"),
+        uses * 1_000_000,
+        counts.words,
+        1000,
+      )
+      expect is_ratio(reply.json_at("neighbors.{i}.{half}.share"), uses, counts.uses, 10_000)
+    }
+  }
+}
+
+// Whether a number in a reply is this fraction, rounded to the nearest `1 / scale`.
+fn is_ratio(shown: Str, part: Int, whole: Int, scale: Int) -> Bool {
+  if whole == 0 { return shown == "null" }
+  shown.replace(".", "").to_int() is some(units)
+    and 2 * (units * whole - part * scale).abs() <= whole
 }
 
 // The passages have the same phrases, so they get the same counts. Outsiders try every route in

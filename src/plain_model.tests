@@ -1,0 +1,104 @@
+// A plain model, which keeps the passages in a list and works everything out again for each
+// question. It calls none of the code that it checks.
+import time { Date }
+
+// There are few of each, so that passages often share runs, days and sources.
+pub type Word = ha | no | cap
+pub type Line = List<Word> where 1 <= it.size <= 8
+pub type Lines = List<Line> where 1 <= it.size <= 3
+pub type Day = Int where 1 <= it <= 4
+pub type Name = a | b
+
+// `borrowed` puts an earlier draft's lines before its own, since chance would make few copies.
+pub data Draft { day: Day, source: Name, region: Name, genre: Name, lines: Lines, borrowed: u8? }
+pub type Drafts = List<Draft> where it.size <= 8
+pub type Phrase = List<Word> where 1 <= it.size <= 3
+
+fn lines_of(drafts: [Draft], at: Int) -> List<Line> {
+  borrowed = drafts[at].borrowed else return drafts[at].lines
+  if at == 0 { drafts[at].lines } else { lines_of(drafts, borrowed % at) + drafts[at].lines }
+}
+
+pub fn text_of(drafts: [Draft], at: Int) -> Text {
+  lines_of(drafts, at).map(line => line.map(word => word.name).join(" ")).join(". ")
+}
+
+pub fn january(day: time.Day) -> Date { Date { year: 2024, month: 1, day } }
+
+fn windows(line: [Word], size: Int) -> List<List<Word>> {
+  List.filled_by(max(line.size - size + 1, 0), start => copy line[start..start + size])
+}
+
+fn runs_of(drafts: [Draft], at: Int) -> List<List<Word>> {
+  windows(lines_of(drafts, at).flat_map(line => line), 5)
+}
+
+pub fn is_copy(drafts: [Draft], at: Int) -> Bool {
+  var earlier = Set<List<Word>>()
+  for other, draft in drafts {
+    if (draft.day, other) < (drafts[at].day, at) { earlier.extend(runs_of(drafts, other)) }
+  }
+
+  own = Set.of(runs_of(drafts, at))
+  2 * own.intersection(earlier).size > own.size
+}
+
+pub data Scope { first: Int, last: Int, region: Name?, genre: Name? }
+
+// The indexes of the drafts that are in the scope, oldest first.
+pub fn within(drafts: [Draft], scope: Scope) -> List<Int> {
+  found = List.filled_by(drafts.size, at => at).filter(at => {
+    Draft { day, region, genre, .. } = drafts[at]
+    scope.first <= day <= scope.last
+      and (scope.region else region) == region
+      and (scope.genre else genre) == genre
+  })
+
+  found.sorted_by(at => drafts[at].day)
+}
+
+pub fn uses_in(drafts: [Draft], at: Int, phrase: [Word]) -> Int {
+  lines_of(drafts, at).sum(line => windows(line, phrase.size).count(window => window == phrase))
+}
+
+pub data Totals { uses: Int, words: Int, copied_uses: Int, sources: Int, sampled_sources: Int }
+
+pub fn totals(drafts: [Draft], phrase: [Word], scope: Scope) -> Totals {
+  originals = within(drafts, scope).filter(at => not is_copy(drafts, at))
+  copied = within(drafts, scope).filter(at => is_copy(drafts, at))
+  users = originals.filter(at => uses_in(drafts, at, phrase) > 0)
+  Totals {
+    uses: originals.sum(at => uses_in(drafts, at, phrase)),
+    words: originals.sum(at => lines_of(drafts, at).sum(line => line.size)),
+    copied_uses: copied.sum(at => uses_in(drafts, at, phrase)),
+    sources: Set.of(users.map(at => drafts[at].source)).size,
+    sampled_sources: Set.of(originals.map(at => drafts[at].source)).size,
+  }
+}
+
+// As the table in README.md has it.
+pub fn trend(before: Totals, after: Totals) -> Text {
+  if before.words == 0 or after.words == 0 { return "unclear" }
+  if before.sources == after.sources {
+    return if after.uses * before.words > before.uses * after.words {
+      "repeating"
+    } else {
+      "steady"
+    }
+  }
+
+  if after.sources >= 2 and has_grown(before, after) { return "spreading" }
+  if has_grown(after, before) { "receding" } else { "unclear" }
+}
+
+fn has_grown(a: Totals, b: Totals) -> Bool {
+  b.sources > a.sources
+    and b.sources * a.sampled_sources > a.sources * b.sampled_sources
+    and (b.sources * a.words > a.sources * b.words or b.uses * a.words > a.uses * b.words)
+}
+
+// How many uses outside copies have this word just to their left or right.
+pub fn uses_beside(drafts: [Draft], phrase: [Word], scope: Scope, side: Str, word: Word) -> Int {
+  longer: List<Word> = if side == "left" { [word] + phrase } else { phrase + [word] }
+  totals(drafts, longer, scope).uses
+}
