@@ -201,3 +201,11 @@ pub fn Corpus.counts_add_up(self, term: Term, first: Slice, next: Period) -> Boo
     and total.words == a.words + b.words
     and total.copied_uses == a.copied_uses + b.copied_uses
 }
+
+// Their passages have the same tags, sizes and overlaps, and the same uses of this one phrase.
+pub spec fn are_alike_for(a: Corpus, b: Corpus, phrase: Fingerprint) -> Bool {
+  every at: Position {
+    a.samples.row(at) == b.samples.row(at)
+      and a.uses.row((phrase, at.0, at.1)) == b.uses.row((phrase, at.0, at.1))
+  }
+}

@@ -4,6 +4,8 @@ import json { Json }
 import server/http { Anyone, Request }
 import server/rate
 import server/verbs { Verbs }
+import ./corpus { Corpus, Slice }
+import ./phrases { Term }
 import ./questions { Question }
 import ./state { database }
 import ./usage { Usage }
@@ -24,7 +26,21 @@ data Counts is Json { term: Text, usage: Usage }
 
 fn count(_: Anyone<Lookups>, request: Request, question: Question) -> Counts {
   (term, slice) = question.read()
-  database.read(request, state => {
-    Counts { term: term.spelling(), usage: usage.measure(state.corpus.observe(term, slice)) }
-  })
+  database.read(request, state => counts_in(state.corpus, term, slice))
+}
+
+// The proof below covers this function, so all of the reply belongs here.
+fn counts_in(corpus: Corpus, term: Term, slice: Slice) -> Counts {
+  Counts { term: term.spelling(), usage: usage.measure(corpus.observe(term, slice)) }
+}
+
+// A guest learns nothing of the text but the count of the term that they name. Two corpora may
+// differ in their text and in every other phrase's counts, and the reply is the same. With
+// `fails nothing`, there's no refusal to tell them apart by.
+pub fn tells_only_counts(a: Corpus, b: Corpus, term: Term, slice: Slice) -> Bool fails nothing {
+  proved require corpus.are_alike_for(a, b, phrases.fingerprint(term.words))
+  claim result
+
+  proof corpus.alike_are_observed_alike(a, b, phrases.fingerprint(term.words), slice)
+  counts_in(a, term, slice) == counts_in(b, term, slice)
 }

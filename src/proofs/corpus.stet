@@ -141,3 +141,19 @@ proof fn count_in_both(a: Set<Fingerprint>, b: Set<Fingerprint>, f: fn(Fingerpri
   pigeonhole(a.keys().filter(f), run => run, b.keys().filter(f))
   pigeonhole(b.keys().filter(f), run => run, a.keys().filter(f))
 }
+
+pub proof fn alike_are_observed_alike(a: Corpus, b: Corpus, phrase: Fingerprint, slice: Slice) {
+  require are_alike_for(a, b, phrase)
+  claim every in_a: List<Observation> {
+    every in_b: List<Observation> {
+      if a.is_observed_as(in_a, phrase, slice) and b.is_observed_as(in_b, phrase, slice) {
+        identical(in_a, in_b)
+      }
+    }
+  } by {
+    prove every at: Position { a.is_in(slice, at) == b.is_in(slice, at) }
+    prove every it in in_a { in_b.has(it) }
+    prove every it in in_b { in_a.has(it) }
+    same_members_sorted(in_a, in_b, (x, y) => (x.date, x.id) < (y.date, y.id))
+  }
+}
