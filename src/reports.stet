@@ -75,12 +75,26 @@ fn show_spread(
 ) -> Spread {
   (term, slice) = question.read()
   comparison.check_within(slice.period)
-  database.read(request, state => {
-    observations = state.corpus.observe(term, slice)
-    middle = comparison.middle_of(observations)
-    (before, after) = (usage.measure(observations[..middle]), usage.measure(observations[middle..]))
-    Spread { term: term.spelling(), trend: trend.between(before, after), before, after }
-  })
+  database.read(request, state => spread_of(term, state.corpus.observe(term, slice), comparison))
+}
+
+fn spread_of(term: Term, observations: [Observation], comparison: Comparison) -> Spread {
+  proved require usage.is_oldest_first(observations)
+  claim result.before == usage.measure(observations.filter(it => it.date < comparison.split))
+  claim result.after == usage.measure(observations.filter(it => it.date >= comparison.split))
+  claim result.trend == trend.between(result.before, result.after)
+  claim if result.trend is :spreading { result.before.sources < result.after.sources }
+
+  middle = comparison.middle_of(observations)
+  proof usage.filter_is_range(observations, it => it.date < comparison.split, 0, middle)
+  proof usage.filter_is_range(
+    observations,
+    it => it.date >= comparison.split,
+    middle,
+    observations.size,
+  )
+  (before, after) = (usage.measure(observations[..middle]), usage.measure(observations[middle..]))
+  Spread { term: term.spelling(), trend: trend.between(before, after), before, after }
 }
 
 type SourceCount = Int where it >= 1

@@ -62,7 +62,7 @@ pub fn points(observations: [Observation], spans: [Period]) -> List<Point> {
     }
 
     prove every i in 0..observations.size { (i < end) == (observations[i].date <= period.to) }
-    proof dated_in(observations, period, start, end)
+    proof usage.filter_is_range(observations, it => period.has(it.date), start, end)
     prove observations[..end] == observations[..start] + observations[start..end]
     found.push(Point {
       from: period.from,
@@ -81,12 +81,4 @@ pub fn points(observations: [Observation], spans: [Period]) -> List<Point> {
 spec fn latest_with_text(points: [Point]) -> Usage? {
   last = try points.last()
   if last.usage.words > 0 { last.usage } else { latest_with_text(points[..points.size - 1]) }
-}
-
-proof fn dated_in(observations: [Observation], period: Period, start: Int, end: Int) {
-  require 0 <= start <= end <= observations.size
-  require every i in 0..observations.size { period.has(observations[i].date) == (start <= i < end) }
-  claim observations.filter(it => period.has(it.date)) == observations[start..end]
-
-  prove observations == observations[..start] + observations[start..end] + observations[end..]
 }

@@ -18,6 +18,13 @@ pub fn between(before: Usage, after: Usage) -> Trend {
       and (after.uses * before.words > before.uses * after.words
         or after.sources * before.words > before.sources * after.words))
 
+  claim if result is :receding { after.sources < before.sources }
+  claim (result is :repeating | :steady)
+    == (before.words != 0 and after.words != 0 and after.sources == before.sources)
+  claim if result is :repeating | :steady {
+    (result is :repeating) == (after.uses * before.words > before.uses * after.words)
+  }
+
   if before.words == 0 or after.words == 0 { return :unclear }
   if after.sources == before.sources {
     return if is_more_frequent(after, before) { :repeating } else { :steady }

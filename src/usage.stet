@@ -24,6 +24,22 @@ pub spec fn is_oldest_first(observations: [Observation]) -> Bool {
   }
 }
 
+// If those that pass a test are next to each other, a filter gives just that range.
+pub proof fn filter_is_range(
+  observations: [Observation],
+  passes: fn(Observation) -> Bool,
+  start: Int,
+  end: Int,
+) {
+  require 0 <= start <= end <= observations.size
+  require every i in 0..observations.size { passes(observations[i]) == (start <= i < end) }
+  claim observations.filter(passes) == observations[start..end]
+
+  prove observations == observations[..start] + observations[start..end] + observations[end..]
+  prove observations[..start].filter(passes) == [] and observations[end..].filter(passes) == []
+  prove observations[start..end].filter(passes) == observations[start..end]
+}
+
 pub type Rate = Decimal(3)
 pub type Share = Decimal(4)
 
