@@ -14,6 +14,10 @@
 - **May guests count rare phrases?** They may, since hiding small counts would stop them adding up.
   But a count confirms a guess, so a patient guest could piece a sentence together. Each address
   gets 600 counts at once and 3,600 an hour, which only slows that down.
+- **Do any passages need counting again?** Until 2027-01-08, a sentence didn't end at ⋯ ‥ ︙ ︰ ᠁ or
+  at ❓ ❔ ❕ ❗ ❢ ❣. A stored count never changes, so a passage that was stored before then still has its
+  phrases across those marks, though its neighbors don't. To recount, append the passages to an
+  empty data folder.
 - **Can one person both collect and research?** Only as an admin. An account has one role, and a
   collector can't read passages back.
 
@@ -28,8 +32,9 @@
 
 ## Other rules
 - A sentence ends at every line break, ellipsis, full stop, question mark and exclamation mark, in
-  any script, except at a full stop between two digits. So "Dr. Who" and "node.js" can't be terms,
-  and hard-wrapped text should be unwrapped before it's sent.
+  any script or as an emoji, except at a full stop between two of the digits 0 to 9. So "Dr. Who"
+  and "node.js" can't be terms, and hard-wrapped text should be unwrapped before it's sent. A mark
+  that opens a sentence (¿ ¡) or is written inside a word (the Armenian ՞ ՜) doesn't end one.
 - A word is a run of letters and digits, and may have an apostrophe inside. A hyphen parts two words,
   punctuation within a sentence doesn't break a phrase, and emoji aren't words.
 - In scripts without spaces (Chinese, Japanese but for katakana, Thai, Lao, Khmer and Burmese), each

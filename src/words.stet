@@ -34,7 +34,9 @@ fn is_end_mark(c: Char) -> Bool {
   match c {
     '.' | '!' | '?' => true
     '\n'..='\r' | '\u{85}' | '\u{2028}' | '\u{2029}' => true  // line breaks
-    '…' | '\u{37e}' | '\u{f0d}' => true  // with the Greek question mark and the Tibetan shad
+    '…' | '⋯' | '‥' | '︙' | '︰' | '\u{1801}' => true        // ellipses, ending with the Mongolian
+    '❓' | '❔' | '❕' | '❗' | '❢' | '❣' => true
+    '\u{37e}' | '\u{f0d}' => true  // the Greek question mark and the Tibetan shad
     else => Int(c) > 127 and terminals.chunks(2).any(range => range[0] <= Int(c) <= range[1])
   }
 }

@@ -35,3 +35,16 @@ test "a word is never empty, and never has a space" (text: Text) {
     expect sentence.all(word => not word.is_empty() and not word.has(' '))
   }
 }
+
+// Unicode doesn't list these as ending a sentence, and phrases used to be counted across them.
+test "every form of ellipsis ends a sentence, and so does a mark that's an emoji" {
+  mark = each("⋯⋯", "‥", "︙", "︰", "᠁", "❗", "❗\u{fe0f}", "❕", "❓", "❔", "❢", "❣")
+  expect shown("no{mark}cap") == "no | cap"
+}
+
+test "a character that's just another way to write end marks is one too" {
+  for code in 128..0x2_0000 {
+    c = Char.of(u32(code)) else continue
+    if unicode.nfkc("{c}").chars.all(plain => is_end_mark(plain)) { expect is_end_mark(c) }
+  }
+}
