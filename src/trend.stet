@@ -54,12 +54,9 @@ pub fn spreading_takes_a_new_source(earlier: [Observation], later: [Observation]
   claim result
 
   (before, after) = (usage.measure(earlier), usage.measure(later))
-  proof pigeonhole(
-    usage.independent_sources(later).keys(),
-    source => source,
-    usage.independent_sources(earlier).keys(),
-  )
-  between(before, after) is not :spreading
+  (old_users, users) = (usage.independent_sources(earlier), usage.independent_sources(later))
+  proof pigeonhole(users.keys(), source => source, old_users.keys())
+  users.size <= old_users.size and between(before, after) is not :spreading
 }
 
 // Nor can collecting from more sources. If every source that was sampled used the term already,
