@@ -96,8 +96,6 @@ pub fn Corpus.append(edit self, collector_id: Str, counted: Counted) -> PassageI
     if other != id { identical(@passage_at(other), (old self).passage_at(other)) }
   }
 
-  prove identical(@passage_at(id), some(counted.passage))
-  prove identical(@runs_at((date, id)), runs_of(counted.passage))
   proof {
     if (old self).is_counted() and (old self).is_traced() {
       stays_traced(old self, self, (date, id), counted.runs)

@@ -92,8 +92,6 @@ pub proof fn copies_match_the_text(corpus: Corpus, seen: Observation, phrase: Fi
   prove every run: Fingerprint {
     corpus.is_written_before(run, at) == corpus.has_before(run, at)
   }
-
-  prove corpus.has_right_overlap(at)
 }
 
 pub spec fn Corpus.is_written_before(self, run: Fingerprint, at: Position) -> Bool {

@@ -55,9 +55,7 @@ pub proof fn no_day_is_between(day: Date, next: Date) {
   require day.plus_days(1) == next
   claim every other: Date { (day < other) == (next <= other) }
 
-  time.date_round_trip_from_day(time.epoch_day(day) + 1)
   prove every other: Date { (day < other) == (next <= other) } by {
     time.epoch_day_is_monotonic(day, other)
-    time.epoch_day_is_monotonic(other, next)
   }
 }

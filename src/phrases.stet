@@ -29,6 +29,7 @@ pub fn phrases_in(sentences: [Sentence]) -> List<[Text]> {
 
   var found = List<[Text]>()
   for done, sentence in sentences {
+    // Each loop's invariant adds the part that it has done to that of the loop around it.
     invariant every phrase: List<Text> {
       found.count(it => it == phrase) == uses_in(sentences[..done], phrase)
     }

@@ -55,6 +55,8 @@ pub fn spreading_takes_a_new_source(earlier: [Observation], later: [Observation]
 
   (before, after) = (usage.measure(earlier), usage.measure(later))
   (old_users, users) = (usage.independent_sources(earlier), usage.independent_sources(later))
+
+  // Each user is an old one, so there can't be more of them.
   proof pigeonhole(users.keys(), source => source, old_users.keys())
   users.size <= old_users.size and between(before, after) is not :spreading
 }

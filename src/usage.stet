@@ -35,7 +35,6 @@ pub proof fn filter_is_range(
   require every i in 0..observations.size { passes(observations[i]) == (start <= i < end) }
   claim observations.filter(passes) == observations[start..end]
 
-  prove observations == observations[..start] + observations[start..end] + observations[end..]
   prove observations[..start].filter(passes) == [] and observations[end..].filter(passes) == []
   prove observations[start..end].filter(passes) == observations[start..end]
 }

@@ -45,10 +45,10 @@ proof fn slices_join(
 
   claim whole == earlier + later
 
+  // Both sides have the same passages, and both are oldest first.
   prove every it in whole { earlier.has(it) or later.has(it) }
   prove every it in earlier { whole.has(it) }
   prove every it in later { whole.has(it) }
-  prove usage.is_oldest_first(earlier + later)
 
   same_members_sorted(whole, earlier + later, (a, b) => (a.date, a.id) < (b.date, b.id))
 }
@@ -151,9 +151,6 @@ pub proof fn alike_are_observed_alike(a: Corpus, b: Corpus, phrase: Fingerprint,
       }
     }
   } by {
-    prove every at: Position { a.is_in(slice, at) == b.is_in(slice, at) }
-    prove every it in in_a { in_b.has(it) }
-    prove every it in in_b { in_a.has(it) }
     same_members_sorted(in_a, in_b, (x, y) => (x.date, x.id) < (y.date, y.id))
   }
 }
