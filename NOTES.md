@@ -29,6 +29,7 @@
 5. A passage that largely copies earlier ones never adds to a count.
 6. Guests never see the underlying text.
 7. Only collectors and admins add passages, and one that was accepted is never lost or changed.
+8. A passage's stored counts are those of its text, and never change.
 
 ## Other rules
 - A sentence ends at every line break, ellipsis, full stop, question mark and exclamation mark, in

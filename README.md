@@ -61,28 +61,52 @@ NOTES.md has the rules for words, sentences and copies.
 
 ## What's proved, and what isn't
 
-These are proved of the functions that work the numbers out:
-- However a list of passages is cut in two, the parts' uses and words add up to the whole's. A
-  timeline's periods adjoin, and their uses and words add up to its total.
-- A rate is the uses in those passages over the words in the same passages, to the nearest
-  thousandth. Passages marked as copies add nothing to uses, words or `sources`.
-- A term is called spreading only if more sources use it. Its old users and copies can never make
-  it so, whatever they write.
-- Each phrase that's counted lies within one of the sentences that were found.
+These are proved of the functions that store a passage and work the numbers out:
+- **Storing.** Appending stores a passage's tags, its number of words, and each use of a phrase of
+  up to three words, once. A use lies within one sentence, so none is counted across a boundary.
+- **Copies.** A passage is a copy just when over half of its distinct five-word runs are in earlier
+  passages, in whatever order they arrived. Copies add nothing to `uses`, `words`, `sources` or
+  `sampled_sources`.
+- **Slices.** A query gets each stored passage of its slice once, and no other, with the counts that
+  were stored. So the `uses`, `words` and `copied_uses` of two adjoining periods add up to those of
+  both together.
+- **Rates.** A slice's rate is its uses over its own words, to the nearest thousandth.
+- **Periods.** A timeline's periods adjoin. Each one, and each half of a spread, is measured from
+  just the passages that are dated in it, and a timeline's periods add up to all of its passages.
+- **Spreading.** A term is called spreading just when the table above says so. That takes more
+  sources than in the period that it's compared with, which in a timeline is the latest earlier one
+  that has text of its own. Its old users and copies can never make it so, whatever they write. Nor
+  can sampling more sources, if all those that were sampled used it already. `repeating` and
+  `steady` follow the table too.
+- **Neighbors.** Reading the text again for neighbors finds the same uses and words as the counts.
+- **Guests.** What `/counts` works out depends only on passages' tags, dates, sizes and overlap with
+  earlier ones, and on their uses of the term that was named. No other part of the text affects it.
 
-These are proved of the whole server:
+These are proved of every route. All but the first are also checked at each change:
 - Only a researcher or an admin can have a stored passage opened.
-- No route changes or removes a passage.
+- Only a collector or an admin adds a passage, and none is changed or removed.
+- A stored passage's tags, size and counts never change. A copy stays a copy, and a passage only
+  becomes one in a change that adds a passage.
+- The record of where a run of words first appeared only moves to a new passage that's earlier.
 
-Checked on every change: only a collector or an admin adds a passage, its tags and size stay as
-they are, and a copy stays a copy.
+Where the proofs stop:
+- They take sentences and words as `words.split` finds them.
+- Phrases and runs are stored by a 128-bit hash. Two that shared one would be counted as the same,
+  and the claims about uses leave that case out.
+- That the counts and copies match the text is proved of `Corpus.append`, starting from an empty
+  corpus. Nothing else writes to the tables today, but another function that did would need that
+  proof too. Nothing checks it of a saved corpus, such as one that was counted by older rules.
+- They cover calls that return, and take the store's word for what its tables do.
 
 Only tested:
-- Against a plain model: finding copies, finding a slice's passages and their uses, and the order of
-  regions.
-- Finding sentences and words, which period of a timeline a passage falls in, `sampled_sources`,
-  evenness, neighbors and the other trends.
-- What the routes send, and that guests learn only counts.
+- Against a plain model, through the server, by date, region and genre: the totals and trends that
+  each route sends, which passages are listed, and each neighbor's uses, rate and share.
+- Against a plain model: the order of regions, and that periods follow the calendar.
+- Finding sentences and words, reading a question, the spelling of tags, evenness,
+  `top_source_share` and the order of neighbors. Of `receding`, it's only proved that it takes fewer
+  sources.
+- That valid requests are accepted, that each route lets in the right roles, and that guests learn
+  nothing from the other routes or from a refusal. Timing isn't tested.
 - That an accepted passage survives crashes and disk faults.
 
 ## Size
