@@ -48,3 +48,7 @@ test "a character that's just another way to write end marks is one too" {
     if unicode.nfkc("{c}").chars.all(plain => is_end_mark(plain)) { expect is_end_mark(c) }
   }
 }
+
+expect shown("Τι κάνεις; Καλά είμαι.") == "τι κάνεισ | καλά είμαι"
+expect shown("มา ลง") == "ม า | ล ง"
+expect shown("ཀ་ཁ༎ག་ང") == "ཀ ཁ | ག ང"
