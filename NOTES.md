@@ -36,6 +36,9 @@
   any script or as an emoji, except at a full stop between two of the digits 0 to 9. So "Dr. Who"
   and "node.js" can't be terms, and hard-wrapped text should be unwrapped before it's sent. A mark
   that opens a sentence (¿ ¡) or is written inside a word (the Armenian ՞ ՜) doesn't end one.
+- A sentence also ends at a mark that closes a verse or a section, at a space next to Thai or Lao,
+  and at what people type for an end mark in a sentence that has any letter of their script: `;` in
+  Greek, `:` in Armenian, `|` in Devanagari, Bengali, Gurmukhi and Odia, and `::` or `፡፡` in Ethiopic.
 - A word is a run of letters and digits, and may have an apostrophe inside. A hyphen parts two words,
   punctuation within a sentence doesn't break a phrase, and emoji aren't words.
 - In scripts without spaces (Chinese, Japanese but for katakana, Thai, Lao, Khmer and Burmese), each

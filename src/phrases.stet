@@ -130,13 +130,14 @@ pub fn Term.parse(typed: Str) -> Term {
   Term { words: sentence }
 }
 
-pub fn Term.spelling(self) -> Text { @words.join(" ") }
+pub fn Term.spelling(self) -> Text { words.join(@words) }
 
 expect phrases_in(words.split("a b c d. e")).map(phrase => phrase.join(" "))
   == ["a", "a b", "a b c", "b", "b c", "b c d", "c", "c d", "d", "e"]
 
 expect fingerprint(["a", "b"]) != fingerprint(["ab"])
 expect Term.parse(" No, CAP! ").spelling() == "no cap"
+expect Term.parse("มาOK").spelling() == "มาok"
 expect Term.parse("no. cap") fails :crosses_sentences
 expect Term.parse("?") fails :no_words
 expect Term.parse("a b c d") fails :too_long
