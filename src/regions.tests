@@ -37,3 +37,18 @@ test "regions are ranked as in the model" (drawn: List<Drawn>, needed: Needed) {
     expect adoption.rank == adoption.taken_up.map(own => 1 + days.count(other => other < own))
   }
 }
+
+test "a region's text doesn't begin with a copy" {
+  copied = Observation {
+    id: 1,
+    date: january(1),
+    source: "a",
+    region: "a",
+    is_copy: true,
+    words: 10,
+    uses: 0,
+  }
+
+  own = Observation { ..copied, id: 2, date: january(3), is_copy: false }
+  expect in_order([copied, own], 1)[0].first_sampled == january(3)
+}
