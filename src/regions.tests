@@ -16,8 +16,8 @@ fn model_day(drawn: [Drawn], region: Str, needed: Int) -> Date? {
   none
 }
 
-test "regions are ranked as in the model" (drawn: List<Drawn>, needed: Needed) {
-  observations = drawn.sorted_by(it => it.day).map(it => Observation {
+fn observed(drawn: [Drawn]) -> List<Observation> {
+  drawn.sorted_by(it => it.day).map(it => Observation {
     id: 0,
     date: january(it.day),
     source: it.source.name,
@@ -26,8 +26,10 @@ test "regions are ranked as in the model" (drawn: List<Drawn>, needed: Needed) {
     words: 10,
     uses: if it.has_term { 3 } else { 0 },
   })
+}
 
-  adoptions = in_order(observations, needed)
+test "regions are ranked as in the model" (drawn: List<Drawn>, needed: Needed) {
+  adoptions = in_order(observed(drawn), needed)
   days = Name.all.filter_map(region => model_day(drawn, region.name, needed))
   expect adoptions.size == Set.of(drawn.map(it => it.region)).size
   expect adoptions.map(it => (it.rank else 99, it.region)).is_sorted()
@@ -36,6 +38,16 @@ test "regions are ranked as in the model" (drawn: List<Drawn>, needed: Needed) {
     expect adoption.first_use == model_day(drawn, adoption.region, 1)
     expect adoption.rank == adoption.taken_up.map(own => 1 + days.count(other => other < own))
   }
+}
+
+// This compares whole records, so it covers any field that's added later.
+test "copies change nothing about a region but its copied uses" (
+  drawn: List<Drawn>,
+  needed: Needed,
+) {
+  reported = in_order(observed(drawn), needed).filter(it => it.usage.words > 0)
+  expect reported.map(it => Adoption { ..it, usage: Usage { ..it.usage, copied_uses: 0 } })
+    == in_order(observed(drawn.filter(it => not it.is_copy)), needed)
 }
 
 test "a region's text doesn't begin with a copy" {
