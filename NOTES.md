@@ -56,6 +56,8 @@
 - A period's trend is since the latest earlier period of that timeline that has any text.
 - Regions that took a term up on the same day share a rank. Those that haven't come last, with no
   rank. Only uses inside the slice count toward taking it up.
+- A region's `first_sampled` is the date of its first passage in the slice that isn't a copy, or null
+  if it has only copies.
 - A neighbor is in the term's own sentence, and never in a copy.
 - `limit` is at most 1,000.
 - An admin can't change an admin's role. Deleting an account leaves its passages.

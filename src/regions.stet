@@ -3,14 +3,15 @@ import json { Json }
 import time { Date }
 import ./usage { Observation, Usage }
 
-// `first_sampled` is when the region's text begins. A region can't be seen to take up a term before
-// then, so a late place may only mean that nobody was collecting there.
+// `first_sampled` is when the region's own text begins, and is none if it has only copies. A region
+// can't be seen to take up a term before then, so a late place may only mean that nobody was
+// collecting there.
 pub data Adoption {
   region: Text,
   rank: Int?,
   taken_up: Date?,
   first_use: Date?,
-  first_sampled: Date,
+  first_sampled: Date?,
   usage: Usage,
 }
 
@@ -26,7 +27,7 @@ pub fn in_order(observations: [Observation], min_sources: Int) -> List<Adoption>
       rank: none,
       taken_up: day_reached(passages, min_sources),
       first_use: day_reached(passages, 1),
-      first_sampled: passages[0].date,
+      first_sampled: passages.first_where(passage => not passage.is_copy)?.date,
       usage: usage.measure(passages),
     })
   }

@@ -63,4 +63,5 @@ test "a region's text doesn't begin with a copy" {
 
   own = Observation { ..copied, id: 2, date: january(3), is_copy: false }
   expect in_order([copied, own], 1)[0].first_sampled == january(3)
+  expect in_order([copied], 1)[0].first_sampled is none
 }
