@@ -244,6 +244,17 @@ test "a reworded copy is discounted, and a short quotation isn't" with scenarios
   })
 }
 
+test "two Thai passages that name the same university are both originals" with scenarios {
+  with_server(() => {
+    ann = member("ann", :collector)
+    closed = "มหาวิทยาลัยเชียงใหม่ปิดวันจันทร์"   // Chiang Mai University is closed on Monday.
+    studying = "ฉันเรียนที่มหาวิทยาลัยเชียงใหม่"  // I study at Chiang Mai University.
+    expect not is_copy(append(ann, "2024-01-05", "paper", closed))
+    expect not is_copy(append(ann, "2024-01-06", "blog", studying))
+    expect is_copy(append(ann, "2024-01-07", "feed", closed))
+  })
+}
+
 test "an original that arrives late takes the place of its copy" with scenarios {
   with_server(() => {
     head = log_in("head")
