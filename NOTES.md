@@ -51,6 +51,7 @@
 - A passage needs at least one word, and a date that has begun somewhere on Earth.
 - A passage of under five words is never a copy. A longer one can be a copy of its own source's
   passages, or of ones outside the slice. One that only quotes a little counts in full.
+- In finding copies, three letters of Thai, Lao, Khmer, Burmese or hiragana make one word.
 - A timeline follows the calendar, with weeks from Monday, and has at most 10,000 periods. With no
   `from` or `to`, it starts or ends at the slice's first or last passage.
 - A period's trend is since the latest earlier period of that timeline that has any text.

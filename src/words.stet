@@ -145,6 +145,12 @@ fn kind_of(c: Char) -> Kind {
   }
 }
 
+// Whether a word is only one letter of a real word. A Chinese character has a meaning of its own,
+// so it isn't.
+pub fn is_lone_letter(word: Str) -> Bool {
+  word.chars.first() is some(c) and kind_of(c) is :alone and unicode.script(c) is not :han
+}
+
 // Whether punctuation is inside a word, as in "can't", "col·lecció" or "1,000.5".
 fn joins(before: Char, c: Char, after: Char) -> Bool {
   match c {
