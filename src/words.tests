@@ -109,3 +109,7 @@ test "no language's sentences run together, even next to a borrowed word or once
 }
 
 expect shown("no; cap: a | b. Ναι, ναι") == "no cap a b | ναι ναι"
+
+expect shown("no ⓒⓐⓟ here") == "no cap here"
+expect shown("ℹ\u{fe0f} am 1\u{fe0f}\u{20e3} here") == "am here"
+expect shown("Ինչպե՞ս ես") == "ինչպես ես"
