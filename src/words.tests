@@ -113,3 +113,30 @@ expect shown("no; cap: a | b. Ναι, ναι") == "no cap a b | ναι ναι"
 expect shown("no ⓒⓐⓟ here") == "no cap here"
 expect shown("ℹ\u{fe0f} am 1\u{fe0f}\u{20e3} here") == "am here"
 expect shown("Ինչպե՞ս ես") == "ինչպես ես"
+
+test "a symbol that's a styled letter is counted as that letter" {
+  emoji = Set.of(chars_with("Emoji_Presentation"))
+  wrong = chars_with("So").filter(c => {
+    plain = unicode.nfkc("{c}")
+    plain.char_count() == 1
+      and plain.chars.all(it => unicode.is_letter(it))
+      and not emoji.has(c)
+      and split("a{c}{c} {c}") != split("a{plain}{plain} {plain}")
+  })
+
+  expect wrong.is_empty()
+}
+
+test "no emoji is a word, or part of one" {
+  wrong = chars_with("Emoji").filter(c => {
+    emoji = if Int(c) < 128 { "{c}\u{fe0f}\u{20e3}" } else { "{c}\u{fe0f}" }
+    split("no{emoji}cap {emoji}").flat_map(sentence => sentence) != ["no", "cap"]
+  })
+
+  expect wrong.is_empty()
+}
+
+test "a mark that's written inside a word doesn't make it another word" {
+  expect shown("can{each("’", "‘", "＇")}t") == "can't"
+  expect shown("ո{each("՛", "՜", "՞")}չ") == "ոչ"
+}
