@@ -43,7 +43,8 @@
   punctuation within a sentence doesn't break a phrase, and emoji aren't words.
 - In scripts without spaces (Chinese, Japanese but for katakana, Thai, Lao, Khmer and Burmese), each
   character is one word.
-- Words ignore case, styled letters, curly apostrophes and underscores at either end. Accents count.
+- Words ignore case, styled letters, curly apostrophes, the Armenian ՛ ՜ ՞, and underscores at either
+  end. Accents count. A letter is styled if Unicode says so, as it does of ⓐ but not of 🅲 or ʀ.
 - Uses may overlap, so "ha ha ha" has "ha ha" twice.
 - A term that has no words, has more than three or crosses a sentence's end gets 400.
 - Sources, regions and genres have up to 200 characters, ignore case and extra spaces, and are shown

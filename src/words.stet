@@ -135,7 +135,9 @@ fn kind_of(c: Char) -> Kind {
 
   // Unicode gives these no script.
   if c is 'ー' | 'ｰ' | '\u{ff9e}' | '\u{ff9f}' { return :katakana }
+  if is_armenian_tone(c) { return :mark }
   category = unicode.category(c)
+  if category is :other_symbol and styled_letter(c) is some(plain) { return kind_of(plain) }
   if category is :nonspacing_mark | :spacing_mark | :enclosing_mark | :format { return :mark }
   if not (unicode.is_letter(c) or category is :decimal_number | :letter_number) { return :gap }
   match unicode.script(c) {
@@ -143,6 +145,29 @@ fn kind_of(c: Char) -> Kind {
     :han | :hiragana | :thai | :lao | :khmer | :myanmar => :alone
     else => :letter
   }
+}
+
+// These are written over a word's stressed vowel, as to make it a question.
+fn is_armenian_tone(c: Char) -> Bool { c is '՛' | '՜' | '՞' }
+
+// The letter that a symbol such as ⓐ stands for.
+fn styled_letter(symbol: Char) -> Char? {
+  [plain] = unicode.nfkc("{symbol}").char_list() else return none
+  if unicode.is_letter(plain) and not is_in(always_emoji, symbol) { plain } else { none }
+}
+
+const emoji: List<Int> = unicode.property_ranges("Emoji") else panic("Unicode has that property")
+
+const always_emoji: List<Int> =
+  unicode.property_ranges("Emoji_Presentation") else panic("Unicode has that property")
+
+// Some digits and letters are emoji if a keycap or an emoji selector follows.
+fn is_made_emoji(c: Char, rest: Str) -> Bool {
+  if Int(c) < 128 {
+    return c.is_digit() and rest.trim_prefix("\u{fe0f}").starts_with("\u{20e3}")
+  }
+
+  rest.starts_with("\u{fe0f}") and is_in(emoji, c)
 }
 
 // Whether a word is only one letter of a real word. A Chinese character has a meaning of its own,
@@ -154,7 +179,7 @@ pub fn is_lone_letter(word: Str) -> Bool {
 // Whether punctuation is inside a word, as in "can't", "col·lecció" or "1,000.5".
 fn joins(before: Char, c: Char, after: Char) -> Bool {
   match c {
-    '\'' | '‘' | '’' | '·' | '\u{05f3}' | '\u{05f4}' =>
+    '\'' | '‘' | '’' | '＇' | '·' | '\u{05f3}' | '\u{05f4}' =>
       unicode.is_letter(after) and kind_of(after) is :letter
     '.' | ',' => before.is_digit() and after.is_digit()
     else => false
@@ -165,7 +190,7 @@ fn written_words(sentence: Str) -> List<Str> {
   chars = unicode.char_indices(sentence).list()
   var found = List<Str>(), start = 0, current = Kind.gap
   for i, (at, c) in chars {
-    kind = kind_of(c)
+    kind = if is_made_emoji(c, sentence[at + c.utf8_size()..]) { Kind.gap } else { kind_of(c) }
     if kind is :mark or (kind == current and kind is not :alone) { continue }
     if current is :letter and i + 1 < chars.size and joins(chars[i - 1].1, c, chars[i + 1].1) {
       continue
@@ -181,14 +206,14 @@ fn written_words(sentence: Str) -> List<Str> {
 }
 
 // Drops the differences that don't make another word: case, styled and full-width letters, curly
-// apostrophes and invisible characters. Accents are kept.
+// apostrophes, tones and invisible characters. Accents are kept.
 fn fold(word: Str) -> Text {
   if word.is_ascii() { return word.lower_ascii() }
   var plain = ""
   for c in unicode.nfkc(word).chars {
     if c is '‘' | '’' {
       plain.push('\'')
-    } else if not unicode.is_default_ignorable(c) {
+    } else if not (unicode.is_default_ignorable(c) or is_armenian_tone(c)) {
       plain.push_char(c)
     }
   }
