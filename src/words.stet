@@ -137,10 +137,17 @@ fn kind_of(c: Char) -> Kind {
   if c is 'ー' | 'ｰ' | '\u{ff9e}' | '\u{ff9f}' { return :katakana }
   if is_armenian_tone(c) { return :mark }
   category = unicode.category(c)
-  if category is :other_symbol and styled_letter(c) is some(plain) { return kind_of(plain) }
+  if category is :other_symbol {
+    return if styled_letter(c) is some(plain) { kind_in_script(plain) } else { :gap }
+  }
+
   if category is :nonspacing_mark | :spacing_mark | :enclosing_mark | :format { return :mark }
   if not (unicode.is_letter(c) or category is :decimal_number | :letter_number) { return :gap }
-  match unicode.script(c) {
+  kind_in_script(c)
+}
+
+fn kind_in_script(letter: Char) -> Kind {
+  match unicode.script(letter) {
     :katakana => :katakana
     :han | :hiragana | :thai | :lao | :khmer | :myanmar => :alone
     else => :letter
