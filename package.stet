@@ -8,3 +8,5 @@ limits src/main.stet
   may edit ($DATA or data) including $MORE_DATA
   // A change that called this would be left out of the proofs of `State.rules`.
   nobody may use saved_state.Tx.skip_proof
+  // This opens a passage without `read_as`, so the claim in src/main.stet wouldn't see it.
+  nobody may use private_rows.Private.read_for_index
