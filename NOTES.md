@@ -1,23 +1,41 @@
 # Notes
 
 ## Open questions
+- **Do any passages need counting again?** A stored count never changes, and nothing records which
+  rules made it. The rules for sentences, words and copies last changed on 2027-01-08. An older
+  passage may have phrases across a sentence's end, or be wrongly marked as a copy, and a new copy of
+  one in Thai, Lao, Khmer, Burmese or Japanese isn't found. Plain ASCII text is unaffected. README.md
+  says how to recount. The alternative is for the server to do it as it starts, against rule 8.
+- **May one source's repeating tip a term into spreading?** It may, once the number of sources has
+  grown too. If the text grew faster than they did, the rate decides, and one source can raise that
+  alone. Leaving the rate out, or the top source's part of it, would call more real spreads unclear.
+- **Should a spread compare only sources that were sampled in both periods?** It compares all of
+  them. So adding sources that always used a term can make it look as if it's spreading.
 - **Can a passage be corrected or withdrawn?** The spec only has collectors append, so it can't. A
-  mistyped date or source therefore stays in the counts.
+  mistyped date or source therefore stays in the counts. One dated in the year 0024 makes every
+  monthly timeline of its slices too long, unless it's given a `from`. Dates could have a floor.
 - **What is "largely", and how large is the discount?** A passage is a copy if more than half of
   its distinct five-word runs are in earlier passages. A copy then counts for nothing, in the uses
-  and in the amount of text alike.
+  and in the amount of text alike. One changed word spoils five runs, so a reprint that changes every
+  tenth word counts in full. Going by the share of its words that are in copied runs would catch it.
 - **Does "earlier" go by date or by arrival?** By date, and by arrival only within a day. So an old
   passage that arrives late can turn a newer one into a copy, and lower counts that were already
   reported.
 - **When are two sources independent?** When their names differ, and each has used the term in a
-  passage that isn't a copy. Nothing knows that two names have one owner.
+  passage that isn't a copy. Nothing knows that two names have one owner, even "Ann's blog" and
+  "Ann’s blog", so one source that's typed both ways can make a term spread. Names could be folded as
+  words are, which means converting the stored ones, or be chosen from a list.
 - **May guests count rare phrases?** They may, since hiding small counts would stop them adding up.
   But a count confirms a guess, so a patient guest could piece a sentence together. Each address
-  gets 600 counts at once and 3,600 an hour, which only slows that down.
-- **Do any passages need counting again?** Until 2027-01-08, a sentence didn't end at ⋯ ‥ ︙ ︰ ᠁ or
-  at ❓ ❔ ❕ ❗ ❢ ❣. A stored count never changes, so a passage that was stored before then still has its
-  phrases across those marks, though its neighbors don't. To recount, append the passages to an
-  empty data folder.
+  gets 600 counts at once and 3,600 an hour, which only slows that down. A passage that's alone in
+  its slice takes one count for each word tried, and one for each pair of the words found. Guests
+  could be kept to whole months or years, or made to sign in.
+- **Should guests' load be capped?** Only each address's rate is. Its 600 counts at once keep a large
+  corpus's server busy for half a minute, and with little memory a researcher's report may fail.
+  Running two at a time would halve that memory, and serve half as many guests.
+- **Who removes an admin?** No admin can, so one who's appointed by mistake or has left keeps the
+  text until they delete their own account. The last admin may do that too, and another is then added
+  by starting with a new `ADMIN_NAME`. The alternative is to let admins demote each other.
 - **Can one person both collect and research?** Only as an admin. An account has one role, and a
   collector can't read passages back.
 
@@ -61,5 +79,5 @@
 - A region's `first_sampled` is the date of its first passage in the slice that isn't a copy, or null
   if it has only copies.
 - A neighbor is in the term's own sentence, and never in a copy.
-- `limit` is at most 1,000.
-- An admin can't change an admin's role. Deleting an account leaves its passages.
+- `limit` is at most 1,000. A query's unknown names are ignored, so `source=` narrows nothing.
+- Deleting an account leaves its passages.

@@ -23,6 +23,10 @@ Anyone can join, and is a guest until an admin gives them a role. An admin can u
     curl -X PUT 127.0.0.1:8080/members/ann/role -H "Authorization: Bearer $TOKEN" \
       --json '{"role": "researcher"}'
 
+To count a corpus again by newer rules, start a second server on an empty `DATA` folder. As an
+admin, get `/passages/1`, `/passages/2` and so on from the first until one is 404, and post each to
+the second in that order, without its `id` and `is_copy`. Accounts have to be made again.
+
 ## Routes
 
 | Route | Who | What it does |
@@ -75,9 +79,10 @@ These are proved of the functions that store a passage and work the numbers out:
   just the passages that are dated in it, and a timeline's periods add up to all of its passages.
 - **Spreading.** A term is called spreading just when the table above says so. That takes more
   sources than in the period that it's compared with, which in a timeline is the latest earlier one
-  that has text of its own. Its old users and copies can never make it so, whatever they write. Nor
-  can sampling more sources, if all those that were sampled used it already. `repeating` and
-  `steady` follow the table too.
+  that has text of its own. It's never spreading if, copies aside, only its old users use it. Once
+  more sources do, an old user's repeating can decide it. Sampling more sources can't make it spread
+  if all those that were sampled used it already, but otherwise it can. `repeating` and `steady`
+  follow the table too.
 - **Neighbors.** Reading the text again for neighbors finds the same uses and words as the counts.
 - **Guests.** What `/counts` works out depends only on passages' tags, dates, sizes and overlap with
   earlier ones, and on their uses of the term that was named. No other part of the text affects it.
@@ -90,7 +95,8 @@ These are proved of every route. All but the first are also checked at each chan
 - The record of where a run of words first appeared only moves to a new passage that's earlier.
 
 Where the proofs stop:
-- They take sentences and words as `words.split` finds them.
+- They take sentences and words as `words.split` finds them, and which of those are only a third of
+  a word in a run as `words.is_lone_letter` does.
 - Phrases and runs are stored by a 128-bit hash. Two that shared one would be counted as the same,
   and the claims about uses leave that case out.
 - That the counts and copies match the text is proved of `Corpus.append`, starting from an empty
@@ -101,7 +107,8 @@ Where the proofs stop:
 Only tested:
 - Against a plain model, through the server, by date, region and genre: the totals and trends that
   each route sends, which passages are listed, and each neighbor's uses, rate and share.
-- Against a plain model: the order of regions, and that periods follow the calendar.
+- Against a plain model: the order of regions, and that periods follow the calendar. Also that
+  copies change nothing about a region but its `copied_uses`.
 - Finding sentences and words, reading a question, the spelling of tags, evenness,
   `top_source_share` and the order of neighbors. Of `receding`, it's only proved that it takes fewer
   sources.
@@ -112,5 +119,7 @@ Only tested:
 ## Size
 
 A query walks every passage in its slice. With 400,000 passages and 8 million words, one over the
-whole corpus took 0.1 to 0.4 s, and the neighbors of the commonest word took 3 s. The server used
-270 MB of memory and 1.1 GB of disk.
+whole corpus took 0.1 to 0.4 s, and the neighbors of the commonest word took 3 to 5 s. The server
+used 270 MB of memory and 1.1 GB of disk. Each such query holds about 70 MB while it runs, and 590
+guests' counts at once took the server to 800 MB. A few requests then ran out of memory under a limit
+of 1 GB, and none did under 2 GB.

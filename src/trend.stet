@@ -2,8 +2,8 @@
 import ./usage { Observation, Usage }
 
 pub type Trend =
-  | spreading  // More sources use it, and that isn't just because more was collected.
-  | receding   // Fewer sources use it, and that isn't just because less was collected.
+  | spreading  // More sources use it, even allowing for how much was collected.
+  | receding   // Fewer sources use it, even allowing for how much was collected.
   | repeating  // As many sources use it as before, but at a higher rate.
   | steady     // As many sources use it as before, at no higher a rate.
   | unclear    // A period has no text, the sampling explains the change, or just one source began.
@@ -44,8 +44,7 @@ fn is_broader(a: Usage, b: Usage) -> Bool {
 
 fn is_more_frequent(a: Usage, b: Usage) -> Bool { exceeds((a.uses, a.words), (b.uses, b.words)) }
 
-// Nothing that a term's old users write, and nothing that's copied, can make it look as if it
-// spread.
+// A term isn't spreading if only its old users and copies have it, however often they do.
 pub fn spreading_takes_a_new_source(earlier: [Observation], later: [Observation]) -> Bool {
   proved require every it in later {
     it.is_copy or it.uses == 0 or usage.is_used_by(earlier, it.source)
@@ -61,8 +60,8 @@ pub fn spreading_takes_a_new_source(earlier: [Observation], later: [Observation]
   users.size <= old_users.size and between(before, after) is not :spreading
 }
 
-// Nor can collecting from more sources. If every source that was sampled used the term already,
-// it has nowhere to spread, however many new sources are found to use it too.
+// If every source that was sampled used the term already, it has nowhere to spread, however many
+// new sources are found to use it too.
 pub fn spreading_takes_more_than_sampling(earlier: [Observation], later: [Observation]) -> Bool {
   proved require every it in earlier { it.is_copy or usage.is_used_by(earlier, it.source) }
 
