@@ -187,7 +187,7 @@ pub fn is_lone_letter(word: Str) -> Bool {
 fn joins(before: Char, c: Char, after: Char) -> Bool {
   match c {
     '\'' | '‘' | '’' | '＇' | '·' | '\u{05f3}' | '\u{05f4}' =>
-      unicode.is_letter(after) and kind_of(after) is :letter
+      kind_of(after) is :letter and unicode.is_letter(styled_letter(after) else after)
     '.' | ',' => before.is_digit() and after.is_digit()
     else => false
   }

@@ -121,7 +121,7 @@ test "a symbol that's a styled letter is counted as that letter" {
     plain.char_count() == 1
       and plain.chars.all(it => unicode.is_letter(it))
       and not emoji.has(c)
-      and split("a{c}{c} {c}") != split("a{plain}{plain} {plain}")
+      and split("a{c}{c} {c}'{c}") != split("a{plain}{plain} {plain}'{plain}")
   })
 
   expect wrong.is_empty()
