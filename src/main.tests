@@ -342,6 +342,50 @@ test "a term spreads when more sources take it up, and not when they copy it" wi
   })
 }
 
+// Three of four sources use "rizz" in the busy year, and two in the quiet one, which has less text.
+fn append_two_years(head: TestClient, quiet: Int, busy: Int) {
+  passages = [
+    (quiet, "a", "rizz now"),
+    (quiet, "b", "such rizz"),
+    (quiet, "c", "hello there"),
+    (quiet, "d", "good morning"),
+    (busy, "a", "rizz again"),
+    (busy, "b", "more rizz"),
+    (busy, "c", "his rizz"),
+    (busy, "d", "lovely weather we have"),
+    (busy, "d", "see you all tomorrow"),
+    (busy, "d", "the bus was late"),
+  ]
+
+  for (year, source, text) in passages { _ = append(head, "{year}-05-01", source, text) }
+}
+
+// The spread at the start of 2024, which the yearly timeline has to agree with.
+fn trend_in_2024(head: TestClient, query: Str) -> Text {
+  trend = head.get("/spread?{query}&split=2024-01-01").text_at("trend")
+  expect head.get("/timeline?{query}&by=year").text_at("periods.1.trend") == trend
+  trend
+}
+
+test "one source's repeating can't make a term spread or recede, but several sources' can"
+    with scenarios {
+  (quiet, busy, trend) = each((2023, 2024, "spreading"), (2024, 2023, "receding"))
+  with_server(() => {
+    head = log_in("head")
+    append_two_years(head, quiet, busy)
+    expect trend_in_2024(head, "term=rizz") == "unclear"
+
+    _ = append(head, "{busy}-06-01", "a", "rizz rizz rizz rizz")
+    expect trend_in_2024(head, "term=rizz") == "unclear"
+
+    for source in ["b", "c"] {
+      _ = append(head, "{busy}-06-01", source, "rizz rizz rizz rizz")
+    }
+
+    expect trend_in_2024(head, "term=rizz") == trend
+  })
+}
+
 test "a region takes up a term when a second source there uses it" with scenarios {
   with_server(() => {
     head = log_in("head")
