@@ -571,17 +571,14 @@ fn check_timeline(head: TestClient, drafts: Drafts, phrase: Phrase, scope: Scope
   reply = head.get("/timeline?{query_for(phrase, scope)}&by=day")
   expect totals_at(reply, "total") == plain_model.totals(drafts, phrase, scope)
   days = List.filled_by(scope.last - scope.first + 1, i => {
-    plain_model.totals(drafts, phrase, Scope {
-      ..scope,
-      first: scope.first + i,
-      last: scope.first + i,
-    })
+    Scope { ..scope, first: scope.first + i, last: scope.first + i }
   })
 
+  texts = days.map(it => plain_model.originals(drafts, phrase, it))
   expect reply.int_at("periods.size") == days.size
-  for i, now in days {
-    expect totals_at(reply, "periods.{i}.usage") == now
-    trend = days[..i].last_where(it => it.words > 0).map(before => plain_model.trend(before, now))
+  for i, now in texts {
+    expect totals_at(reply, "periods.{i}.usage") == plain_model.totals(drafts, phrase, days[i])
+    trend = texts[..i].last_where(it => it.size > 0).map(before => plain_model.trend(before, now))
     expect reply.text_at("periods.{i}.trend") == (trend else "unclear")
   }
 }
@@ -591,8 +588,8 @@ fn check_comparisons(head: TestClient, drafts: Drafts, phrase: Phrase, scope: Sc
   query = "{query_for(phrase, scope)}&split={january(3)}"
   halves = [("before", Scope { ..scope, last: 2 }), ("after", Scope { ..scope, first: 3 })]
   (spread, reply) = (head.get("/spread?{query}"), head.get("/neighbors?{query}"))
-  expect spread.text_at("trend")
-    == plain_model.trend(totals_at(spread, "before"), totals_at(spread, "after"))
+  texts = halves.map(((_, part)) => plain_model.originals(drafts, phrase, part))
+  expect spread.text_at("trend") == plain_model.trend(texts[0], texts[1])
 
   (sides, beside) = (column(reply, "neighbors", "side"), column(reply, "neighbors", "word"))
   expect sides.size == ["left", "right"].sum(side => {

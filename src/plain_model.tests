@@ -64,37 +64,63 @@ pub fn uses_in(drafts: [Draft], at: Int, phrase: [Word]) -> Int {
 pub data Totals { uses: Int, words: Int, copied_uses: Int, sources: Int, sampled_sources: Int }
 
 pub fn totals(drafts: [Draft], phrase: [Word], scope: Scope) -> Totals {
-  originals = within(drafts, scope).filter(at => not is_copy(drafts, at))
   copied = within(drafts, scope).filter(at => is_copy(drafts, at))
-  users = originals.filter(at => uses_in(drafts, at, phrase) > 0)
   Totals {
-    uses: originals.sum(at => uses_in(drafts, at, phrase)),
-    words: originals.sum(at => lines_of(drafts, at).sum(line => line.size)),
+    ..totals_of(originals(drafts, phrase, scope)),
     copied_uses: copied.sum(at => uses_in(drafts, at, phrase)),
-    sources: Set.of(users.map(at => drafts[at].source)).size,
-    sampled_sources: Set.of(originals.map(at => drafts[at].source)).size,
+  }
+}
+
+// A passage that isn't a copy.
+pub data Original { source: Text, uses: Int, words: Int }
+
+pub fn originals(drafts: [Draft], phrase: [Word], scope: Scope) -> List<Original> {
+  within(drafts, scope).filter(at => not is_copy(drafts, at)).map(at => Original {
+    source: drafts[at].source.name,
+    uses: uses_in(drafts, at, phrase),
+    words: lines_of(drafts, at).sum(line => line.size),
+  })
+}
+
+fn totals_of(passages: [Original]) -> Totals {
+  Totals {
+    uses: passages.sum(it => it.uses),
+    words: passages.sum(it => it.words),
+    copied_uses: 0,
+    sources: Set.of(passages.filter(it => it.uses > 0).map(it => it.source)).size,
+    sampled_sources: Set.of(passages.map(it => it.source)).size,
   }
 }
 
 // As the table in README.md has it.
-pub fn trend(before: Totals, after: Totals) -> Text {
+pub fn trend(earlier: [Original], later: [Original]) -> Text {
+  (before, after) = (totals_of(earlier), totals_of(later))
   if before.words == 0 or after.words == 0 { return "unclear" }
   if before.sources == after.sources {
-    return if after.uses * before.words > before.uses * after.words {
-      "repeating"
-    } else {
-      "steady"
-    }
+    return if rate_rose(earlier, later) { "repeating" } else { "steady" }
   }
 
-  if after.sources >= 2 and has_grown(before, after) { return "spreading" }
-  if has_grown(after, before) { "receding" } else { "unclear" }
+  if after.sources >= 2 and has_grown(earlier, later) { return "spreading" }
+  if has_grown(later, earlier) { "receding" } else { "unclear" }
 }
 
-fn has_grown(a: Totals, b: Totals) -> Bool {
+fn has_grown(from: [Original], to: [Original]) -> Bool {
+  (a, b) = (totals_of(from), totals_of(to))
+  rose_without_each = (from + to).all(left_out => {
+    rate_rose(
+      from.filter(it => it.source != left_out.source),
+      to.filter(it => it.source != left_out.source),
+    )
+  })
+
   b.sources > a.sources
     and b.sources * a.sampled_sources > a.sources * b.sampled_sources
-    and (b.sources * a.words > a.sources * b.words or b.uses * a.words > a.uses * b.words)
+    and (b.sources * a.words > a.sources * b.words or (rate_rose(from, to) and rose_without_each))
+}
+
+fn rate_rose(from: [Original], to: [Original]) -> Bool {
+  (a, b) = (totals_of(from), totals_of(to))
+  b.uses * a.words > a.uses * b.words
 }
 
 // How many uses outside copies have this word just to their left or right.

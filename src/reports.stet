@@ -85,6 +85,18 @@ fn spread_of(term: Term, observations: [Observation], comparison: Comparison) ->
   claim result.trend == trend.between(result.before, result.after)
   claim if result.trend is :spreading { result.before.sources < result.after.sources }
 
+  // Unless its users outgrew the text, a term that spreads has risen among everyone but any one.
+  claim if result.trend is :spreading
+      and result.after.sources * result.before.words <= result.before.sources * result.after.words {
+    every source: Text {
+      usage.is_more_frequent_without(
+        observations.filter(it => it.date >= comparison.split),
+        observations.filter(it => it.date < comparison.split),
+        source,
+      )
+    }
+  }
+
   middle = comparison.middle_of(observations)
   proof usage.filter_is_range(observations, it => it.date < comparison.split, 0, middle)
   proof usage.filter_is_range(

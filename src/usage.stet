@@ -68,6 +68,20 @@ pub spec fn uses_in_copies(observations: [Observation]) -> Int {
   observations.sum(it => if it.is_copy { Int(it.uses) } else { 0 })
 }
 
+// Whether `a` has a higher rate than `b` when this source's text is left out of both.
+pub spec fn is_more_frequent_without(a: [Observation], b: [Observation], source: Text) -> Bool {
+  (original_uses(a) - uses_by(a, source)) * (original_words(b) - words_by(b, source))
+    > (original_uses(b) - uses_by(b, source)) * (original_words(a) - words_by(a, source))
+}
+
+pub spec fn uses_by(observations: [Observation], source: Text) -> Int {
+  observations.sum(it => if it.source == source and not it.is_copy { Int(it.uses) } else { 0 })
+}
+
+pub spec fn words_by(observations: [Observation], source: Text) -> Int {
+  observations.sum(it => if it.source == source and not it.is_copy { Int(it.words) } else { 0 })
+}
+
 pub spec fn is_used_by(observations: [Observation], source: Text) -> Bool {
   any it in observations { it.source == source and not it.is_copy and it.uses > 0 }
 }
@@ -171,16 +185,7 @@ pub fn parts_by_source(observations: [Observation]) -> Map<Text, Part> {
 }
 
 spec fn is_total_of(part: Part, observations: [Observation], source: Text) -> Bool {
-  part.uses == observations.sum(it => if it.source == source and not it.is_copy {
-    Int(it.uses)
-  } else {
-    0
-  })
-    and part.words == observations.sum(it => if it.source == source and not it.is_copy {
-      Int(it.words)
-    } else {
-      0
-    })
+  part.uses == uses_by(observations, source) and part.words == words_by(observations, source)
 }
 
 // This is 1 minus Gries's DP: the share of the uses that could stay where they are if each source
