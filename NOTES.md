@@ -6,9 +6,6 @@
   passage may have phrases across a sentence's end, or be wrongly marked as a copy, and a new copy of
   one in Thai, Lao, Khmer, Burmese or Japanese isn't found. Plain ASCII text is unaffected. README.md
   says how to recount. The alternative is for the server to do it as it starts, against rule 8.
-- **May one source's repeating tip a term into spreading?** It may, once the number of sources has
-  grown too. If the text grew faster than they did, the rate decides, and one source can raise that
-  alone. Leaving the rate out, or the top source's part of it, would call more real spreads unclear.
 - **Should a spread compare only sources that were sampled in both periods?** It compares all of
   them. So adding sources that always used a term can make it look as if it's spreading.
 - **Can a passage be corrected or withdrawn?** The spec only has collectors append, so it can't. A
@@ -48,6 +45,7 @@
 6. Guests never see the underlying text.
 7. Only collectors and admins add passages, and one that was accepted is never lost or changed.
 8. A passage's stored counts are those of its text, and never change.
+9. A rise in rate that one source alone supplies never makes a term spreading.
 
 ## Other rules
 - A sentence ends at every line break, ellipsis, full stop, question mark and exclamation mark, in

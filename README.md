@@ -55,7 +55,7 @@ included), `region` and `genre`.
 
 | Trend | Means |
 |-|-|
-| `spreading` | More sources use it, and at least two. They're also a larger share of those sampled, and either they or their uses have grown faster than the text |
+| `spreading` | More sources use it, and at least two. They're also a larger share of those sampled, and either they or their uses have grown faster than the text. For uses, the rate must also be higher with any one source's text left out of both periods, and equal isn't higher |
 | `receding` | The reverse, down to any number of sources |
 | `repeating` | The same number of sources use it, at a higher rate |
 | `steady` | The same number use it, at no higher a rate |
@@ -79,10 +79,10 @@ These are proved of the functions that store a passage and work the numbers out:
   just the passages that are dated in it, and a timeline's periods add up to all of its passages.
 - **Spreading.** A term is called spreading just when the table above says so. That takes more
   sources than in the period that it's compared with, which in a timeline is the latest earlier one
-  that has text of its own. It's never spreading if, copies aside, only its old users use it. Once
-  more sources do, an old user's repeating can decide it. Sampling more sources can't make it spread
-  if all those that were sampled used it already, but otherwise it can. `repeating` and `steady`
-  follow the table too.
+  that has text of its own. It's never spreading if, copies aside, only its old users use it, nor
+  by a rise in rate that's gone once some one source is left out. Sampling more sources can't make it
+  spread if all those that were sampled used it already, but otherwise it can. The other trends follow
+  the table too.
 - **Neighbors.** Reading the text again for neighbors finds the same uses and words as the counts.
 - **Guests.** What `/counts` works out depends only on passages' tags, dates, sizes and overlap with
   earlier ones, and on their uses of the term that was named. No other part of the text affects it.
@@ -110,8 +110,7 @@ Only tested:
 - Against a plain model: the order of regions, and that periods follow the calendar. Also that
   copies change nothing about a region but its `copied_uses`.
 - Finding sentences and words, reading a question, the spelling of tags, evenness,
-  `top_source_share` and the order of neighbors. Of `receding`, it's only proved that it takes fewer
-  sources.
+  `top_source_share` and the order of neighbors.
 - That valid requests are accepted, that each route lets in the right roles, and that guests learn
   nothing from the other routes or from a refusal. Timing isn't tested.
 - That an accepted passage survives crashes and disk faults.

@@ -13,7 +13,7 @@ import ./regions { Adoption }
 import ./state { database }
 import ./timeline { Point }
 import ./trend { Trend }
-import ./usage { Observation, Usage }
+import ./usage { Measured, Observation, Usage }
 import ./words
 
 pub fn add_routes(edit router: http.Router<Text>) {
@@ -82,7 +82,10 @@ fn spread_of(term: Term, observations: [Observation], comparison: Comparison) ->
   proved require usage.is_oldest_first(observations)
   claim result.before == usage.measure(observations.filter(it => it.date < comparison.split))
   claim result.after == usage.measure(observations.filter(it => it.date >= comparison.split))
-  claim result.trend == trend.between(result.before, result.after)
+  claim result.trend == trend.between(
+    Measured(observations.filter(it => it.date < comparison.split)),
+    Measured(observations.filter(it => it.date >= comparison.split)),
+  )
   claim if result.trend is :spreading { result.before.sources < result.after.sources }
 
   // Unless its users outgrew the text, a term that spreads has risen among everyone but any one.
@@ -105,8 +108,13 @@ fn spread_of(term: Term, observations: [Observation], comparison: Comparison) ->
     middle,
     observations.size,
   )
-  (before, after) = (usage.measure(observations[..middle]), usage.measure(observations[middle..]))
-  Spread { term: term.spelling(), trend: trend.between(before, after), before, after }
+  (before, after) = (Measured(observations[..middle]), Measured(observations[middle..]))
+  Spread {
+    term: term.spelling(),
+    trend: trend.between(before, after),
+    before: before.usage,
+    after: after.usage,
+  }
 }
 
 type SourceCount = Int where it >= 1

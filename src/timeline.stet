@@ -3,7 +3,7 @@ import json { Json }
 import time { Date }
 import ./periods { Period }
 import ./trend { Trend }
-import ./usage { Observation, Usage }
+import ./usage { Measured, Observation, Usage }
 
 // `trend` is since the latest earlier period that has any text.
 pub data Point { from: Date, to: Date, usage: Usage, trend: Trend }
@@ -31,7 +31,10 @@ pub fn points(observations: [Observation], spans: [Period]) -> List<Point> {
 
   claim every i in 0..result.size {
     match latest_with_text(result[..i]) {
-      some(before) => result[i].trend == trend.between(before, result[i].usage)
+      some(before) => result[i].trend == trend.between(
+        Measured(before.passages_in(observations)),
+        Measured(result[i].passages_in(observations)),
+      )
       none => result[i].trend is :unclear
     }
   }
@@ -39,11 +42,12 @@ pub fn points(observations: [Observation], spans: [Period]) -> List<Point> {
   // An empty period, or a low point further back, can't make a term look as if it's spreading.
   claim every i in 0..result.size {
     if result[i].trend is :spreading {
-      latest_with_text(result[..i]) is some(before) and before.sources < result[i].usage.sources
+      latest_with_text(result[..i]) is some(before)
+        and before.usage.sources < result[i].usage.sources
     }
   }
 
-  var found = List<Point>(), start = 0, previous = usage.measure([])
+  var found = List<Point>(), start = 0, previous = Measured([])
   for done, period in spans {
     invariant 0 <= start <= observations.size and found.size == done
     invariant found.sum(it => it.usage.uses) == usage.original_uses(observations[..start])
@@ -53,10 +57,14 @@ pub fn points(observations: [Observation], spans: [Period]) -> List<Point> {
       (i < start) == (done > 0 and observations[i].date <= spans[done - 1].to)
     }
 
-    invariant latest_with_text(found) == if previous.words == 0 { none } else { some(previous) }
+    invariant match latest_with_text(found) {
+      some(before) => before.usage == previous.usage
+        and identical(Measured(before.passages_in(observations)), previous)
+      none => previous.usage.words == 0
+    }
 
     end = start + observations[start..].partition_point(passage => passage.date <= period.to)
-    current = usage.measure(observations[start..end])
+    current = Measured(observations[start..end])
     proof {
       if done > 0 { periods.no_day_is_between(spans[done - 1].to, period.from) }
     }
@@ -64,21 +72,28 @@ pub fn points(observations: [Observation], spans: [Period]) -> List<Point> {
     prove every i in 0..observations.size { (i < end) == (observations[i].date <= period.to) }
     proof usage.filter_is_range(observations, it => period.has(it.date), start, end)
     prove observations[..end] == observations[..start] + observations[start..end]
-    found.push(Point {
+    point = Point {
       from: period.from,
       to: period.to,
-      usage: current,
+      usage: current.usage,
       trend: trend.between(previous, current),
-    })
+    }
 
-    if current.words > 0 { previous = current }
+    prove identical(Measured(point.passages_in(observations)), current)
+    found.push(point)
+
+    if current.usage.words > 0 { previous = current }
     start = end
   }
 
   found
 }
 
-spec fn latest_with_text(points: [Point]) -> Usage? {
+spec fn latest_with_text(points: [Point]) -> Point? {
   last = try points.last()
-  if last.usage.words > 0 { last.usage } else { latest_with_text(points[..points.size - 1]) }
+  if last.usage.words > 0 { last } else { latest_with_text(points[..points.size - 1]) }
+}
+
+spec fn Point.passages_in(self, observations: [Observation]) -> [Observation] {
+  observations.filter(it => @from <= it.date <= @to)
 }

@@ -1,5 +1,5 @@
 // Says whether a term is spreading, from its usage in two periods.
-import ./usage { Observation, Usage }
+import ./usage { Measured, Observation, Part, Usage }
 
 pub type Trend =
   | spreading  // More sources use it, even allowing for how much was collected.
@@ -8,38 +8,79 @@ pub type Trend =
   | steady     // As many sources use it as before, at no higher a rate.
   | unclear    // A period has no text, the sampling explains the change, or just one source began.
 
-pub fn between(before: Usage, after: Usage) -> Trend {
+pub fn between(earlier: Measured, later: Measured) -> Trend {
+  spec before = earlier.usage
+  spec after = later.usage
   claim (result is :spreading)
-    == (before.words != 0
-      and after.words != 0
-      and after.sources > before.sources
-      and after.sources >= 2
-      and after.sources * before.sampled_sources > before.sources * after.sampled_sources
-      and (after.uses * before.words > before.uses * after.words
-        or after.sources * before.words > before.sources * after.words))
+    == (before.words != 0 and after.words != 0 and after.sources >= 2 and has_grown(earlier, later))
 
-  claim if result is :receding { after.sources < before.sources }
+  claim (result is :receding)
+    == (before.words != 0 and after.words != 0 and has_grown(later, earlier))
   claim (result is :repeating | :steady)
     == (before.words != 0 and after.words != 0 and after.sources == before.sources)
   claim if result is :repeating | :steady {
     (result is :repeating) == (after.uses * before.words > before.uses * after.words)
   }
 
-  if before.words == 0 or after.words == 0 { return :unclear }
-  if after.sources == before.sources {
-    return if is_more_frequent(after, before) { :repeating } else { :steady }
+  if earlier.usage.words == 0 or later.usage.words == 0 { return :unclear }
+  if later.usage.sources == earlier.usage.sources {
+    return if is_more_frequent(later.usage, earlier.usage) { :repeating } else { :steady }
   }
 
-  if after.sources >= 2 and is_broader(after, before) { return :spreading }
-  if is_broader(before, after) { :receding } else { :unclear }
+  if later.usage.sources >= 2 and is_broader(later, earlier) { return :spreading }
+  if is_broader(earlier, later) { :receding } else { :unclear }
+}
+
+// As the table in README.md has it.
+spec fn has_grown(from: Measured, to: Measured) -> Bool {
+  (before, after) = (from.usage, to.usage)
+  after.sources > before.sources
+    and after.sources * before.sampled_sources > before.sources * after.sampled_sources
+    and (after.sources * before.words > before.sources * after.words
+      or (after.uses * before.words > before.uses * after.words and every source: Text {
+        usage.is_more_frequent_without(to.passages, from.passages, source)
+      }))
 }
 
 // Collecting more finds more users of any word. So they have to gain on the sampled sources too,
 // and either they or their uses have to gain on the amount of text.
-fn is_broader(a: Usage, b: Usage) -> Bool {
-  a.sources > b.sources
-    and exceeds((a.sources, a.sampled_sources), (b.sources, b.sampled_sources))
-    and (is_more_frequent(a, b) or exceeds((a.sources, a.words), (b.sources, b.words)))
+fn is_broader(a: Measured, b: Measured) -> Bool {
+  (more, fewer) = (a.usage, b.usage)
+  more.sources > fewer.sources
+    and exceeds((more.sources, more.sampled_sources), (fewer.sources, fewer.sampled_sources))
+    and (exceeds((more.sources, more.words), (fewer.sources, fewer.words))
+      or is_widely_more_frequent(a, b))
+}
+
+// One source can raise the rate by itself, so it has to be higher without each of them too.
+fn is_widely_more_frequent(a: Measured, b: Measured) -> Bool {
+  claim result
+    == (a.usage.uses * b.usage.words > b.usage.uses * a.usage.words and every source: Text {
+      usage.is_more_frequent_without(a.passages, b.passages, source)
+    })
+
+  if not is_more_frequent(a.usage, b.usage) { return false }
+  (in_a, in_b) = (usage.parts_by_source(a.passages), usage.parts_by_source(b.passages))
+  for source in in_a.keys() + in_b.keys() {
+    is_higher =
+      exceeds(rate_without(a.usage, in_a.get(source)), rate_without(b.usage, in_b.get(source)))
+    prove is_higher == usage.is_more_frequent_without(a.passages, b.passages, source)
+    if not is_higher { return false }
+  }
+
+  // Leaving out a source that has no text changes nothing.
+  prove every source: Text {
+    usage.is_more_frequent_without(a.passages, b.passages, source)
+  } by {
+    cases in_a.has(source) or in_b.has(source)
+  }
+
+  true
+}
+
+fn rate_without(whole: Usage, left_out: Part?) -> (Int, Int) {
+  part = left_out else Part {}
+  (whole.uses - part.uses, whole.words - part.words)
 }
 
 fn is_more_frequent(a: Usage, b: Usage) -> Bool { exceeds((a.uses, a.words), (b.uses, b.words)) }
@@ -52,7 +93,7 @@ pub fn spreading_takes_a_new_source(earlier: [Observation], later: [Observation]
 
   claim result
 
-  (before, after) = (usage.measure(earlier), usage.measure(later))
+  (before, after) = (Measured(earlier), Measured(later))
   (old_users, users) = (usage.independent_sources(earlier), usage.independent_sources(later))
 
   // Each user is an old one, so there can't be more of them.
@@ -67,7 +108,7 @@ pub fn spreading_takes_more_than_sampling(earlier: [Observation], later: [Observ
 
   claim result
 
-  (before, after) = (usage.measure(earlier), usage.measure(later))
+  (before, after) = (Measured(earlier), Measured(later))
   (sampled, users) = (usage.parts_by_source(earlier), usage.independent_sources(earlier))
   proof pigeonhole(sampled.keys(), source => source, users.keys())
   sampled.size == users.size and between(before, after) is not :spreading

@@ -129,6 +129,16 @@ pub fn measure(observations: [Observation]) -> Usage {
   }
 }
 
+// A period's passages with their usage, so that comparing it with others doesn't measure it again.
+pub type Measured { pub readonly passages: [Observation], pub readonly usage: Usage }
+  claim @usage.uses == original_uses(@passages) and @usage.words == original_words(@passages)
+
+pub fn Measured.new(passages: [Observation]) -> Measured {
+  claim result.passages == passages and result.usage == measure(passages)
+
+  Measured { passages, usage: measure(passages) }
+}
+
 // However a list of passages is cut in two, the counts of the parts add up to those of the whole.
 pub fn counts_add_up(observations: [Observation], cut: Size) -> Bool {
   require cut <= observations.size
