@@ -8,8 +8,20 @@ import server/scenarios { Reply, TestClient, anonymous, as_user, day, kill, star
 import server/two_worlds
 import ./plain_model { Drafts, Name, Phrase, Scope, Totals, Word, january }
 
+const admin_settings: List<Text> = ["ADMIN_NAME=head", "ADMIN_PASSWORD=head password"]
+
 fn with_server(scenario: fn()) {
-  scenarios.run(main, settings: ["ADMIN_NAME=head", "ADMIN_PASSWORD=head password"], scenario)
+  scenarios.run(main, settings: admin_settings.map(it => it[..]), scenario)
+}
+
+// The data folder that the first release wrote, without the files that only reserve room. It has
+// `blog_passages[..4]`, and then one from the year 0024 with each quote and dash in its tags.
+const first_release = embed "../fixtures/first_release/"
+
+fn with_old_data(scenario: fn()) {
+  paths = first_release.map(((name, _)) => "data/{name}")
+  files = List.filled_by(paths.size, i => (paths[i][..], first_release[i].1))
+  scenarios.run(main, settings: admin_settings.map(it => it[..]), files: files, scenario)
 }
 
 fn log_in(name: Str) -> TestClient {
@@ -383,6 +395,49 @@ test "one source's repeating can't make a term spread or recede, but several sou
     }
 
     expect trend_in_2024(head, "term=rizz") == trend
+  })
+}
+
+const blog_passages: List<(Text, Text, Text)> = [
+  ("2023-05-01", "Ann's blog", "so mid"),
+  ("2023-05-01", "b", "hello there"),
+  ("2024-05-01", "Ann's blog", "very mid"),
+  ("2024-05-01", "Ann’s blog", "mid again"),
+  ("2024-05-01", "b", "good evening"),
+]
+
+fn check_blog_is_one_source(head: TestClient) {
+  for region in ["north-east", "North%E2%80%93East"] {
+    expect trend_in_2024(head, "term=mid&region={region}") == "repeating"
+    spread = head.get("/spread?term=mid&region={region}&split=2024-01-01")
+    for half in ["before", "after"] {
+      expect (spread.int_at("{half}.sources"), spread.int_at("{half}.sampled_sources")) == (1, 2)
+    }
+  }
+
+  expect column(head.get("/regions?term=mid&genre=chat"), "regions", "region") == ["north-east"]
+  expect column(head.get("/passages?term=mid"), "passages", "source")
+    == List.filled(3, "ann's blog")
+}
+
+test "a source that's typed with two kinds of apostrophe is one source" with scenarios {
+  with_server(() => {
+    head = log_in("head")
+    for (date, source, text) in blog_passages { _ = append(head, date, source, text, "North–East") }
+    check_blog_is_one_source(head)
+  })
+}
+
+test "so is one that the first release stored" with scenarios {
+  with_old_data(() => {
+    head = log_in("head")
+    (date, source, text) = blog_passages[4]
+    expect append(head, date, source, text, "North–East").int_at("id") == 6
+    check_blog_is_one_source(head)
+
+    kill()
+    start([])
+    check_blog_is_one_source(head)
   })
 }
 
