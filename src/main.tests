@@ -441,6 +441,29 @@ test "so is one that the first release stored" with scenarios {
   })
 }
 
+test "every tag has plain quotes and dashes, whether it's posted, asked for or already stored"
+    with scenarios {
+  with_old_data(() => {
+    head = log_in("head")
+    (typed, plain) = ("‘a’ʼ＇ “b” ‐‑‒–—−", `'a''' "b" ------`)
+    for name in [typed, plain] { _ = append(head, "2024-01-05", name, "Rizz", name, name) }
+    for name in [typed, plain] {
+      asked = name.percent_encode()
+      counts = head.get("/counts?term=rizz&region={asked}&genre={asked}")
+      expect (counts.int_at("usage.uses"), counts.int_at("usage.sources")) == (2, 1)
+    }
+
+    for tag in ["source", "region", "genre"] {
+      expect head.get("/passages/6").text_at(tag) == plain
+    }
+
+    // The text keeps its own marks.
+    expect head.get("/passages/5").body
+      == `{"id":5,"date":"0024-05-01","source":"\"the\" ''' 'n","region":"------","genre":"sci-fi","is_copy":false,"text":"It’s old – “very” old"}`
+    expect head.get("/counts?term=old&region=------&genre=sci-fi").int_at("usage.uses") == 2
+  })
+}
+
 test "a region takes up a term when a second source there uses it" with scenarios {
   with_server(() => {
     head = log_in("head")
