@@ -18,10 +18,6 @@
 - **Does "earlier" go by date or by arrival?** By date, and by arrival only within a day. So an old
   passage that arrives late can turn a newer one into a copy, and lower counts that were already
   reported.
-- **When are two sources independent?** When their names differ, and each has used the term in a
-  passage that isn't a copy. Nothing knows that two names have one owner, even "Ann's blog" and
-  "Ann’s blog", so one source that's typed both ways can make a term spread. Names could be folded as
-  words are, which means converting the stored ones, or be chosen from a list.
 - **May guests count rare phrases?** They may, since hiding small counts would stop them adding up.
   But a count confirms a guess, so a patient guest could piece a sentence together. Each address
   gets 600 counts at once and 3,600 an hour, which only slows that down. A passage that's alone in
@@ -64,7 +60,8 @@
 - Uses may overlap, so "ha ha ha" has "ha ha" twice.
 - A term that has no words, has more than three or crosses a sentence's end gets 400.
 - Sources, regions and genres have up to 200 characters, ignore case and extra spaces, and are shown
-  in lower case.
+  in lower case. In them, ‘ ’ ʼ ＇ are read and shown as ', “ ” as ", and ‐ ‑ ‒ – — − as -. That goes
+  for passages that were stored with those marks too. A passage's text keeps its own.
 - A passage needs at least one word, and a date that has begun somewhere on Earth.
 - A passage of under five words is never a copy. A longer one can be a copy of its own source's
   passages, or of ones outside the slice. One that only quotes a little counts in full.

@@ -23,6 +23,9 @@ Anyone can join, and is a guest until an admin gives them a role. An admin can u
     curl -X PUT 127.0.0.1:8080/members/ann/role -H "Authorization: Bearer $TOKEN" \
       --json '{"role": "researcher"}'
 
+A folder that the first release wrote opens as it is, and its tags get plain quotes and dashes. That
+release can't open it afterward, so take a copy first if you may want to go back.
+
 To count a corpus again by newer rules, start a second server on an empty `DATA` folder. As an
 admin, get `/passages/1`, `/passages/2` and so on from the first until one is 404, and post each to
 the second in that order, without its `id` and `is_copy`. Accounts have to be made again.

@@ -8,6 +8,7 @@ import server/store
 import ./copies { Overlap }
 import ./periods { Period }
 import ./phrases { Fingerprint, Term }
+import ./tags { with_plain_marks }
 import ./usage { Observation }
 import ./words
 
@@ -18,6 +19,38 @@ pub data Passage { date: Date, source: Text, region: Text, genre: Text, text: Te
 
 // What a count needs to know of a passage.
 pub data Sample { source: Text, region: Text, genre: Text, words: u32, overlap: Overlap }
+
+// The first release kept each tag's quotes and dashes as they were typed.
+data PassageV1 { date: Date, source: Text, region: Text, genre: Text, text: Text }
+data SampleV1 { source: Text, region: Text, genre: Text, words: u32, overlap: Overlap }
+pub PassageV1 is store.Row
+pub SampleV1 is store.Row
+
+pub Passage is store.Row {
+  version = 2
+  fn upgrade(take old: PassageV1) -> Passage {
+    Passage {
+      date: old.date,
+      source: with_plain_marks(old.source),
+      region: with_plain_marks(old.region),
+      genre: with_plain_marks(old.genre),
+      text: old.text,
+    }
+  }
+}
+
+pub Sample is store.Row {
+  version = 2
+  fn upgrade(take old: SampleV1) -> Sample {
+    Sample {
+      source: with_plain_marks(old.source),
+      region: with_plain_marks(old.region),
+      genre: with_plain_marks(old.genre),
+      words: old.words,
+      overlap: old.overlap,
+    }
+  }
+}
 
 // Passages are ordered by date, and within a day by when they arrived.
 pub type Position = (Date, PassageId)

@@ -13,7 +13,23 @@ pub fn key(name: Str) -> Text {
     if not unicode.is_default_ignorable(c) { visible.push_char(c) }
   }
 
-  unicode.name_key(unicode.words(visible).join(" "))
+  // The marks come last, since losing its case can give a name one: ŉ becomes ʼn.
+  with_plain_marks(unicode.name_key(unicode.words(visible).join(" ")))
+}
+
+// Keyboards and editors differ in which quotes and dashes they type.
+pub fn with_plain_marks(name: Str) -> Text {
+  var plain = ""
+  for c in name.chars {
+    plain.push_char(match c {
+      '‘' | '’' | 'ʼ' | '＇' => '\''
+      '“' | '”' => '"'
+      '‐' | '‑' | '‒' | '–' | '—' | '−' => '-'
+      else => c
+    })
+  }
+
+  plain
 }
 
 expect key(" The \u{a0} Ti\u{200b}mes\n") == "the times"
