@@ -715,6 +715,51 @@ test "a guest learns nothing of a passage but its counts" with scenarios {
   })
 }
 
+test "only a researcher or an admin can confirm a guess at a rare phrase" with scenarios {
+  with_server(() => {
+    (head, ann) = (log_in("head"), member("ann", :collector))
+    _ = append(ann, "2024-01-05", "diary", "Mara left her husband")
+    for guest in [anonymous(), sign_up("gus"), ann] {
+      (right, wrong) = (guest.get("/counts?term=mara+left"), guest.get("/counts?term=left+mara"))
+      expect (right.status(), wrong.status()) == (403, 403) and right.body == wrong.body
+      expect right.text_at("message").contains("at least 3 sources use it outside copies")
+      expect guest.get("/counts?term=mara").int_at("usage.uses") == 1
+    }
+
+    for reader in [member("rae", :researcher), head] {
+      expect reader.get("/counts?term=mara+left").int_at("usage.uses") == 1
+      expect reader.get("/counts?term=left+mara").int_at("usage.uses") == 0
+    }
+  })
+}
+
+test "a guest can count a phrase in any slice once three sources use it outside copies"
+    with scenarios {
+  with_server(() => {
+    ann = member("ann", :collector)
+    _ = append(ann, "2024-01-05", "a", "no cap he has rizz")
+    _ = append(ann, "2024-02-05", "b", "no cap")
+    _ = append(ann, "2024-02-06", "c", "no cap he has rizz")
+    expect anonymous().get("/counts?term=no+cap").status() == 403
+
+    _ = append(ann, "2024-03-05", "d", "really no cap")
+    slices = [
+      ("", 3, 1),
+      ("&from=2024-01-01&to=2024-01-31", 1, 0),
+      ("&from=2024-04-01&to=2024-04-30", 0, 0),
+    ]
+
+    for (slice, uses, copied) in slices {
+      reply = anonymous().get("/counts?term=no+cap{slice}")
+      expect (reply.int_at("usage.uses"), reply.int_at("usage.copied_uses")) == (uses, copied)
+    }
+
+    // It turns out that b wrote a's passage first, which leaves two sources.
+    _ = append(ann, "2024-01-01", "b", "no cap he has rizz")
+    expect anonymous().get("/counts?term=no+cap").status() == 403
+  })
+}
+
 test "a guest can't try a whole dictionary at once" with scenarios {
   with_server(() => {
     statuses = List.filled_by(650, i => anonymous().get("/counts?term=no+cap+{i}").status())
