@@ -631,8 +631,14 @@ fn totals_at(reply: Reply, usage: Str) -> Totals {
 
 fn check_counts(head: TestClient, drafts: Drafts, phrase: Phrase, scope: Scope) {
   (query, found) = (query_for(phrase, scope), plain_model.within(drafts, scope))
-  expect totals_at(anonymous().get("/counts?{query}"), "usage")
-    == plain_model.totals(drafts, phrase, scope)
+  (counts, for_guest) = (head.get("/counts?{query}"), anonymous().get("/counts?{query}"))
+  expect totals_at(counts, "usage") == plain_model.totals(drafts, phrase, scope)
+  if plain_model.may_guest_count(drafts, phrase) {
+    expect for_guest.body == counts.body
+  } else {
+    expect for_guest.status() == 403
+  }
+
   expect column(head.get("/passages?{query}"), "passages", "id")
     == found.filter(at => plain_model.uses_in(drafts, at, phrase) > 0).map(at => "{at + 1}")
 
@@ -675,7 +681,7 @@ fn check_comparisons(head: TestClient, drafts: Drafts, phrase: Phrase, scope: Sc
   })
 
   for (half, part) in halves {
-    counts = totals_at(anonymous().get("/counts?{query_for(phrase, part)}"), "usage")
+    counts = totals_at(head.get("/counts?{query_for(phrase, part)}"), "usage")
     expect counts == plain_model.totals(drafts, phrase, part) and totals_at(spread, half) == counts
     for i, side in sides {
       word = Word.from_name(beside[i]) else panic("it's one of the model's words")
@@ -712,6 +718,25 @@ test "a guest learns nothing of a passage but its counts" with scenarios {
       () => append(head, "2024-01-05", "letter", "no CAP! such rizz"),
     )
     worlds.also_get(["/counts?term=rizz", "/passages?term=rizz", "/passages/1"])
+  })
+}
+
+// Two sources have the same words in both worlds, but none of the same phrases.
+test "a guest learns nothing of the order of words that only two sources use" with scenarios {
+  set_time_limit(10m)
+  two_worlds.run(with_server, worlds => {
+    (head, gus) = (log_in("head"), sign_up("gus"))
+    for source in ["diary", "letter"] {
+      _ = worlds.secretly_either(
+        owner: head,
+        outsiders: [gus, anonymous()],
+        () => append(head, "2024-01-05", source, "Mara left her husband"),
+        () => append(head, "2024-01-05", source, "husband her left Mara"),
+      )
+    }
+
+    terms = ["mara", "mara+left", "left+mara", "mara+left+her"]
+    worlds.also_get(terms.flat_map(it => ["/counts?term={it}", "/counts?term={it}&region=north"]))
   })
 }
 

@@ -8,9 +8,10 @@ pub type Line = List<Word> where 1 <= it.size <= 8
 pub type Lines = List<Line> where 1 <= it.size <= 3
 pub type Day = Int where 1 <= it <= 4
 pub type Name = a | b
+pub type Source = a | b | c | d
 
 // `borrowed` puts an earlier draft's lines before its own, since chance would make few copies.
-pub data Draft { day: Day, source: Name, region: Name, genre: Name, lines: Lines, borrowed: u8? }
+pub data Draft { day: Day, source: Source, region: Name, genre: Name, lines: Lines, borrowed: u8? }
 pub type Drafts = List<Draft> where it.size <= 8
 pub type Phrase = List<Word> where 1 <= it.size <= 3
 
@@ -69,6 +70,11 @@ pub fn totals(drafts: [Draft], phrase: [Word], scope: Scope) -> Totals {
     ..totals_of(originals(drafts, phrase, scope)),
     copied_uses: copied.sum(at => uses_in(drafts, at, phrase)),
   }
+}
+
+pub fn may_guest_count(drafts: [Draft], phrase: [Word]) -> Bool {
+  everything = Scope { first: 1, last: 4, region: none, genre: none }
+  phrase.size == 1 or totals(drafts, phrase, everything).sources >= 3
 }
 
 // A passage that isn't a copy.
