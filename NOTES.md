@@ -18,11 +18,6 @@
 - **Does "earlier" go by date or by arrival?** By date, and by arrival only within a day. So an old
   passage that arrives late can turn a newer one into a copy, and lower counts that were already
   reported.
-- **May guests count rare phrases?** They may, since hiding small counts would stop them adding up.
-  But a count confirms a guess, so a patient guest could piece a sentence together. Each address
-  gets 600 counts at once and 3,600 an hour, which only slows that down. A passage that's alone in
-  its slice takes one count for each word tried, and one for each pair of the words found. Guests
-  could be kept to whole months or years, or made to sign in.
 - **Should guests' load be capped?** Only each address's rate is. Its 600 counts at once keep a large
   corpus's server busy for half a minute, and with little memory a researcher's report may fail.
   Running two at a time would halve that memory, and serve half as many guests.
@@ -42,6 +37,8 @@
 7. Only collectors and admins add passages, and one that was accepted is never lost or changed.
 8. A passage's stored counts are those of its text, and never change.
 9. A rise in rate that one source alone supplies never makes a term spreading.
+10. A guest can't tell a phrase that one or two sources used from one that nobody used, by asking for
+    that phrase. The counts that guests do get still add up over adjoining periods.
 
 ## Other rules
 - A sentence ends at every line break, ellipsis, full stop, question mark and exclamation mark, in
@@ -59,6 +56,7 @@
   end. Accents count. A letter is styled if Unicode says so, as it does of ⓐ but not of 🅲 or ʀ.
 - Uses may overlap, so "ha ha ha" has "ha ha" twice.
 - A term that has no words, has more than three or crosses a sentence's end gets 400.
+- At `/counts`, a token that's wrong or has ended is the same as none.
 - Sources, regions and genres have up to 200 characters, ignore case and extra spaces, and are shown
   in lower case. In them, ‘ ’ ʼ ＇ are read and shown as ', “ ” as ", and ‐ ‑ ‒ – — − as -. That goes
   for passages that were stored with those marks too. A passage's text keeps its own.

@@ -14,7 +14,7 @@ It listens on `HOST` and `PORT` (127.0.0.1:8080), and keeps its data in the fold
       sed 's/.*"token":"\([^"]*\)".*/\1/')
     curl 127.0.0.1:8080/passages -H "Authorization: Bearer $TOKEN" --json '{"date": "2024-01-05",
       "source": "Campus Blog", "region": "North", "genre": "blog", "text": "No cap, he has rizz."}'
-    curl '127.0.0.1:8080/counts?term=no+cap'
+    curl '127.0.0.1:8080/counts?term=rizz'
     curl '127.0.0.1:8080/timeline?term=rizz&by=year' -H "Authorization: Bearer $TOKEN"
 
 Anyone can join, and is a guest until an admin gives them a role. An admin can use every route.
@@ -35,7 +35,7 @@ the second in that order, without its `id` and `is_copy`. Accounts have to be ma
 | Route | Who | What it does |
 |-|-|-|
 | `POST /passages` | collector | Appends a passage of up to 20,000 bytes. Send an `Idempotency-Key` header to make a retry safe |
-| `GET /counts` | anyone | The term's usage |
+| `GET /counts` | anyone | The term's usage. A rare phrase takes a researcher's token (see below) |
 | `GET /timeline` | researcher | Usage and trend for each period. `by` is `day`, `week`, `month` (the default) or `year` |
 | `GET /spread` | researcher | Usage before the date `split` and from it on, and the trend between the two |
 | `GET /regions` | researcher | Regions in the order that they took the term up, which is when `min_sources` (2) had used it |
@@ -66,6 +66,24 @@ included), `region` and `genre`.
 
 NOTES.md has the rules for words, sentences and copies.
 
+## What a guest can learn
+
+A guest can count any single word. They can count a term of two or three words only if at least three
+sources use it outside copies, anywhere in the corpus. Otherwise they get a 403, which is the same
+whether none, one or two use it. A collector is a guest here, and a researcher or an admin who sends
+their token gets every count. Each address gets 600 requests at once and 3,600 an hour, whoever sends
+them and whether or not they're refused.
+
+A guest can still learn:
+- Which words a slice has, and how often. If a passage is alone in its day, region and genre, trying
+  a dictionary gives all of its words, and a short one can often be guessed from those.
+- Whether three sources use a phrase, and if they do, its count in any slice. So the common phrases
+  of such a passage can be found too, and one that's made only of those can be pieced together.
+- How many words and sources a slice has, and from asking again, what has been added since.
+
+A collector can learn more by adding passages. Posting a phrase under two new sources shows whether
+any other has used it, and a receipt's `is_copy` confirms a guess at five words in a row.
+
 ## What's proved, and what isn't
 
 These are proved of the functions that store a passage and work the numbers out:
@@ -89,6 +107,8 @@ These are proved of the functions that store a passage and work the numbers out:
 - **Neighbors.** Reading the text again for neighbors finds the same uses and words as the counts.
 - **Guests.** What `/counts` works out depends only on passages' tags, dates, sizes and overlap with
   earlier ones, and on their uses of the term that was named. No other part of the text affects it.
+  It refuses just when the caller is neither a researcher nor an admin, the term has several words,
+  and under three sources use it outside copies. So the slice never decides that.
 
 These are proved of every route. All but the first are also checked at each change:
 - Only a researcher or an admin can have a stored passage opened.
@@ -115,7 +135,7 @@ Only tested:
 - Finding sentences and words, reading a question, the spelling of tags, evenness,
   `top_source_share` and the order of neighbors.
 - That valid requests are accepted, that each route lets in the right roles, and that guests learn
-  nothing from the other routes or from a refusal. Timing isn't tested.
+  nothing from the other routes or from a refusal's wording. Timing isn't tested.
 - That an accepted passage survives crashes and disk faults.
 
 ## Size

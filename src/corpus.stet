@@ -6,7 +6,7 @@ import time { Date }
 import server/private_rows { Private }
 import server/store
 import ./copies { Overlap }
-import ./periods { Period }
+import ./periods { Period, all_time }
 import ./phrases { Fingerprint, Term }
 import ./tags { with_plain_marks }
 import ./usage { Observation }
@@ -252,6 +252,44 @@ pub fn Corpus.observe(self, term: Term, slice: Slice) -> List<Observation> {
   }
 
   observations
+}
+
+// Whether three or more sources use the term outside copies, in the whole corpus. It only reads the
+// term's own passages, and stops at the third source.
+pub fn Corpus.is_common(self, term: Term) -> Bool {
+  claim result == @has_three_users(phrases.fingerprint(term.words))
+
+  phrase = phrases.fingerprint(term.words)
+  proof use_keys_go_by_date(phrase, all_time.from)
+  proof use_keys_go_by_date(phrase, all_time.to)
+  var users = Set<Text>()
+  for row in @uses.all().from((phrase, all_time.from)).through((phrase, all_time.to)) {
+    invariant users.size < 3
+    invariant every source: Text {
+      if users.has(source) { @is_used_by(phrase, source) }
+    }
+
+    invariant every at: Position {
+      if @user_at(phrase, at) is some(source)
+          and _rest.rows_left().get((phrase, at.0, at.1)) is none {
+        users.has(source)
+      }
+    }
+
+    (_, date, id) = row.key()
+    sample = @samples.get((date, id)) else panic("every use has a sample")
+    if row.value() > 0 and not sample.overlap.is_copy() {
+      prove @user_at(phrase, (date, id)) == sample.source
+      _ = users.add(sample.source)
+    }
+
+    if users.size == 3 {
+      prove @are_three_users(phrase, users.keys()[0], users.keys()[1], users.keys()[2])
+      return true
+    }
+  }
+
+  false
 }
 
 fn Corpus.uses_during(self, phrase: Fingerprint, period: Period) -> Map<Position, u32> {

@@ -200,6 +200,34 @@ pub fn Corpus.counts_add_up(self, term: Term, first: Slice, next: Period) -> Boo
     and total.copied_uses == a.copied_uses + b.copied_uses
 }
 
+// The source of the passage, if it has the phrase and isn't a copy.
+spec fn Corpus.user_at(self, phrase: Fingerprint, at: Position) -> Text? {
+  sample = try @samples.row(at)
+  is_used = (@uses.row((phrase, at.0, at.1)) else 0) > 0
+  if is_used and 2 * sample.overlap.copied <= sample.overlap.runs { sample.source } else { none }
+}
+
+spec fn Corpus.is_used_by(self, phrase: Fingerprint, source: Text) -> Bool {
+  any at: Position { @user_at(phrase, at) == source }
+}
+
+pub spec fn Corpus.has_three_users(self, phrase: Fingerprint) -> Bool {
+  any a: Text {
+    any b: Text {
+      any c: Text { @are_three_users(phrase, a, b, c) }
+    }
+  }
+}
+
+spec fn Corpus.are_three_users(self, phrase: Fingerprint, a: Text, b: Text, c: Text) -> Bool {
+  a != b
+    and b != c
+    and a != c
+    and @is_used_by(phrase, a)
+    and @is_used_by(phrase, b)
+    and @is_used_by(phrase, c)
+}
+
 // Their passages have the same tags, sizes and overlaps, and the same uses of this one phrase.
 pub spec fn are_alike_for(a: Corpus, b: Corpus, phrase: Fingerprint) -> Bool {
   every at: Position {

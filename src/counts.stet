@@ -1,12 +1,14 @@
 // The route that guests can use. It only counts a term that the caller names, and never lists
 // words, passages or sources.
+import error
 import json { Json }
-import server/http { Anyone, Request }
+import server/http { IfSignedIn, Request }
 import server/rate
 import server/verbs { Verbs }
 import ./corpus { Corpus, Slice }
 import ./phrases { Term }
 import ./questions { Question }
+import ./roles { Role }
 import ./state { database }
 import ./usage { Usage }
 
@@ -14,8 +16,8 @@ pub fn add_routes(edit router: http.Router<Text>) {
   router.with(questions.limits, group => group.read("GET /counts", count))
 }
 
-// A count confirms a guess at a phrase, so someone who tried every word after a known pair could
-// piece a sentence together. This is plenty for people, and makes that slow.
+// Single words' counts still show a guest which words a slice has. This is plenty for people, and
+// makes trying a whole dictionary slow.
 type Lookups {}
 
 Lookups is http.Limit {
@@ -24,23 +26,42 @@ Lookups is http.Limit {
 
 data Counts is Json { term: Text, usage: Usage }
 
-fn count(_: Anyone<Lookups>, request: Request, question: Question) -> Counts {
+fn count(visitor: IfSignedIn<Text, Lookups>, request: Request, question: Question) -> Counts {
   (term, slice) = question.read()
-  database.read(request, state => counts_in(state.corpus, term, slice))
+  level = visitor.caller?.role else Role.guest.level
+  database.read(request, state => counts_for(level, state.corpus, term, slice))
+    else fail error.forbidden(
+      "a guest can count a phrase only if at least 3 sources use it outside copies",
+      code: "rare_phrase",
+    )
 }
 
-// The proof below covers this function, so all of the reply belongs here.
-fn counts_in(corpus: Corpus, term: Term, slice: Slice) -> Counts {
+// Returns none if the caller may not count the term. A count confirms a guess at a phrase, so with
+// rare ones a guest could piece a passage together. The proofs cover this function, so all of the
+// reply belongs here.
+fn counts_for(level: Int, corpus: Corpus, term: Term, slice: Slice) -> Counts? {
+  // This doesn't depend on the slice, so a guest who gets one period's count gets them all.
+  claim (result is not none)
+    == (level == Role.researcher.level
+      or level == Role.admin.level
+      or term.words.size == 1
+      or corpus.has_three_users(phrases.fingerprint(term.words)))
+
+  if not (roles.may_research(level) or term.words.size == 1 or corpus.is_common(term)) {
+    return none
+  }
+
   Counts { term: term.spelling(), usage: usage.measure(corpus.observe(term, slice)) }
 }
 
 // A guest learns nothing of the text but the count of the term that they name. Two corpora may
-// differ in their text and in every other phrase's counts, and the reply is the same. With
-// `fails nothing`, there's no refusal to tell them apart by.
-pub fn tells_only_counts(a: Corpus, b: Corpus, term: Term, slice: Slice) -> Bool fails nothing {
+// differ in their text and in every other phrase's counts, and the reply or refusal is the same.
+pub fn tells_only_counts(level: Int, a: Corpus, b: Corpus, term: Term, slice: Slice) -> Bool
+    fails nothing {
   proved require corpus.are_alike_for(a, b, phrases.fingerprint(term.words))
   claim result
 
   proof corpus.alike_are_observed_alike(a, b, phrases.fingerprint(term.words), slice)
-  counts_in(a, term, slice) == counts_in(b, term, slice)
+  proof corpus.alike_have_the_same_users(a, b, phrases.fingerprint(term.words))
+  counts_for(level, a, term, slice) == counts_for(level, b, term, slice)
 }

@@ -176,9 +176,9 @@ test "a collector who loses the role as they send a passage is either accepted o
   })
 }
 
-test "a guest gets a term's uses, relative to the text of the slice" with scenarios {
+test "a count has a term's uses, relative to the text of the slice" with scenarios {
   with_server(() => {
-    ann = member("ann", :collector)
+    (ann, rae) = (member("ann", :collector), member("rae", :researcher))
     _ = append(ann, "2024-01-31", "a", "No cap, no CAP. I said no. Cap it.")
     _ = append(ann, "2024-02-01", "b", "no cap", region: "South")
     _ = append(ann, "2024-02-02", "c", "Nothing new here today.", genre: "news")
@@ -194,7 +194,7 @@ test "a guest gets a term's uses, relative to the text of the slice" with scenar
     ]
 
     for (slice, uses, words, rate) in slices {
-      reply = anonymous().get("/counts?term=No+Cap{slice}")
+      reply = rae.get("/counts?term=No+Cap{slice}")
       expect reply.text_at("term") == "no cap"
       expect (reply.int_at("usage.uses"), reply.int_at("usage.words")) == (uses, words)
       expect reply.json_at("usage.per_million") == rate
@@ -785,12 +785,31 @@ test "a guest can count a phrase in any slice once three sources use it outside 
   })
 }
 
-test "a guest can't try a whole dictionary at once" with scenarios {
+test "a guest can't try a whole dictionary at once, and refusals count too" with scenarios {
+  (prefix, expected) = each(("word", 200), ("no+cap+", 403))
+  is_signed_in = each(false, true)
   with_server(() => {
-    statuses = List.filled_by(650, i => anonymous().get("/counts?term=no+cap+{i}").status())
-    expect statuses[..600].all(status => status == 200) and statuses.has(429)
+    guest = if is_signed_in { sign_up("gus") } else { anonymous() }
+    statuses = List.filled_by(650, i => guest.get("/counts?term={prefix}{i}").status())
+    expect statuses[..600].all(status => status == expected) and statuses.has(429)
+
+    // The allowance is the address's, so another account doesn't bring a new one.
+    other = sign_up("ola")
+    expect List.filled_by(50, _ => other.get("/counts?term=rizz").status()).has(429)
     wait(1m)
-    expect anonymous().get("/counts?term=rizz").status() == 200
+    expect guest.get("/counts?term=rizz").status() == 200
+  })
+}
+
+test "someone whose token is no good counts as a guest" with scenarios {
+  with_server(() => {
+    rae = member("rae", :researcher)
+    expect rae.post("/logout", "").status() == 204
+    sent = ["Bearer nonsense", "Bearer", "Basic YTpi"]
+    for client in [rae] + sent.map(it => anonymous().with_header("authorization", it)) {
+      expect client.get("/counts?term=rizz").status() == 200
+      expect client.get("/counts?term=no+cap").status() == 403
+    }
   })
 }
 
