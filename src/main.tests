@@ -157,6 +157,18 @@ test "a researcher who is made a guest loses the text at once" with scenarios {
   })
 }
 
+test "an admin who is made a guest loses the text and the say over roles at once" with scenarios {
+  with_server(() => {
+    (head, ann) = (log_in("head"), member("ann", :admin))
+    _ = append(head, "2024-01-05", "blog", "Such rizz.")
+    expect ann.get("/passages/1").status() == 200
+    expect set_role(head, "ann", :guest).status() == 204
+    expect ann.get("/passages/1").status() == 403
+    expect set_role(ann, "head", :guest).status() == 403
+    expect set_role(head, "head", :guest).status() == 403
+  })
+}
+
 test "a collector who loses the role as they send a passage is either accepted or refused"
     with scenarios {
   with_server(() => {
