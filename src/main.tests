@@ -169,6 +169,56 @@ test "an admin who is made a guest loses the text and the say over roles at once
   })
 }
 
+// It changes nothing, since there's nobody of that name.
+fn is_admin(client: TestClient) -> Bool { set_role(client, "nobody", :guest).status() == 404 }
+
+test "an admin gives anyone else any role, and nobody else gives any" with scenarios {
+  with_server(() => {
+    (head, ann, bo) = (log_in("head"), sign_up("ann"), sign_up("bo"))
+    _ = append(head, "2024-01-05", "blog", "Such rizz.")
+    for own in Role.all {
+      expect set_role(head, "ann", own).status() == 204
+      for new in Role.all {
+        expect set_role(ann, "ann", new).status() == 403
+        for was in Role.all {
+          expect set_role(head, "bo", was).status() == 204
+          expect set_role(ann, "bo", new).status() == if own is :admin { 204 } else { 403 }
+
+          now = if own is :admin { new } else { was }
+          expect is_admin(bo) == (now is :admin)
+          expect (bo.get("/passages/1").status() == 200) == (now is :researcher | :admin)
+        }
+      }
+    }
+  })
+}
+
+test "a restart doesn't give the first admin their role back" with scenarios {
+  with_server(() => {
+    ann = member("ann", :admin)
+    expect set_role(ann, "head", :guest).status() == 204
+    kill()
+    start([])
+    expect is_admin(ann) and not is_admin(log_in("head"))
+  })
+}
+
+test "admins who each demote the next at once leave an admin" with scenarios {
+  names = ["head", "ann", "bo"].first_items(each(2, 3))
+  with_server(() => {
+    admins = names.map(name => if name == "head" { log_in(name) } else { member(name, :admin) })
+    replies = simulate(only: [], () => {
+      tasks.map_index(names.size, i => set_role(admins[i], names[(i + 1) % names.size], :guest))
+    })
+
+    expect replies.all(reply => reply.status() is 204 | 403)
+    expect 1 <= replies.count(reply => reply.status() == 204) < names.size
+    for i, reply in replies {
+      expect is_admin(admins[(i + 1) % names.size]) == (reply.status() == 403)
+    }
+  })
+}
+
 test "a collector who loses the role as they send a passage is either accepted or refused"
     with scenarios {
   with_server(() => {
