@@ -21,9 +21,6 @@
 - **Should guests' load be capped?** Only each address's rate is. Its 600 counts at once keep a large
   corpus's server busy for half a minute, and with little memory a researcher's report may fail.
   Running two at a time would halve that memory, and serve half as many guests.
-- **Who removes an admin?** No admin can, so one who's appointed by mistake or has left keeps the
-  text until they delete their own account. The last admin may do that too, and another is then added
-  by starting with a new `ADMIN_NAME`. The alternative is to let admins demote each other.
 - **Can one person both collect and research?** Only as an admin. An account has one role, and a
   collector can't read passages back.
 
@@ -39,6 +36,7 @@
 9. A rise in rate that one source alone supplies never makes a term spreading.
 10. A guest can't tell a phrase that one or two sources used from one that nobody used, by asking for
     that phrase. The counts that guests do get still add up over adjoining periods.
+11. No change of roles leaves the service without an admin.
 
 ## Other rules
 - A sentence ends at every line break, ellipsis, full stop, question mark and exclamation mark, in

@@ -42,7 +42,7 @@ the second in that order, without its `id` and `is_copy`. Accounts have to be ma
 | `GET /neighbors` | researcher | The `limit` (50) words just left or right of the term whose share of its uses changed most at `split` |
 | `GET /passages` | researcher | The passages that use the term, `limit` (50) at a time. Pass a page's `next` as `after` |
 | `GET /passages/:id` | researcher | One passage |
-| `PUT /members/:name/role` | admin | Makes someone a `guest`, `collector`, `researcher` or `admin` |
+| `PUT /members/:name/role` | admin | Makes anyone else, even another admin, a `guest`, `collector`, `researcher` or `admin`, from their next request |
 | `POST /join`, `/login`, `/logout`, `DELETE /me`, `GET /healthz` | | Accounts, and a readiness check |
 
 The routes about a term take `term`, and can be narrowed to a slice by `from` and `to` (both
@@ -116,6 +116,9 @@ These are proved of every route. All but the first are also checked at each chan
 - A stored passage's tags, size and counts never change. A copy stays a copy, and a passage only
   becomes one in a change that adds a passage.
 - The record of where a run of words first appeared only moves to a new passage that's earlier.
+
+That no change of roles leaves the service without an admin is checked at each change, and tested
+with admins who demote each other at once. It isn't proved.
 
 Where the proofs stop:
 - They take sentences and words as `words.split` finds them, and which of those are only a third of

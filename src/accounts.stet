@@ -45,7 +45,14 @@ data NewRole is Json { role: Role }
 fn set_role(admin: Staff<Text>, request: Request, name: Str, new: NewRole) -> Response {
   database.write(request, admin, (_, tx) => {
     member = error.found(tx.members.by_name(name))
-    members.set_role(edit tx, member.id, new.role.level, members.as_staff(admin), database)
+
+    // `as_staff` wouldn't cover another admin. This looks at the roles as they are in the change,
+    // so of two admins who demote each other at once, the second is refused.
+    if member.id == tx.user_id or not roles.is_admin(tx.members, tx.user_id) {
+      fail error.forbidden(code: "outranked")
+    }
+
+    members.set_role(edit tx, member.id, new.role.level, members.allowed_by_app(), database)
     http.empty(204)
   })
 }

@@ -22,6 +22,9 @@ import ./state { database }
 // A stored passage can only be opened for a researcher or an admin, whichever route tries.
 claim never uses private_rows.read_as except [access.Researcher.read]
 
+// This permission covers everything about every account, and admins only have a say over roles.
+claim never uses members.allowed_by_app except [accounts.set_role]
+
 fn add_routes(edit router: http.Router<Text>) {
   accounts.add_routes(edit router)
   passages.add_routes(edit router)

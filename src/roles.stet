@@ -1,5 +1,7 @@
 // What each role may do. Someone who has only signed up is still a guest.
 
+import server/members { Members }
+
 // `level` is the role as the library stores it with an account, so it must never change.
 pub table Role | level: Int {
   guest        | 0
@@ -20,3 +22,5 @@ pub fn may_collect(level: Int) -> Bool {
 pub fn may_research(level: Int) -> Bool {
   level == Role.researcher.level or level == Role.admin.level
 }
+
+pub fn is_admin(everyone: Members, id: Str) -> Bool { everyone.get(id)?.role == Role.admin.level }

@@ -2,7 +2,7 @@
 import server/saved_state { Tx }
 import server/store
 import ./corpus { Corpus, Position, Sample }
-import ./roles
+import ./roles { Role }
 
 pub type State { pub corpus: Corpus = Corpus() }
 pub State is store.Tables
@@ -59,6 +59,11 @@ pub State is saved_state.Stored {
     kept_is_by_collector =
       tx.keeps_rule("only a collector adds a passage, and in their own name", is_by_collector)
     proved require kept_is_by_collector
+
+    // This one is only checked, since a proof can't see into the library's members.
+    leaves_an_admin = tx.members.new_roles().all(it => it.role == Role.admin.level)
+      or roles.is_admin(tx.members, tx.user_id)
+    tx.guard_rule("whoever gives a lesser role is an admin afterward", leaves_an_admin)
   }
 }
 

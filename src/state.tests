@@ -1,6 +1,7 @@
 // These tests break each rule in `State.rules` on purpose. The routes never do, so nothing else
 // would notice if a rule were weakened or removed. Only corpus.stet can edit single rows, so the
 // tests that do are in corpus.tests.
+import server/members
 import ./copies { Overlap }
 import ./roles { Role }
 import ./rule_trials { append, broken_rule }
@@ -26,4 +27,13 @@ test "a sample keeps its tags and size, and a copy stays a copy" {
   expect not only_overlap_grew(was, Sample { ..was, overlap: Overlap { runs: 4, copied: 2 } })
   expect not only_overlap_grew(was, Sample { ..was, overlap: Overlap { runs: 6, copied: 3 } })
   expect not only_overlap_grew(was, Sample { ..was, source: "paper" })
+}
+
+test "a change that gives a lesser role needs a maker who is still an admin" {
+  var tx = saved_state.fake_tx("ann", Moment.epoch(), Role.admin.level)
+  head = members.add_account(edit tx, "head", members.no_password(), database)
+  role = each(Role.all)
+  members.set_role(edit tx, head.id, role.level, members.allowed_by_app(), database)
+  saved_state.run_rules(State {}, State {}, edit tx)
+  expect (tx.broken_rule is none) == (role is :admin)
 }
