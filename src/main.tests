@@ -91,6 +91,22 @@ test "a bad passage is refused, and the reply names the field" with scenarios {
   })
 }
 
+test "a passage from before 1400 is refused, so a mistyped year can't spoil the timeline"
+    with scenarios {
+  with_server(() => {
+    head = log_in("head")
+    for date in ["0024-05-01", "1399-12-31"] {
+      reply = append(head, date, "blog", "Such rizz.")
+      expect reply.status() == 400 and reply.text_at("field") == "date"
+    }
+
+    expect head.get("/counts?term=rizz&from=0001-01-01").int_at("usage.words") == 0
+    expect append(head, "1400-01-01", "blog", "Such rizz.").int_at("id") == 1
+    expect append(head, "2024-05-01", "blog", "Such rizz.").int_at("id") == 2
+    expect head.get("/timeline?term=rizz").int_at("periods.size") == 7493
+  })
+}
+
 test "whatever fails, an acknowledged passage is kept and a retry doesn't save it twice"
     with scenarios {
   with_server(() => {
