@@ -107,6 +107,21 @@ test "a passage from before 1400 is refused, so a mistyped year can't spoil the 
   })
 }
 
+test "whichever years collectors type, the default timeline has room for those that are accepted"
+    with scenarios {
+  with_server(() => {
+    head = log_in("head")
+    var accepted = 0
+    for year in 0..=9999 by 101 {
+      reply = append(head, "{year.zero_pad(4)}-05-01", "blog", "Rizz")
+      expect reply.status() == if 1400 <= year <= 2026 { 201 } else { 400 }
+      if reply.status() == 201 { accepted += 1 }
+    }
+
+    expect head.get("/timeline?term=rizz").int_at("total.uses") == accepted
+  })
+}
+
 test "whatever fails, an acknowledged passage is kept and a retry doesn't save it twice"
     with scenarios {
   with_server(() => {
