@@ -8,9 +8,6 @@
   says how to recount. The alternative is for the server to do it as it starts, against rule 8.
 - **Should a spread compare only sources that were sampled in both periods?** It compares all of
   them. So adding sources that always used a term can make it look as if it's spreading.
-- **Can a passage be corrected or withdrawn?** The spec only has collectors append, so it can't. A
-  mistyped date or source therefore stays in the counts. One dated in the year 0024 makes every
-  monthly timeline of its slices too long, unless it's given a `from`. Dates could have a floor.
 - **What is "largely", and how large is the discount?** A passage is a copy if more than half of
   its distinct five-word runs are in earlier passages. A copy then counts for nothing, in the uses
   and in the amount of text alike. One changed word spoils five runs, so a reprint that changes every
@@ -58,7 +55,8 @@
 - Sources, regions and genres have up to 200 characters, ignore case and extra spaces, and are shown
   in lower case. In them, ‘ ’ ʼ ＇ are read and shown as ', “ ” as ", and ‐ ‑ ‒ – — − as -. That goes
   for passages that were stored with those marks too. A passage's text keeps its own.
-- A passage needs at least one word, and a date that has begun somewhere on Earth.
+- A new passage needs at least one word, and a date from 1400-01-01 on that has begun somewhere on
+  Earth. A question may name an earlier date.
 - A passage of under five words is never a copy. A longer one can be a copy of its own source's
   passages, or of ones outside the slice. One that only quotes a little counts in full.
 - In finding copies, three letters of Thai, Lao, Khmer, Burmese or hiragana make one word.

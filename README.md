@@ -28,13 +28,14 @@ release can't open it afterward, so take a copy first if you may want to go back
 
 To count a corpus again by newer rules, start a second server on an empty `DATA` folder. As an
 admin, get `/passages/1`, `/passages/2` and so on from the first until one is 404, and post each to
-the second in that order, without its `id` and `is_copy`. Accounts have to be made again.
+the second in that order, without its `id` and `is_copy`. Accounts have to be made again. A stored
+passage that's dated before 1400 will be refused, so correct its date or leave it out.
 
 ## Routes
 
 | Route | Who | What it does |
 |-|-|-|
-| `POST /passages` | collector | Appends a passage of up to 20,000 bytes. Send an `Idempotency-Key` header to make a retry safe |
+| `POST /passages` | collector | Appends a passage of up to 20,000 bytes, dated 1400-01-01 or later. Send an `Idempotency-Key` header to make a retry safe |
 | `GET /counts` | anyone | The term's usage. A rare phrase takes a researcher's token (see below) |
 | `GET /timeline` | researcher | Usage and trend for each period. `by` is `day`, `week`, `month` (the default) or `year` |
 | `GET /spread` | researcher | Usage before the date `split` and from it on, and the trend between the two |
@@ -65,6 +66,12 @@ included), `region` and `genre`.
 | `unclear` | Anything else, as when a period has no text |
 
 NOTES.md has the rules for words, sentences and copies.
+
+## Limits
+
+- A passage can't be corrected or withdrawn, so a mistyped date or source stays in the counts. If one
+  that the first release accepted is dated so early that a timeline has over 10,000 periods, give
+  that timeline a `from`.
 
 ## What a guest can learn
 

@@ -35,6 +35,7 @@ fn append(collector: Collector, request: Request, new: NewPassage) -> Response {
   if counted.words == 0 { fail bad_field("text", "must have a word") }
   database.write(request, collector.caller, (state, tx) => {
     access.check_may_collect(tx.role)  // The rule is about the role that the change is made with.
+    if passage.date < first_date { fail bad_field("date", "can't be before 1400-01-01") }
     if not has_begun_somewhere(passage.date, tx.now) {
       fail bad_field("date", "can't be in the future")
     }
@@ -44,6 +45,9 @@ fn append(collector: Collector, request: Request, new: NewPassage) -> Response {
     Created(Receipt { id, words: counted.words, is_copy }).respond()
   })
 }
+
+// An earlier year is likely a typo, and could give the default timeline too many periods for good.
+const first_date = Date { year: 1400, month: 1, day: 1 }
 
 // No time zone is more than 14 hours ahead of UTC.
 fn has_begun_somewhere(date: Date, now: Moment) -> Bool { date.start_of_day() <= now + 14h }
