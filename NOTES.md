@@ -1,25 +1,7 @@
 # Notes
 
 ## Open questions
-- **Do any passages need counting again?** A stored count never changes, and nothing records which
-  rules made it. The rules for sentences, words and copies last changed on 2027-01-08. An older
-  passage may have phrases across a sentence's end, or be wrongly marked as a copy, and a new copy of
-  one in Thai, Lao, Khmer, Burmese or Japanese isn't found. Plain ASCII text is unaffected. README.md
-  says how to recount. The alternative is for the server to do it as it starts, against rule 8.
-- **Should a spread compare only sources that were sampled in both periods?** It compares all of
-  them. So adding sources that always used a term can make it look as if it's spreading.
-- **What is "largely", and how large is the discount?** A passage is a copy if more than half of
-  its distinct five-word runs are in earlier passages. A copy then counts for nothing, in the uses
-  and in the amount of text alike. One changed word spoils five runs, so a reprint that changes every
-  tenth word counts in full. Going by the share of its words that are in copied runs would catch it.
-- **Does "earlier" go by date or by arrival?** By date, and by arrival only within a day. So an old
-  passage that arrives late can turn a newer one into a copy, and lower counts that were already
-  reported.
-- **Should guests' load be capped?** Only each address's rate is. Its 600 counts at once keep a large
-  corpus's server busy for half a minute, and with little memory a researcher's report may fail.
-  Running two at a time would halve that memory, and serve half as many guests.
-- **Can one person both collect and research?** Only as an admin. An account has one role, and a
-  collector can't read passages back.
+None.
 
 ## Rules that must always hold
 1. Counts over adjoining periods add up exactly.

@@ -72,6 +72,24 @@ NOTES.md has the rules for words, sentences and copies.
 - A passage can't be corrected or withdrawn, so a mistyped date or source stays in the counts. If one
   that the first release accepted is dated so early that a timeline has over 10,000 periods, give
   that timeline a `from`.
+- The server never counts stored passages again. The rules for sentences, words and copies last
+  changed on 2027-01-08, so a passage that was stored before then and isn't plain ASCII may have
+  phrases across a sentence's end, or be wrongly marked as a copy. A new copy of one in Thai, Lao,
+  Khmer, Burmese or Japanese isn't found. The steps under "Running it" count them again.
+- A trend compares all sampled sources, even those that were sampled in only one period. So adding
+  sources that always used a term can make it look as if it's spreading.
+- A passage is a copy if over half of its distinct five-word runs are in earlier passages, and then
+  counts for nothing but `copied_uses`. One changed word spoils five runs, so a reprint that changes
+  every tenth word counts in full.
+- "Earlier" goes by date, and by arrival only within a day. So an old passage that arrives late can
+  turn a newer one into a copy, lower counts that were already reported, and close a phrase to guests.
+- Sources are independent if their names differ by more than case, spacing, quotes and dashes. Nothing
+  knows that "Ann's blog" and "Anns blog" have one owner, and the two can make a term spread.
+- Guests' load is only capped by each address's allowance. Its 600 counts at once can keep a large
+  corpus's server busy for half a minute, and with little memory a researcher's report may fail.
+- An account has one role, so only an admin can both collect and research.
+- An admin can't change their own role, and has no other say over an account than its role. The last
+  admin may delete their own account. To add another then, start with a new `ADMIN_NAME`.
 
 ## What a guest can learn
 
