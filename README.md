@@ -105,6 +105,9 @@ A guest can still learn:
 - Whether three sources use a phrase, and if they do, its count in any slice. So the common phrases
   of such a passage can be found too, and one that's made only of those can be pieced together.
 - How many words and sources a slice has, and from asking again, what has been added since.
+- About how many passages there are. A refusal is held for a microsecond for each, so that its speed
+  doesn't show how often the phrase is used. An overloaded server can take longer than that, and may
+  then be slower to refuse a phrase that one or two sources use in very many passages.
 
 A collector can learn more by adding passages. Posting a phrase under two new sources shows whether
 any other has used it, and a receipt's `is_copy` confirms a guess at five words in a row.
@@ -163,7 +166,9 @@ Only tested:
 - Finding sentences and words, reading a question, the spelling of tags, evenness,
   `top_source_share` and the order of neighbors.
 - That valid requests are accepted, that each route lets in the right roles, and that guests learn
-  nothing from the other routes or from a refusal's wording. Timing isn't tested.
+  nothing from the other routes or from a refusal's wording. Timing isn't tested, and was only
+  measured by hand.
+- That passages from before 1400 are refused, and that the first release's data opens with plain tags.
 - That an accepted passage survives crashes and disk faults.
 
 ## Size
@@ -172,4 +177,4 @@ A query walks every passage in its slice. With 400,000 passages and 8 million wo
 whole corpus took 0.1 to 0.4 s, and the neighbors of the commonest word took 3 to 5 s. The server
 used 270 MB of memory and 1.1 GB of disk. Each such query holds about 70 MB while it runs, and 590
 guests' counts at once took the server to 800 MB. A few requests then ran out of memory under a limit
-of 1 GB, and none did under 2 GB.
+of 1 GB, and none did under 2 GB. Refusing a rare phrase takes 0.4 s at that size.

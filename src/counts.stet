@@ -2,6 +2,7 @@
 // words, passages or sources.
 import error
 import json { Json }
+import tasks
 import server/http { IfSignedIn, Request }
 import server/rate
 import server/verbs { Verbs }
@@ -29,12 +30,20 @@ data Counts is Json { term: Text, usage: Usage }
 fn count(visitor: IfSignedIn<Text, Lookups>, request: Request, question: Question) -> Counts {
   (term, slice) = question.read()
   level = visitor.caller?.role else Role.guest.level
-  database.read(request, state => counts_for(level, state.corpus, term, slice))
-    else fail error.forbidden(
+  refuse_at = Clock.monotonic() + check_time_per_passage * database.state().corpus.samples.size()
+  database.read(request, state => counts_for(level, state.corpus, term, slice)) else {
+    _ = tasks.sleep(refuse_at - Clock.monotonic())
+    fail error.forbidden(
       "a guest can count a phrase only if at least 3 sources use it outside copies",
       code: "rare_phrase",
     )
+  }
 }
+
+// Finding that a phrase is rare takes longer the more passages have it. So a refusal waits as if
+// they all did, or its speed would show a guest that nobody used the phrase. This is about twice
+// what was measured.
+const check_time_per_passage = 1us
 
 // Returns none if the caller may not count the term. A count confirms a guess at a phrase, so with
 // rare ones a guest could piece a passage together. The proofs cover this function, so all of the

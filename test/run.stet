@@ -59,6 +59,7 @@ fn check_size(api: web.Client, path: Url, field: Str, expected: Int) {
 fn main() {
   url = settings.url("URL") else panic("URL isn't set")
   var api = web.Client { site: web.site(url) }, server = start()
+  guest = web.Client { site: web.site(url) }
   login = Login { name: "head", password: "a long password" }
   token = api.post_json<Session>("/login", json.encode(login)).token
   api.auth = web.bearer_from_secret(copy token, url)
@@ -83,6 +84,7 @@ fn main() {
   server = start()
   check_number(api, "/counts?term=z", ["usage", "words"], passage_count * words_each)
   check_number(api, "/counts?term=z", ["usage", "copied_uses"], passage_count)
+  check_number(guest, "/counts?term=a+b", ["usage", "sampled_sources"], passage_count)
   check_number(api, "/spread?term=z&split=2025-01-01", ["before", "sources"], passage_count)
   check_size(api, "/timeline?term=a&by=year&from=0000-01-01&to=9999-12-31", "periods", 10_000)
   check_size(api, "/regions?term=a", "regions", 3)
