@@ -158,14 +158,4 @@ pub proof fn alike_are_observed_alike(a: Corpus, b: Corpus, phrase: Fingerprint,
 pub proof fn alike_have_the_same_users(a: Corpus, b: Corpus, phrase: Fingerprint) {
   require are_alike_for(a, b, phrase)
   claim a.has_three_users(phrase) == b.has_three_users(phrase)
-
-  prove every at: Position { a.user_at(phrase, at) == b.user_at(phrase, at) }
-  prove every source: Text { a.is_used_by(phrase, source) == b.is_used_by(phrase, source) }
-  prove every x: Text {
-    every y: Text {
-      every z: Text {
-        a.are_three_users(phrase, x, y, z) == b.are_three_users(phrase, x, y, z)
-      }
-    }
-  }
 }
