@@ -97,7 +97,8 @@ A guest can count any single word. They can count a term of two or three words o
 sources use it outside copies, anywhere in the corpus. Otherwise they get a 403, which is the same
 whether none, one or two use it. A collector is a guest here, and a researcher or an admin who sends
 their token gets every count. Each address gets 600 requests at once and 3,600 an hour, whoever sends
-them and whether or not they're refused.
+them and whether or not they're refused. In scripts without spaces each character is a word, so the
+rule for phrases covers any term of two or three characters.
 
 A guest can still learn:
 - Which words a slice has, and how often. If a passage is alone in its day, region and genre, trying

@@ -6,7 +6,7 @@ pub type Trend =
   | receding   // Fewer sources use it, even allowing for how much was collected.
   | repeating  // As many sources use it as before, but at a higher rate.
   | steady     // As many sources use it as before, at no higher a rate.
-  | unclear    // A period has no text, the sampling explains the change, or just one source began.
+  | unclear    // A period has no text, or the sampling or just one source explains the change.
 
 pub fn between(earlier: Measured, later: Measured) -> Trend {
   spec before = earlier.usage
