@@ -16,6 +16,9 @@ None.
 10. A guest can't tell a phrase that one or two sources used from one that nobody used, by asking for
     that phrase. The counts that guests do get still add up over adjoining periods.
 11. No change of roles leaves the service without an admin.
+12. The trending list agrees with `/spread`. No qualifying term is missed, no other is shown, and
+    asking `/spread` for an entry's term, as it's spelled, gives the same numbers.
+13. The list reflects the corpus at one moment, and tells guests and collectors nothing of the text.
 
 ## Other rules
 - A sentence ends at every line break, ellipsis, full stop, question mark and exclamation mark, in
@@ -50,5 +53,8 @@ None.
 - A region's `first_sampled` is the date of its first passage in the slice that isn't a copy, or null
   if it has only copies.
 - A neighbor is in the term's own sentence, and never in a copy.
+- A trend's strength is rounded down exactly, and is shown with two decimals even when it's 0.00.
+- The list spells a term so that `/spread` reads it as the same words. For a few, such as the Thai
+  น้ำ, the `term` that other routes send back would be read as different words, so the two differ.
 - `limit` is at most 1,000. A query's unknown names are ignored, so `source=` narrows nothing.
 - Deleting an account leaves its passages.
