@@ -491,6 +491,67 @@ test "one source's repeating can't make a term spread or recede, but several sou
   })
 }
 
+const in_2023 = "2023-05-01"
+const in_2024 = "2024-05-01"
+
+// Each source from s`first` to s`last` posts the text.
+fn append_each(
+  head: TestClient,
+  date: Str,
+  first: Int,
+  last: Int,
+  text: Str,
+  region: Str = "north",
+) {
+  for i in first..=last {
+    expect append(head, date, "s{i}", text, region).status() == 201
+  }
+}
+
+// The spread's trend and strength at the start of 2024, which the yearly timeline has to agree
+// with.
+fn evidence_for(head: TestClient, term: Str) -> Text {
+  query = "term={term.percent_encode()}"
+  shown = head.get("/spread?{query}&split=2024-01-01").json_at("strength")
+  expect column(head.get("/timeline?{query}&by=year"), "periods", "strength") == ["null", shown]
+  "{trend_in_2024(head, query)} {shown}"
+}
+
+test "only a term that's spreading or receding has a strength" with scenarios {
+  with_server(() => {
+    head = log_in("head")
+    append_each(head, in_2023, 1, 16, "hello there")
+    append_each(head, in_2024, 1, 16, "Hello. Rizz!")
+    expect evidence_for(head, "rizz") == "spreading 4.00"
+    expect evidence_for(head, "hello there") == "receding 4.00"
+    expect evidence_for(head, "hello") == "steady null"
+  })
+}
+
+test "a term's old users count against its strength" with scenarios {
+  with_server(() => {
+    head = log_in("head")
+    append_each(head, in_2023, 1, 4, "mid")
+    append_each(head, in_2023, 5, 16, "hello")
+    append_each(head, in_2024, 1, 12, "mid")
+    append_each(head, in_2024, 13, 16, "hello")
+    expect evidence_for(head, "mid") == "spreading 2.00"
+    expect evidence_for(head, "hello") == "receding 2.00"
+  })
+}
+
+test "a term that spreads only by its rate has a strength of 0" with scenarios {
+  with_server(() => {
+    head = log_in("head")
+    append_each(head, in_2023, 1, 1, "rizz now")
+    append_each(head, in_2023, 2, 2, "such rizz")
+    append_each(head, in_2023, 3, 4, "hello there")
+    append_each(head, in_2024, 1, 3, "rizz rizz rizz rizz")
+    append_each(head, in_2024, 4, 4, "hello there")
+    expect evidence_for(head, "rizz") == "spreading 0.00"
+  })
+}
+
 const blog_passages: List<(Text, Text, Text)> = [
   ("2023-05-01", "Ann's blog", "so mid"),
   ("2023-05-01", "b", "hello there"),
@@ -722,6 +783,10 @@ fn totals_at(reply: Reply, usage: Str) -> Totals {
   }
 }
 
+fn hundredths_at(reply: Reply, field: Str) -> Int? {
+  reply.json_at(field).replace(".", "").to_int()
+}
+
 fn check_counts(head: TestClient, drafts: Drafts, phrase: Phrase, scope: Scope) {
   (query, found) = (query_for(phrase, scope), plain_model.within(drafts, scope))
   (counts, for_guest) = (head.get("/counts?{query}"), anonymous().get("/counts?{query}"))
@@ -757,6 +822,8 @@ fn check_timeline(head: TestClient, drafts: Drafts, phrase: Phrase, scope: Scope
     expect totals_at(reply, "periods.{i}.usage") == plain_model.totals(drafts, phrase, days[i])
     trend = texts[..i].last_where(it => it.size > 0).map(before => plain_model.trend(before, now))
     expect reply.text_at("periods.{i}.trend") == (trend else "unclear")
+    expect hundredths_at(reply, "periods.{i}.strength")
+      == plain_model.strength(texts[..i].last_where(it => it.size > 0) else [], now)
   }
 }
 
@@ -767,6 +834,7 @@ fn check_comparisons(head: TestClient, drafts: Drafts, phrase: Phrase, scope: Sc
   (spread, reply) = (head.get("/spread?{query}"), head.get("/neighbors?{query}"))
   texts = halves.map(((_, part)) => plain_model.originals(drafts, phrase, part))
   expect spread.text_at("trend") == plain_model.trend(texts[0], texts[1])
+  expect hundredths_at(spread, "strength") == plain_model.strength(texts[0], texts[1])
 
   (sides, beside) = (column(reply, "neighbors", "side"), column(reply, "neighbors", "word"))
   expect sides.size == ["left", "right"].sum(side => {

@@ -129,6 +129,27 @@ fn rate_rose(from: [Original], to: [Original]) -> Bool {
   b.uses * a.words > a.uses * b.words
 }
 
+// In hundredths, as README.md has it.
+pub fn strength(earlier: [Original], later: [Original]) -> Int? {
+  match trend(earlier, later) {
+    "spreading" => hundredths(totals_of(earlier), totals_of(later))
+    "receding" => hundredths(totals_of(later), totals_of(earlier))
+    else => none
+  }
+}
+
+// The model's numbers are so small that a result this close to a hundredth is exactly on it.
+const rounding_error = 0.000_000_001
+
+fn hundredths(from: Totals, to: Totals) -> Int {
+  (b, n) = (F64(to.sources), F64(from.sources + to.sources))
+  of_words = F64(to.words) / F64(from.words + to.words)
+  of_sampled = F64(to.sampled_sources) / F64(from.sampled_sources + to.sampled_sources)
+  p = max(0.5, max(of_words, of_sampled))
+  score = max(0.0, (b - n * p) / (n * p * (1.0 - p)).sqrt())
+  (100.0 * score + rounding_error).floor().to_int() else panic("a score is finite")
+}
+
 // How many uses outside copies have this word just to their left or right.
 pub fn uses_beside(drafts: [Draft], phrase: [Word], scope: Scope, side: Str, word: Word) -> Int {
   longer: List<Word> = if side == "left" { [word] + phrase } else { phrase + [word] }

@@ -11,6 +11,7 @@ import ./phrases { Term }
 import ./questions { ListSize, Question, bad_field }
 import ./regions { Adoption }
 import ./state { database }
+import ./strength { Strength }
 import ./timeline { Point }
 import ./trend { Trend }
 import ./usage { Measured, Observation, Usage }
@@ -65,7 +66,8 @@ fn Comparison.middle_of(self, observations: [Observation]) -> Int {
   observations.partition_point(passage => passage.date < @split)
 }
 
-data Spread is Json { term: Text, trend: Trend, before: Usage, after: Usage }
+data Spread { term: Text, trend: Trend, strength: Strength?, before: Usage, after: Usage }
+Spread is Json { writes_null = true }
 
 fn show_spread(
   _: Researcher,
@@ -87,6 +89,7 @@ fn spread_of(term: Term, observations: [Observation], comparison: Comparison) ->
     Measured(observations.filter(it => it.date >= comparison.split)),
   )
   claim if result.trend is :spreading { result.before.sources < result.after.sources }
+  claim strength.is_strength_of(result.strength, result.trend, result.before, result.after)
 
   // Unless its users outgrew the text, a term that spreads has risen among everyone but any one.
   claim if result.trend is :spreading
@@ -109,9 +112,11 @@ fn spread_of(term: Term, observations: [Observation], comparison: Comparison) ->
     observations.size,
   )
   (before, after) = (Measured(observations[..middle]), Measured(observations[middle..]))
+  direction = trend.between(before, after)
   Spread {
     term: term.spelling(),
-    trend: trend.between(before, after),
+    trend: direction,
+    strength: strength.of(direction, before.usage, after.usage),
     before: before.usage,
     after: after.usage,
   }

@@ -27,7 +27,7 @@ fn originals(passages: [Observation]) -> List<Original> {
     .map(it => Original { source: it.source, uses: it.uses, words: it.words })
 }
 
-test "a spread and a timeline have the model's trend" (seed: u64) {
+test "a spread and a timeline have the model's trend and strength" (seed: u64) {
   var rng = random.new(seed)
   days = [1, 2].map(day => Period { from: january(day), to: january(day) })
   for _ in 0..50 {
@@ -35,6 +35,10 @@ test "a spread and a timeline have the model's trend" (seed: u64) {
     expected = plain_model.trend(originals(earlier), originals(later))
     spread = spread_of(Term { words: ["rizz"] }, earlier + later, Comparison { split: january(2) })
     expect spread.trend.name == expected
-    expect timeline.points(earlier + later, days)[1].trend.name == expected
+    point = timeline.points(earlier + later, days)[1]
+    expect point.trend.name == expected
+
+    hundredths = plain_model.strength(originals(earlier), originals(later))
+    expect spread.strength?.units == hundredths and point.strength?.units == hundredths
   }
 }

@@ -2,11 +2,12 @@
 import json { Json }
 import time { Date }
 import ./periods { Period }
+import ./strength { Strength }
 import ./trend { Trend }
 import ./usage { Measured, Observation, Usage }
 
-// `trend` is since the latest earlier period that has any text.
-pub data Point { from: Date, to: Date, usage: Usage, trend: Trend }
+// `trend` and `strength` are since the latest earlier period that has any text.
+pub data Point { from: Date, to: Date, usage: Usage, trend: Trend, strength: Strength? }
 pub Point is Json { writes_null = true }
 
 pub fn points(observations: [Observation], spans: [Period]) -> List<Point> {
@@ -36,6 +37,14 @@ pub fn points(observations: [Observation], spans: [Period]) -> List<Point> {
         Measured(result[i].passages_in(observations)),
       )
       none => result[i].trend is :unclear
+    }
+  }
+
+  claim every i in 0..result.size {
+    match latest_with_text(result[..i]) {
+      some(before) =>
+        strength.is_strength_of(result[i].strength, result[i].trend, before.usage, result[i].usage)
+      none => result[i].strength is none
     }
   }
 
@@ -72,11 +81,13 @@ pub fn points(observations: [Observation], spans: [Period]) -> List<Point> {
     prove every i in 0..observations.size { (i < end) == (observations[i].date <= period.to) }
     proof usage.filter_is_range(observations, it => period.has(it.date), start, end)
     prove observations[..end] == observations[..start] + observations[start..end]
+    direction = trend.between(previous, current)
     point = Point {
       from: period.from,
       to: period.to,
       usage: current.usage,
-      trend: trend.between(previous, current),
+      trend: direction,
+      strength: strength.of(direction, previous.usage, current.usage),
     }
 
     prove identical(Measured(point.passages_in(observations)), current)

@@ -115,4 +115,4 @@ pub fn spreading_takes_more_than_sampling(earlier: [Observation], later: [Observ
 }
 
 // Compares two fractions exactly. Each is a numerator and a denominator.
-fn exceeds(a: (Int, Int), b: (Int, Int)) -> Bool { i128(a.0) * b.1 > i128(b.0) * a.1 }
+pub fn exceeds(a: (Int, Int), b: (Int, Int)) -> Bool { i128(a.0) * b.1 > i128(b.0) * a.1 }

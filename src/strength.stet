@@ -1,0 +1,90 @@
+// Says how strong the evidence for a trend is: how far a term's users lean toward one period, in
+// standard deviations from what chance would give.
+import ./trend { Trend }
+import ./usage { Usage }
+
+pub type Strength = Decimal(2)
+
+// All that strength needs to know of a term's usage in one period.
+pub data Reach { sources: Size, sampled_sources: Size, words: Int }
+
+pub fn Reach.of(measured: Usage) -> Reach {
+  Usage { sources, sampled_sources, words, .. } = measured
+  Reach { sources, sampled_sources, words }
+}
+
+pub fn of(direction: Trend, before: Usage, after: Usage) -> Strength? {
+  claim is_strength_of(result, direction, before, after)
+
+  match direction {
+    :spreading => of_rise(Reach.of(before), Reach.of(after))
+    :receding => of_rise(Reach.of(after), Reach.of(before))
+    :repeating | :steady | :unclear => none
+  }
+}
+
+// Both periods have to have text.
+pub fn of_rise(from: Reach, to: Reach) -> Strength {
+  claim is_rise_of(result.units, from, to)
+
+  // With p as part / whole, the formula's square is a ratio of whole numbers.
+  (part, whole) = expected_share(from, to)
+  users = i128(from.sources) + to.sources
+  excess = i128(to.sources) * whole - users * part
+  if excess <= 0 { return 0.0 }
+  Strength.units(Int(10_000 * excess * excess / (users * part * (whole - part))).isqrt())
+}
+
+// The share of the users that the sampling alone could put in `to`, as a fraction.
+fn expected_share(from: Reach, to: Reach) -> (Int, Int) {
+  var largest = (1, 2)
+  for share in [
+    (to.words, from.words + to.words),
+    (to.sampled_sources, from.sampled_sources + to.sampled_sources),
+  ] {
+    if trend.exceeds(share, largest) { largest = share }
+  }
+
+  largest
+}
+
+pub spec fn is_strength_of(
+  shown: Strength?,
+  direction: Trend,
+  before: Usage,
+  after: Usage,
+) -> Bool {
+  match direction {
+    :spreading => shown is some(it) and is_rise_of(it.units, reach_of(before), reach_of(after))
+    :receding => shown is some(it) and is_rise_of(it.units, reach_of(after), reach_of(before))
+    else => shown is none
+  }
+}
+
+spec fn reach_of(measured: Usage) -> Reach {
+  Reach {
+    sources: measured.sources,
+    sampled_sources: measured.sampled_sources,
+    words: measured.words,
+  }
+}
+
+// As README.md has it: (b − np) / √(np(1 − p)) is at least this many hundredths, and under one
+// more.
+spec fn is_rise_of(hundredths: Int, from: Reach, to: Reach) -> Bool {
+  (b, n) = (to.sources, from.sources + to.sources)
+  (p, whole) = larger(
+    larger((1, 2), (to.words, from.words + to.words)),
+    (to.sampled_sources, from.sampled_sources + to.sampled_sources),
+  )
+
+  (above, variance) = (100 * (b * whole - n * p), n * p * (whole - p))
+  if above <= 0 { return hundredths == 0 }
+  hundredths >= 0
+    and hundredths * hundredths * variance <= above * above
+    and above * above < (hundredths + 1) * (hundredths + 1) * variance
+}
+
+spec fn larger(a: (Int, Int), b: (Int, Int)) -> (Int, Int) {
+  if a.0 * b.1 >= b.0 * a.1 { a } else { b }
+}
