@@ -1,3 +1,6 @@
+import random
+import ./phrases
+
 fn shown(text: Str) -> Text { split(text).map(sentence => sentence.join(" ")).join(" | ") }
 
 expect shown("") == ""
@@ -140,3 +143,41 @@ test "a mark that's written inside a word doesn't make it another word" {
   expect shown("can{each("’", "‘", "＇")}t") == "can't"
   expect shown("ո{each("՛", "՜", "՞")}չ") == "ոչ"
 }
+
+fn retyped(text: Str) -> Text? { join_exactly(split(text)[0]) }
+
+expect retyped("No, CAP") == "no cap"
+expect retyped("ปัง") == "ปัง"
+expect retyped("น้ำ") == "น้ำ"
+expect retyped("ໝາ") == "ໝາ"
+expect retyped("_'Tis_ so") == "_'tis so"
+expect retyped("a\u{e31}-b") == "a\u{e31}-b"
+
+fn can_all_be_retyped(text: Str) -> Bool {
+  phrases.phrases_in(split(text)).all(phrase => {
+    join_exactly(phrase) is some(typed) and split(typed) == [copy phrase]
+  })
+}
+
+test "every character that folding changes can be typed back, wherever it stands" {
+  wrong = chars_with("Changes_When_NFKC_Casefolded").filter(c => {
+    unicode.category(c) is not :unassigned
+      and not can_all_be_retyped("{c}. a{c}1. 1{c}\u{301}. ア{c}ア. ก{c}{c}")
+  })
+
+  expect wrong.is_empty()
+}
+
+// Letters that fold oddly, marks, invisible characters, and what can stand inside a word.
+const awkward = "aA1１_'’·,. -ŀŉİǰßᾳͺกำຳໜゟりアｶﾞﾟー内ⓐ㋐ﷺﹰﱞ\u{5f3}\u{301}\u{334}\u{345}\u{e31}\u{3099}\u{20e3}\u{fe0f}\u{200d}\u{3164}\u{1100}\u{1161}՞ℹ"
+
+test "any phrase of awkward characters can be typed back" (seed: u64) {
+  var rng = random.new(seed)
+  chars = awkward.char_list()
+  for _ in 0..50 {
+    text = List.filled_by(1 + rng.below(8), _ => "{chars[rng.below(chars.size)]}").join("")
+    expect can_all_be_retyped(text)
+  }
+}
+
+test "so can any other phrase" (text: Text) { expect can_all_be_retyped(text) }
