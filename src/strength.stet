@@ -1,7 +1,7 @@
 // Says how strong the evidence for a trend is: how far a term's users lean toward one period, in
 // standard deviations from what chance would give.
 import ./trend { Trend }
-import ./usage { Usage }
+import ./usage { Measured, Usage }
 
 pub type Strength = Decimal(2)
 
@@ -33,6 +33,15 @@ pub fn of_rise(from: Reach, to: Reach) -> Strength {
   excess = i128(to.sources) * whole - users * part
   if excess <= 0 { return 0.0 }
   Strength.units(Int(10_000 * excess * excess / (users * part * (whole - part))).isqrt())
+}
+
+// A rise of 2 or more is always a trend, so the list can go by strength alone.
+pub fn strong_rise_is_a_trend(from: Measured, to: Measured) -> Bool {
+  require from.usage.words > 0 and to.usage.words > 0
+  claim result
+
+  of_rise(Reach.of(from.usage), Reach.of(to.usage)) < 2.0
+    or (trend.between(from, to) is :spreading and trend.between(to, from) is :receding)
 }
 
 // The share of the users that the sampling alone could put in `to`, as a fraction.

@@ -1,0 +1,70 @@
+// Compares a survey with the spread of each phrase, asked for one by one.
+import random
+import ./corpus { Counted, Passage }
+import ./periods { Period }
+import ./phrases { Term }
+import ./plain_model { january }
+import ./trend
+import ./usage { Measured }
+
+const vocabulary: List<Text> = ["ha", "no", "cap", "rizz"]
+
+// Each day favors other words, and there are so few that some passages are copies.
+fn drawn_corpus(seed: u64) -> Corpus {
+  var rng = random.new(seed), corpus = Corpus()
+  for _ in 0..rng.below(60) {
+    day = 1 + rng.below(4)
+    text = List.filled_by(1 + rng.below(7), _ => {
+      vocabulary[(day + rng.below(2) * rng.below(3)) % 4] + if rng.below(6) == 0 { "." } else { "" }
+    })
+
+    passage = Passage {
+      date: january(day),
+      source: "source {rng.below(20)}",
+      region: if rng.below(5) == 0 { "south" } else { "north" },
+      genre: if rng.below(5) == 0 { "news" } else { "chat" },
+      text: text.join(" "),
+    }
+
+    _ = corpus.append("ann", Counted(passage))
+  }
+
+  corpus
+}
+
+fn every_term() -> List<Term> {
+  var terms = List<Term>()
+  for first in vocabulary {
+    terms.push(Term { words: [first] })
+    for second in vocabulary {
+      terms.push(Term { words: [first, second] })
+      for third in vocabulary { terms.push(Term { words: [first, second, third] }) }
+    }
+  }
+
+  terms
+}
+
+// Two periods in either order, which leave out the last day.
+fn each_pair_of_slices() -> (Slice, Slice) {
+  (region, genre): (Text?, Text?) = each((none, none), (some("north"), some("chat")))
+  first = Slice { period: Period { from: january(1), to: january(1) }, region, genre }
+  second = Slice { period: Period { from: january(2), to: january(3) }, region, genre }
+  each((first, second), (second, first))
+}
+
+test "a survey finds just the phrases that are spreading strongly enough" (seed: u64) {
+  (corpus, (from, to)) = (drawn_corpus(seed), each_pair_of_slices())
+  var expected = Map<Fingerprint, Strength>()
+  for term in every_term() {
+    (earlier, later) = (corpus.observe(term, from), corpus.observe(term, to))
+    (before, after) = (Measured(earlier), Measured(later))
+    if trend.between(before, after) is not :spreading { continue }
+    if strength.of(:spreading, before.usage, after.usage) is some(it) and it >= 2.0 {
+      expected[phrases.fingerprint(term.words)] = it
+    }
+  }
+
+  found = rises(corpus, Survey(corpus, from), Survey(corpus, to), 2.0)
+  expect Map.of_pairs(found.map((phrase, rise) => (phrase, rise.strength))) == expected
+}
