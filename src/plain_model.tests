@@ -155,3 +155,27 @@ pub fn uses_beside(drafts: [Draft], phrase: [Word], scope: Scope, side: Str, wor
   longer: List<Word> = if side == "left" { [word] + phrase } else { phrase + [word] }
   totals(drafts, longer, scope).uses
 }
+
+// A term that qualifies for the trending list, with its strength in hundredths.
+pub data Candidate { spelling: Text, strength: Int }
+
+// Each entry's term, followed by those that are related to it.
+pub fn listed(candidates: [Candidate]) -> List<List<Text>> {
+  ordered = candidates
+    .sorted_by(it => it.spelling.char_list().map(c => Int(c)))
+    .sorted_by(it => -it.spelling.count(" "))
+    .sorted_by(it => -it.strength)
+
+  var entries = List<List<Text>>()
+  for term in ordered.map(it => it.spelling) {
+    if entries.find_where(it => contains(it[0], term) or contains(term, it[0])) is some(at) {
+      entries[at].push(term)
+    } else {
+      entries.push([term])
+    }
+  }
+
+  entries.map(entry => copy entry.first_items(21))
+}
+
+fn contains(term: Str, other: Str) -> Bool { " {term} ".contains(" {other} ") }

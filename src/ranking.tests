@@ -1,0 +1,47 @@
+import random
+import ./plain_model { Candidate }
+
+// Each entry's term, followed by those that are related to it.
+fn listed(candidates: [Candidate]) -> List<List<Text>> {
+  terms = candidates.map(it => Qualified {
+    term: Term { words: it.spelling.split(' ').map(word => copy word) },
+    spelling: it.spelling,
+    strength: Strength.units(it.strength),
+  })
+
+  entries(terms).map(entry => [copy entry.leader.spelling] + entry.related)
+}
+
+// The terms are given from the strongest to the weakest.
+fn shown(terms: [Str]) -> Text {
+  candidates = List.filled_by(terms.size, i => Candidate { spelling: terms[i], strength: 900 - i })
+  listed(candidates).map(entry => entry.join(", ")).join(" | ")
+}
+
+expect shown([]) == ""
+expect shown(["rizz", "big rizz", "big"]) == "rizz, big rizz | big"
+expect shown(["big", "rizz", "rizz is big"]) == "big, rizz is big | rizz"
+expect shown(["a b", "b c", "b"]) == "a b, b | b c"
+expect shown(["rizz", "rizzler", "a b c", "a c"]) == "rizz | rizzler | a b c | a c"
+
+test "equally strong terms go by their number of words, and then by code point" {
+  terms = ["𐐨", "z", "ﭏ", "é", "y x", "y0 w"].map(it => Candidate { spelling: it, strength: 400 })
+  expect listed(terms).map(entry => entry[0]) == ["y x", "y0 w", "z", "é", "ﭏ", "𐐨"]
+}
+
+test "an entry shows 20 related terms, and the rest get no entries of their own" {
+  variants = List.filled_by(30, i => Candidate { spelling: "rizz {i}", strength: 400 - i })
+  expect listed(variants + [Candidate { spelling: "rizz", strength: 500 }])
+    == [List.filled_by(21, i => if i == 0 { "rizz" } else { "rizz {i - 1}" })]
+}
+
+test "the entries are the model's" (seed: u64) {
+  var rng = random.new(seed), spellings = Set<Text>()
+  vocabulary = ["a", "b", "ab", "c", "é"]
+  for _ in 0..rng.below(200) {
+    _ = spellings.add(List.filled_by(1 + rng.below(3), _ => vocabulary[rng.below(5)]).join(" "))
+  }
+
+  candidates = spellings.map(it => Candidate { spelling: it, strength: 200 + rng.below(4) })
+  expect listed(candidates) == plain_model.listed(candidates)
+}
