@@ -292,7 +292,7 @@ pub fn Corpus.is_common(self, term: Term) -> Bool {
   false
 }
 
-fn Corpus.uses_during(self, phrase: Fingerprint, period: Period) -> Map<Position, u32> {
+pub fn Corpus.uses_during(self, phrase: Fingerprint, period: Period) -> Map<Position, u32> {
   claim every at: Position {
     if period.from <= at.0 <= period.to { result.get(at) == @uses.row((phrase, at.0, at.1)) }
   }

@@ -1,27 +1,50 @@
 // Finds the phrases that more sources took up, among all that were ever counted. A count walks its
 // slice's passages once for each term. A survey walks them once, whatever the number of terms.
 import ./corpus { Corpus, PassageId, Position, Slice }
-import ./phrases { Fingerprint }
+import ./periods { Period }
+import ./phrases { Fingerprint, Term }
 import ./strength { Reach, Strength }
+import ./usage { Part, Usage }
 
-// The text that a slice has outside copies.
+// The text that a slice has. Its copies have no source or words here.
 pub type Survey {
+  period: Period,
+  copies: Set<Position> = Set(),
   source_at: Map<Position, Text> = Map(),
   words_by_source: Map<Text, Int> = Map(),
   words: Int = 0,
 }
 
 pub fn Survey.new(corpus: Corpus, slice: Slice) -> Survey {
-  var survey = Survey {}
+  var survey = Survey { period: slice.period }
   for row in corpus.samples.all().from(slice.period.from).through(slice.period.to) {
     sample = row.value()
-    if not slice.has_tags_of(sample) or sample.overlap.is_copy() { continue }
+    if not slice.has_tags_of(sample) { continue }
+    if sample.overlap.is_copy() {
+      _ = survey.copies.add(row.key())
+      continue
+    }
+
     survey.source_at[row.key()] = sample.source
     survey.words_by_source.get_or_insert(sample.source, 0) += sample.words
     survey.words += sample.words
   }
 
   survey
+}
+
+// The term's usage in the slice. It only reads the term's own passages.
+pub fn Survey.measure(self, corpus: Corpus, term: Term) -> Usage {
+  var users = Map<Text, Part>(), copied_uses = 0
+  for at, uses in corpus.uses_during(phrases.fingerprint(term.words), @period) {
+    if @source_at.get(at) is some(source) {
+      users.get_or_insert(source, Part { words: @words_by_source[source] }).uses += uses
+    } else if @copies.has(at) {
+      copied_uses += uses
+    }
+  }
+
+  usage.from_users(users.values(), @words_by_source.size, @words, copied_uses)
 }
 
 // The reach in this slice of a phrase that's in these passages of the corpus.

@@ -1,8 +1,6 @@
 // Compares a survey with the spread of each phrase, asked for one by one.
 import random
 import ./corpus { Counted, Passage }
-import ./periods { Period }
-import ./phrases { Term }
 import ./plain_model { january }
 import ./trend
 import ./usage { Measured }
@@ -12,6 +10,7 @@ const vocabulary: List<Text> = ["ha", "no", "cap", "rizz"]
 // Each day favors other words, and there are so few that some passages are copies.
 fn drawn_corpus(seed: u64) -> Corpus {
   var rng = random.new(seed), corpus = Corpus()
+  sources = 1 + rng.below(30)
   for _ in 0..rng.below(60) {
     day = 1 + rng.below(4)
     text = List.filled_by(1 + rng.below(7), _ => {
@@ -20,7 +19,7 @@ fn drawn_corpus(seed: u64) -> Corpus {
 
     passage = Passage {
       date: january(day),
-      source: "source {rng.below(20)}",
+      source: "source {rng.below(sources)}",
       region: if rng.below(5) == 0 { "south" } else { "north" },
       genre: if rng.below(5) == 0 { "news" } else { "chat" },
       text: text.join(" "),
@@ -67,4 +66,12 @@ test "a survey finds just the phrases that are spreading strongly enough" (seed:
 
   found = rises(corpus, Survey(corpus, from), Survey(corpus, to), 2.0)
   expect Map.of_pairs(found.map((phrase, rise) => (phrase, rise.strength))) == expected
+}
+
+test "a survey measures each term as a count does" (seed: u64) {
+  (corpus, (slice, _)) = (drawn_corpus(seed), each_pair_of_slices())
+  survey = Survey(corpus, slice)
+  for term in every_term() {
+    expect survey.measure(corpus, term) == usage.measure(corpus.observe(term, slice))
+  }
 }

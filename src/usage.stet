@@ -129,6 +129,24 @@ pub fn measure(observations: [Observation]) -> Usage {
   }
 }
 
+// What `measure` gives, from the totals of just the sources that use the term.
+pub fn from_users(users: [Part], sampled_sources: Size, words: Int, copied_uses: Int) -> Usage {
+  uses = users.sum(it => it.uses)
+
+  // Sources that don't use the term have the same effect on its evenness together as apart.
+  others = Part { words: words - users.sum(it => it.words) }
+  Usage {
+    uses,
+    words,
+    per_million: per_million(uses, words),
+    copied_uses,
+    sources: users.size,
+    sampled_sources,
+    evenness: evenness(if users.size < sampled_sources { users + [others] } else { copy users }),
+    top_source_share: top_source_share(users),
+  }
+}
+
 // A period's passages with their usage, so that comparing it with others doesn't measure it again.
 pub type Measured { pub readonly passages: [Observation], pub readonly usage: Usage }
   claim @usage.uses == original_uses(@passages) and @usage.words == original_words(@passages)
