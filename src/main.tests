@@ -552,6 +552,159 @@ test "a term that spreads only by its rate has a strength of 0" with scenarios {
   })
 }
 
+// The list at the start of 2024, with each entry as its term, strength and related terms. Each has
+// to be what /spread gives for the term as it's spelled.
+fn trending_in_2024(head: TestClient, query: Str = "") -> Text {
+  reply = head.get("/trending?split=2024-01-01&{query}")
+  terms = column(reply, "terms", "term")
+  expect reply.int_at("total") == terms.size
+  var entries = List<Text>()
+  for i, term in terms {
+    spread = head.get("/spread?split=2024-01-01&{query}&term={term.percent_encode()}")
+    for field in ["trend", "strength", "before", "after"] {
+      expect reply.json_at("terms.{i}.{field}") == spread.json_at(field)
+    }
+
+    entries.push("{term} {spread.json_at("strength")} {reply.json_at("terms.{i}.related")}")
+  }
+
+  entries.join(", ")
+}
+
+test "the list has the terms that moved, and neither copies nor one source put a term on it"
+    with scenarios {
+  with_server(() => {
+    head = log_in("head")
+    expect head.get("/trending?split=2024-01-01").body == `{"total":0,"terms":[]}`
+    append_each(head, in_2023, 1, 16, "hello there")
+    expect trending_in_2024(head) == "" and trending_in_2024(head, "trend=receding") == ""
+
+    append_each(head, in_2024, 1, 16, "Hello. Rizz!")
+    expect trending_in_2024(head) == "rizz 4.00 []"
+    expect trending_in_2024(head, "trend=receding") == `hello there 4.00 ["there"]`
+
+    append_each(head, "2024-06-01", 1, 16, "zorp is the best thing ever")
+    expect trending_in_2024(head, "min_strength=2") == "rizz 3.67 []"
+
+    append_each(head, "2024-06-01", 1, 1, "zorp zorp zorp zorp")
+    expect trending_in_2024(head) == ""
+    expect trending_in_2024(head, "min_strength=3.49") == "rizz 3.49 []"
+  })
+}
+
+test "a term's variants go under it, and a limit only cuts entries from the end" with scenarios {
+  with_server(() => {
+    head = log_in("head")
+    append_each(head, in_2023, 1, 16, "good day to you")
+    append_each(head, in_2024, 1, 13, "no cap. big rizz")
+    append_each(head, in_2024, 14, 16, "no cap. my rizz")
+    expect trending_in_2024(head) == `no cap 4.00 ["cap","no"], rizz 4.00 ["big rizz"], big 3.60 []`
+
+    first = head.get("/trending?split=2024-01-01").json_at("terms.0")
+    expect head.get("/trending?split=2024-01-01&limit=1").body
+      == `{"total":3,"terms":[` + first + "]}"
+  })
+}
+
+test "more text or more sources in the later period make a rise weaker" with scenarios {
+  (sampled, earlier, later, by_default, from_two) = each(
+    (16, "hello", "rizz. hello. hello. hello", "", "rizz 2.00 []"),
+    (4, "hello. hello. hello. hello", "rizz", "", "rizz 2.00 []"),
+    (16, "hello. hello. hello. hello", "rizz", "rizz 4.00 []", "rizz 4.00 []"),
+  )
+
+  with_server(() => {
+    head = log_in("head")
+    append_each(head, in_2023, 1, sampled, earlier)
+    append_each(head, in_2024, 1, 16, later)
+    expect trending_in_2024(head) == by_default
+    expect trending_in_2024(head, "min_strength=2") == from_two
+  })
+}
+
+fn check_regions_differ(head: TestClient) {
+  expect trending_in_2024(head, "min_strength=2") == ""
+  expect trending_in_2024(head, "region=North") == "rizz 4.00 []"
+  expect trending_in_2024(head, "region=south") == "hello 4.00 []"
+  expect trending_in_2024(head, "region=west") == ""
+}
+
+test "the list is of its slice, and is the same after a restart" with scenarios {
+  with_server(() => {
+    head = log_in("head")
+    append_each(head, in_2023, 1, 16, "hello")
+    append_each(head, in_2024, 1, 16, "rizz")
+    append_each(head, in_2023, 17, 32, "rizz", "south")
+    append_each(head, in_2024, 17, 32, "hello", "south")
+    check_regions_differ(head)
+    expect trending_in_2024(head, "region=north&genre=CHAT&from={in_2023}&to={in_2024}")
+      == "rizz 4.00 []"
+    for narrower in ["genre=news", "from=2023-05-02", "to=2024-04-30"] {
+      expect trending_in_2024(head, "region=north&{narrower}") == ""
+    }
+
+    // The split is the first day of the later period.
+    for (split, total) in [(in_2023[..], 0), ("2023-05-02", 1), (in_2024, 1), ("2024-05-02", 0)] {
+      expect head.get("/trending?region=north&split={split}").int_at("total") == total
+    }
+
+    kill()
+    start([])
+    check_regions_differ(head)
+  })
+}
+
+test "a listed term can be asked for as it's spelled" with scenarios {
+  (text, listed, spellings) =
+    each(("ปัง", `ปัง 4.00 ["ง","ปั"]`, "ปัง ง ปั"), ("น้ำ", `น้ำ 4.00 ["น้","ำ"]`, "น้ำ น้ ำ"))
+
+  with_server(() => {
+    head = log_in("head")
+    append_each(head, in_2023, 1, 16, "hello there")
+    append_each(head, in_2024, 1, 16, text)
+    expect trending_in_2024(head) == listed
+    for term in spellings.split(' ') { expect evidence_for(head, term) == "spreading 4.00" }
+  })
+}
+
+test "the list is only for researchers and admins, and a bad value gets 400 on its field"
+    with scenarios {
+  with_server(() => {
+    rae = member("rae", :researcher)
+    statuses = [
+      (anonymous(), 401),
+      (sign_up("gus"), 403),
+      (member("ann", :collector), 403),
+      (rae, 200),
+    ]
+    for (client, status) in statuses {
+      expect client.get("/trending?split=2024-01-01").status() == status
+    }
+
+    expect rae.get("/trending").text_at("field") == "split"
+    refusals = [
+      ("split", "from=2024-01-01"),
+      ("split", "to=2023-12-31"),
+      ("to", "from=2023-01-02&to=2023-01-01"),
+      ("trend", "trend=steady"),
+      ("min_strength", "min_strength=1.99"),
+      ("min_strength", "min_strength=3.125"),
+      ("min_strength", "min_strength=high"),
+      ("limit", "limit=0"),
+      ("limit", "limit=1001"),
+    ]
+
+    for (field, query) in refusals {
+      reply = rae.get("/trending?split=2024-01-01&{query}")
+      expect reply.status() == 400 and reply.text_at("field") == field
+    }
+
+    for query in ["split=0000-01-02", "split=9999-12-31&limit=1000&min_strength=1000000000000.5"] {
+      expect rae.get("/trending?{query}").int_at("total") == 0
+    }
+  })
+}
+
 const blog_passages: List<(Text, Text, Text)> = [
   ("2023-05-01", "Ann's blog", "so mid"),
   ("2023-05-01", "b", "hello there"),
@@ -982,6 +1135,7 @@ fn set_up_department(name: Str) -> Customer {
   _ = append(collector, "2024-02-05", "{name} paper", "More rizz from {name}.", region: name)
   _ = researcher.get("/passages?term=rizz&after=1")
   _ = researcher.get("/neighbors?term=rizz&split=2024-02-01")
+  _ = researcher.get("/trending?split=2024-02-01")
   Customer {
     people: [researcher, collector, guest],
     staff: [log_in("head")],

@@ -1,4 +1,4 @@
-// The part of a query string that every count and report has: a term, and where to look for it.
+// The part of a query string that counts and reports share: a term, and where to look for it.
 import error
 import time { Date }
 import server/http
@@ -19,10 +19,18 @@ pub fn Question.read(self) -> (Term, Slice) {
     })
   }
 
+  (term, Extent { from: @from, to: @to, region: @region, genre: @genre }.read())
+}
+
+// Where to look, for a report that isn't about one term.
+pub data Extent { from: Date?, to: Date?, region: Tag?, genre: Tag? }
+pub Extent is http.Query
+
+pub fn Extent.read(self) -> Slice {
   (from, to) = (@from else all_time.from, @to else all_time.to)
   if to < from { fail bad_field("to", "can't be before from") }
   (region, genre) = (@region.map(name => tags.key(name)), @genre.map(name => tags.key(name)))
-  (term, Slice { period: Period { from, to }, region, genre })
+  Slice { period: Period { from, to }, region, genre }
 }
 
 // For the routes that answer one. They walk every passage in the slice, which in a large corpus

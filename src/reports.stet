@@ -4,16 +4,17 @@ import time { Date }
 import server/http { Request }
 import server/verbs { Verbs }
 import ./access { Researcher }
-import ./corpus { Corpus }
+import ./corpus { Corpus, Slice }
 import ./neighbors { Neighbor, Tally }
 import ./periods { Period, Unit, max_periods }
 import ./phrases { Term }
-import ./questions { ListSize, Question, bad_field }
+import ./questions { Extent, ListSize, Question, bad_field }
 import ./regions { Adoption }
 import ./state { database }
 import ./strength { Strength }
 import ./timeline { Point }
 import ./trend { Trend }
+import ./trending { Criteria, Trending }
 import ./usage { Measured, Observation, Usage }
 import ./words
 
@@ -24,6 +25,10 @@ pub fn add_routes(edit router: http.Router<Text>) {
     group.read("GET /regions", show_regions)
     group.read("GET /neighbors", show_neighbors)
   })
+
+  // The list walks every stored count, which can take longer than a request's usual 30 s.
+  list_limits = http.Options { time_limit: 10m, memory: 1 << 30 }
+  router.with(list_limits, group => group.read("GET /trending", show_trending))
 }
 
 data Steps is http.Query { by: Unit = :month }
@@ -120,6 +125,23 @@ fn spread_of(term: Term, observations: [Observation], comparison: Comparison) ->
     before: before.usage,
     after: after.usage,
   }
+}
+
+fn show_trending(
+  researcher: Researcher,
+  request: Request,
+  extent: Extent,
+  comparison: Comparison,
+  criteria: Criteria,
+) -> Trending {
+  slice = extent.read()
+  comparison.check_within(slice.period)
+  eve = comparison.split.plus_days(-1) else panic("the split is after another day")
+  earlier = Slice { ..slice, period: Period { from: slice.period.from, to: eve } }
+  later = Slice { ..slice, period: Period { from: comparison.split, to: slice.period.to } }
+
+  // All of it is one read, so that it's of the corpus at one moment.
+  database.read(request, state => trending.list(researcher, state.corpus, earlier, later, criteria))
 }
 
 type SourceCount = Int where it >= 1

@@ -1,0 +1,85 @@
+// The list of the terms that really moved between two periods.
+import json { Json }
+import server/http
+import ./access { Researcher }
+import ./corpus { Corpus, Slice }
+import ./phrases { Fingerprint, Term }
+import ./questions { ListSize }
+import ./ranking { Qualified }
+import ./strength { Strength }
+import ./survey { Rise, Survey }
+import ./usage { Usage }
+import ./words
+
+pub type Direction = spreading | receding
+
+// Below 2, a rise needn't be a trend. See `strength.strong_rise_is_a_trend`.
+pub type Threshold = Strength where it >= 2.0, "must be at least 2"
+
+pub data Criteria {
+  trend: Direction = :spreading,
+  min_strength: Threshold = 3.5,
+  limit: ListSize = 50,
+}
+
+pub Criteria is http.Query
+
+pub data Entry {
+  term: Text,
+  trend: Direction,
+  strength: Strength,
+  before: Usage,
+  after: Usage,
+  related: List<Text>,
+}
+
+pub data Trending { total: Int, terms: List<Entry> }
+pub Trending is Json
+
+pub fn list(
+  researcher: Researcher,
+  corpus: Corpus,
+  earlier: Slice,
+  later: Slice,
+  criteria: Criteria,
+) -> Trending {
+  (before, after) = (Survey(corpus, earlier), Survey(corpus, later))
+  rises = match criteria.trend {
+    :spreading => survey.rises(corpus, before, after, criteria.min_strength)
+    :receding => survey.rises(corpus, after, before, criteria.min_strength)
+  }
+
+  entries = ranking.entries(find_terms(researcher, corpus, rises))
+  Trending {
+    total: entries.size,
+    terms: entries.first_items(criteria.limit).map(entry => Entry {
+      term: entry.leader.spelling,
+      trend: criteria.trend,
+      strength: entry.leader.strength,
+      before: before.measure(corpus, entry.leader.term),
+      after: after.measure(corpus, entry.leader.term),
+      related: entry.related,
+    }),
+  }
+}
+
+// The counts only have a phrase's fingerprint, so its words come from a passage that uses it. One
+// that only older rules found there isn't in the text by today's, and is left out.
+fn find_terms(
+  researcher: Researcher,
+  corpus: Corpus,
+  take rises: Map<Fingerprint, Rise>,
+) -> List<Qualified> {
+  var found = List<Qualified>()
+  for id in Set.of(rises.map((_, rise) => rise.example)) {
+    passage = researcher.read(corpus, id) else panic("every use has a passage")
+    sentences = words.split(passage.text)
+    for phrase in phrases.phrases_in(sentences) {
+      rise = rises.swap_remove(phrases.fingerprint(phrase)) else continue
+      spelling = words.join_exactly(phrase) else continue  // No question could name it.
+      found.push(Qualified { term: Term { words: phrase }, spelling, strength: rise.strength })
+    }
+  }
+
+  found
+}
