@@ -2,6 +2,7 @@
 // always hold.
 
 import cores
+import semaphore { Semaphore }
 import settings
 import system
 import server/auth
@@ -49,7 +50,8 @@ fn main() {
 
   // Check the settings first, since opening the data may upgrade it, and that can't be undone.
   http_config.validate(host)
-  with saved_state.Store = saved_state_disk.open(database) {
+  with saved_state.Store = saved_state_disk.open(database),
+      reports.ListTurns = Semaphore(reports.lists_at_once) {
     members.add_admin_from_env("ADMIN_NAME", "ADMIN_PASSWORD", database, Role.admin.level)
     cores.each(config.core_count(port), _ => {
       http.serve(

@@ -622,6 +622,37 @@ test "more text or more sources in the later period make a rise weaker" with sce
   })
 }
 
+test "lists that are asked for while collectors append are each of one moment" with scenarios {
+  with_server(() => {
+    (head, ann) = (log_in("head"), member("ann", :collector))
+    append_each(head, in_2023, 1, 6, "hello")
+    append_each(head, in_2024, 1, 4, "rizz")
+    path = "/trending?split=2024-01-01&min_strength=2"
+    replies = simulate(only: [], () => {
+      tasks.map_index(5, i => if i < 3 {
+        head.get(path)
+      } else {
+        append(ann, in_2024, "s{i + 2}", "rizz")
+      })
+    })
+
+    // Whatever the moment, each source has one word, and it's the term.
+    expect replies[3..].all(reply => reply.status() == 201)
+    for reply in replies[..3] {
+      users = reply.int_at("terms.0.after.sources")
+      expect totals_at(reply, "terms.0.after") == Totals {
+        uses: users,
+        words: users,
+        copied_uses: 0,
+        sources: users,
+        sampled_sources: users,
+      }
+
+      expect reply.json_at("terms.0.strength") == ["2.00", "2.23", "2.44"][users - 4]
+    }
+  })
+}
+
 fn check_regions_differ(head: TestClient) {
   expect trending_in_2024(head, "min_strength=2") == ""
   expect trending_in_2024(head, "region=North") == "rizz 4.00 []"

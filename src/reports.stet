@@ -1,5 +1,8 @@
 // The routes for researchers' reports.
+import error
 import json { Json }
+import semaphore { Semaphore }
+import tasks
 import time { Date }
 import server/http { Request }
 import server/verbs { Verbs }
@@ -127,6 +130,10 @@ fn spread_of(term: Term, observations: [Observation], comparison: Comparison) ->
   }
 }
 
+// A list takes a core and much memory for seconds, so many at once would starve appends and counts.
+pub locked port ListTurns = Semaphore
+pub const lists_at_once = 2
+
 fn show_trending(
   researcher: Researcher,
   request: Request,
@@ -140,8 +147,15 @@ fn show_trending(
   earlier = Slice { ..slice, period: Period { from: slice.period.from, to: eve } }
   later = Slice { ..slice, period: Period { from: comparison.split, to: slice.period.to } }
 
-  // All of it is one read, so that it's of the corpus at one moment.
-  database.read(request, state => trending.list(researcher, state.corpus, earlier, later, criteria))
+  semaphore.with_permit(ListTurns, () => {
+    // All of it is one read, so that it's of the corpus at one moment.
+    database.read(
+      request,
+      state => trending.list(researcher, state.corpus, earlier, later, criteria),
+    )
+  }) catch tasks.CancelReason(_) {
+    fail error.unavailable(code: "busy")
+  }
 }
 
 type SourceCount = Int where it >= 1
