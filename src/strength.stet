@@ -1,7 +1,7 @@
 // Says how strong the evidence for a trend is: how far a term's users lean toward one period, in
 // standard deviations from what chance would give.
 import ./trend { Trend }
-import ./usage { Measured, Usage }
+import ./usage { Measured, Observation, Usage }
 
 pub type Strength = Decimal(2)
 
@@ -32,20 +32,34 @@ pub fn of_rise(from: Reach, to: Reach) -> Strength {
   users = i128(from.sources) + to.sources
   excess = i128(to.sources) * whole - users * part
   if excess <= 0 { return 0.0 }
-  Strength.units(Int(10_000 * excess * excess / (users * part * (whole - part))).isqrt())
+  Strength.units(divide_by_root(100 * excess, users * part * (whole - part)))
+}
+
+// Returns a / √b, rounded down.
+fn divide_by_root(a: i128, b: i128) -> Int {
+  require b > 0
+  claim result >= 0 and result * result * b <= a * a < (result + 1) * (result + 1) * b
+
+  Int(a * a / b).isqrt()
 }
 
 // A rise of 2 or more is always a trend, so the list can go by strength alone.
-pub fn strong_rise_is_a_trend(from: Measured, to: Measured) -> Bool {
-  require from.usage.words > 0 and to.usage.words > 0
+pub fn strong_rise_is_a_trend(earlier: [Observation], later: [Observation]) -> Bool {
+  proved require usage.original_words(earlier) > 0 and usage.original_words(later) > 0
   claim result
 
-  of_rise(Reach.of(from.usage), Reach.of(to.usage)) < 2.0
-    or (trend.between(from, to) is :spreading and trend.between(to, from) is :receding)
+  (from, to) = (Measured(earlier), Measured(later))
+  (before, after) = (Reach.of(from.usage), Reach.of(to.usage))
+  rise = of_rise(before, after)
+  if rise < 2.0 { return true }
+  proof strong_rise_outgrows_sampling(rise.units, before, after)
+  trend.between(from, to) is :spreading and trend.between(to, from) is :receding
 }
 
 // The share of the users that the sampling alone could put in `to`, as a fraction.
 fn expected_share(from: Reach, to: Reach) -> (Int, Int) {
+  claim result == largest_share(from, to)
+
   var largest = (1, 2)
   for share in [
     (to.words, from.words + to.words),
@@ -82,11 +96,7 @@ spec fn reach_of(measured: Usage) -> Reach {
 // more.
 spec fn is_rise_of(hundredths: Int, from: Reach, to: Reach) -> Bool {
   (b, n) = (to.sources, from.sources + to.sources)
-  (p, whole) = larger(
-    larger((1, 2), (to.words, from.words + to.words)),
-    (to.sampled_sources, from.sampled_sources + to.sampled_sources),
-  )
-
+  (p, whole) = largest_share(from, to)
   (above, variance) = (100 * (b * whole - n * p), n * p * (whole - p))
   if above <= 0 { return hundredths == 0 }
   hundredths >= 0
@@ -94,6 +104,39 @@ spec fn is_rise_of(hundredths: Int, from: Reach, to: Reach) -> Bool {
     and above * above < (hundredths + 1) * (hundredths + 1) * variance
 }
 
+spec fn largest_share(from: Reach, to: Reach) -> (Int, Int) {
+  larger(
+    larger((1, 2), (to.words, from.words + to.words)),
+    (to.sampled_sources, from.sampled_sources + to.sampled_sources),
+  )
+}
+
 spec fn larger(a: (Int, Int), b: (Int, Int)) -> (Int, Int) {
   if a.0 * b.1 >= b.0 * a.1 { a } else { b }
+}
+
+proof fn strong_rise_outgrows_sampling(hundredths: Int, from: Reach, to: Reach) {
+  require is_rise_of(hundredths, from, to) and hundredths >= 200
+  require from.words > 0 and to.words > 0
+  require from.sources <= from.sampled_sources and to.sources <= to.sampled_sources
+  claim to.sources > from.sources and to.sources >= 2
+  claim to.sources * from.words > from.sources * to.words
+  claim to.sources * from.sampled_sources > from.sources * to.sampled_sources
+
+  spec users = (to.sources, from.sources + to.sources)
+  spec p = largest_share(from, to)
+  spec of_words = (to.words, from.words + to.words)
+  spec of_sampled = (to.sampled_sources, from.sampled_sources + to.sampled_sources)
+  prove users.0 * p.1 > p.0 * users.1
+  prove of_sampled.1 > 0
+  exceeds_both(users, larger((1, 2), of_words), of_sampled)
+  exceeds_both(users, (1, 2), of_words)
+  prove 2 * p.0 >= p.1
+  prove hundredths * hundredths >= 40_000
+}
+
+proof fn exceeds_both(share: (Int, Int), a: (Int, Int), b: (Int, Int)) {
+  require share.1 >= 0 and a.1 > 0 and b.1 > 0
+  require share.0 * larger(a, b).1 > larger(a, b).0 * share.1
+  claim share.0 * a.1 > a.0 * share.1 and share.0 * b.1 > b.0 * share.1
 }
