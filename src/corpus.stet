@@ -204,7 +204,7 @@ pub fn Corpus.is_copy(self, position: Position) -> Bool {
 // A part of the corpus. With no region or no genre, it takes in them all.
 pub data Slice { period: Period, region: Text? = none, genre: Text? = none }
 
-pub fn Slice.has_tags_of(self, sample: Sample) -> Bool {
+fn Slice.has_tags_of(self, sample: Sample) -> Bool {
   (@region is none or @region == sample.region) and (@genre is none or @genre == sample.genre)
 }
 

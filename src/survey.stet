@@ -1,36 +1,53 @@
 // Finds the phrases that more sources took up, among all that were ever counted. A count walks its
 // slice's passages once for each term. A survey walks them once, whatever the number of terms.
+part survey_claims
+
+import time { Date }
 import ./corpus { Corpus, PassageId, Position, Slice }
 import ./periods { Period }
 import ./phrases { Fingerprint, Term }
 import ./strength { Reach, Strength }
-import ./usage { Part, Usage }
+import ./trend
+import ./usage { Measured, Observation, Part, Usage }
 
 // The text that a slice has. Its copies have no source or words here.
 pub type Survey {
   period: Period,
-  copies: Set<Position> = Set(),
-  source_at: Map<Position, Text> = Map(),
-  words_by_source: Map<Text, Int> = Map(),
-  words: Int = 0,
+  copies: Set<Position>,
+  source_at: Map<Position, Text>,
+  by_source: Map<Text, Part>,
+  words: Int,
 }
 
 pub fn Survey.new(corpus: Corpus, slice: Slice) -> Survey {
-  var survey = Survey { period: slice.period }
-  for row in corpus.samples.all().from(slice.period.from).through(slice.period.to) {
-    sample = row.value()
-    if not slice.has_tags_of(sample) { continue }
-    if sample.overlap.is_copy() {
-      _ = survey.copies.add(row.key())
-      continue
+  claim result.is_of(corpus, slice)
+
+  // No passage has an empty word, so this has the slice's passages with no uses.
+  passages = corpus.observe(Term { words: [""] }, slice)
+  var copies = Set<Position>(), source_at = Map<Position, Text>()
+  for done, passage in passages {
+    invariant every at: Position {
+      if source_at.has(at) { source_at.get(at) == original_at(corpus, slice, at) }
     }
 
-    survey.source_at[row.key()] = sample.source
-    survey.words_by_source.get_or_insert(sample.source, 0) += sample.words
-    survey.words += sample.words
+    invariant every it in passages[..done] { it.is_copy or source_at.has((it.date, it.id)) }
+
+    if passage.is_copy {
+      _ = copies.add((passage.date, passage.id))
+    } else {
+      source_at[(passage.date, passage.id)] = passage.source
+    }
   }
 
-  survey
+  proof words_are_the_same_for_every_term(corpus, slice, passages, phrases.fingerprint([""]))
+  by_source = usage.parts_by_source(passages)
+  Survey {
+    period: slice.period,
+    copies,
+    source_at,
+    by_source,
+    words: usage.measure(passages).words,
+  }
 }
 
 // The term's usage in the slice. It only reads the term's own passages.
@@ -38,23 +55,30 @@ pub fn Survey.measure(self, corpus: Corpus, term: Term) -> Usage {
   var users = Map<Text, Part>(), copied_uses = 0
   for at, uses in corpus.uses_during(phrases.fingerprint(term.words), @period) {
     if @source_at.get(at) is some(source) {
-      users.get_or_insert(source, Part { words: @words_by_source[source] }).uses += uses
+      users.get_or_insert(source, @by_source[source]).uses += uses
     } else if @copies.has(at) {
       copied_uses += uses
     }
   }
 
-  usage.from_users(users.values(), @words_by_source.size, @words, copied_uses)
+  usage.from_users(users.values(), @by_source.size, @words, copied_uses)
 }
 
 // The reach in this slice of a phrase that's in these passages of the corpus.
 fn Survey.reach(self, passages: [Position]) -> Reach {
-  var users = Set<Str>()
-  for at in passages {
+  proved require @lists_its_sources()
+  claim result.sources == @by_source.keys().count(source => @has_one_by(passages, source))
+  claim result.sampled_sources == @by_source.size and result.words == @words
+
+  var users = Set<Text>()
+  for done, at in passages {
+    invariant every source: Text { users.has(source) == @has_one_by(passages[..done], source) }
+
     if @source_at.get(at) is some(source) { _ = users.add(source) }
   }
 
-  Reach { sources: users.size, sampled_sources: @words_by_source.size, words: @words }
+  proof size_is_count(users, @by_source, source => @has_one_by(passages, source))
+  Reach { sources: users.size, sampled_sources: @by_source.size, words: @words }
 }
 
 // `example` is the last passage to arrive with the phrase, since older rules may have split the
@@ -64,28 +88,86 @@ pub data Rise { strength: Strength, example: PassageId }
 // Returns each phrase whose rise from one survey's slice to the other's has at least this strength.
 // It goes by the stored counts, as a spread does.
 pub fn rises(corpus: Corpus, from: Survey, to: Survey, least: Strength) -> Map<Fingerprint, Rise> {
+  require least > 0.0
+  proved require from.lists_its_sources() and to.lists_its_sources()
+  claim if from.words == 0 or to.words == 0 {
+    result.is_empty()
+  } else {
+    every phrase: Fingerprint {
+      is_rise_of(result.get(phrase), corpus, phrase, from, to, least)
+    }
+  }
+
   var found = Map<Fingerprint, Rise>()
   if from.words == 0 or to.words == 0 { return found }
 
   // The rows of one phrase are next to each other, so only one phrase's are held at a time.
   var phrase: Fingerprint = [0; 16], passages = List<Position>()
   for row in corpus.uses.all() {
+    invariant every key: (Fingerprint, Date, PassageId) {
+      if corpus.uses.row(key) is not none {
+        if _rest.rows_left().get(key) is none { key.0 <= phrase } else { key.0 >= phrase }
+      }
+    }
+
+    invariant every at: Position {
+      passages.has(at)
+        == (is_used_at(corpus, phrase, at) and _rest.rows_left().get((phrase, at.0, at.1)) is none)
+    }
+
+    invariant every other: Fingerprint {
+      if other >= phrase { not found.has(other) }
+    }
+
+    invariant every other: Fingerprint {
+      if other < phrase { is_rise_of(found.get(other), corpus, other, from, to, least) }
+    }
+
     (next, date, id) = row.key()
     if next != phrase {
       if rise_in(passages, from, to, least) is some(rise) { found[phrase] = rise }
+      proof users_are_in(corpus, phrase, passages, from)
+      proof users_are_in(corpus, phrase, passages, to)
+      prove is_rise_of(found.get(phrase), corpus, phrase, from, to, least)
+      prove every key: (Fingerprint, Date, PassageId) {
+        if _rest.rows_left().get(key) is not none { key.0 >= next }
+      }
+
+      prove every key: (Fingerprint, Date, PassageId) {
+        if corpus.uses.row(key) is not none { key.0 <= phrase or key.0 >= next }
+      }
+
+      prove every other: Fingerprint {
+        if phrase < other < next { is_rise_of(none, corpus, other, from, to, least) }
+      } by {
+        unused_phrase_has_no_rise(corpus, other, from, to, least)
+      }
+
       phrase = next
       passages.clear()
     }
 
-    passages.push((date, id))
+    if row.value() > 0 { passages.push((date, id)) }
   }
 
   if rise_in(passages, from, to, least) is some(rise) { found[phrase] = rise }
+  proof users_are_in(corpus, phrase, passages, from)
+  proof users_are_in(corpus, phrase, passages, to)
+  prove is_rise_of(found.get(phrase), corpus, phrase, from, to, least)
+  prove every other: Fingerprint {
+    if phrase < other { is_rise_of(none, corpus, other, from, to, least) }
+  } by {
+    unused_phrase_has_no_rise(corpus, other, from, to, least)
+  }
+
   found
 }
 
 fn rise_in(passages: [Position], from: Survey, to: Survey, least: Strength) -> Rise? {
+  proved require from.lists_its_sources() and to.lists_its_sources()
+
   measured = strength.of_rise(from.reach(passages), to.reach(passages))
   if measured < least { return none }
-  Rise { strength: measured, example: try passages.map(it => it.1).max() }
+  example = passages.map(it => it.1).max() else panic("a phrase that rose has a passage")
+  Rise { strength: measured, example }
 }

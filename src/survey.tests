@@ -2,8 +2,6 @@
 import random
 import ./corpus { Counted, Passage }
 import ./plain_model { january }
-import ./trend
-import ./usage { Measured }
 
 const vocabulary: List<Text> = ["ha", "no", "cap", "rizz"]
 
