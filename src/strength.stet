@@ -128,11 +128,9 @@ proof fn strong_rise_outgrows_sampling(hundredths: Int, from: Reach, to: Reach) 
   spec of_words = (to.words, from.words + to.words)
   spec of_sampled = (to.sampled_sources, from.sampled_sources + to.sampled_sources)
   prove users.0 * p.1 > p.0 * users.1
-  prove of_sampled.1 > 0
   exceeds_both(users, larger((1, 2), of_words), of_sampled)
   exceeds_both(users, (1, 2), of_words)
   prove 2 * p.0 >= p.1
-  prove hundredths * hundredths >= 40_000
 }
 
 proof fn exceeds_both(share: (Int, Int), a: (Int, Int), b: (Int, Int)) {

@@ -23,8 +23,6 @@ pub fn agrees_with_spread(
   (users_b, sampled_b) = (usage.independent_sources(later), usage.parts_by_source(later))
   proof reach_is_the_measured_one(corpus, from, first, earlier, phrase, users_a, sampled_a)
   proof reach_is_the_measured_one(corpus, to, second, later, phrase, users_b, sampled_b)
-  prove first.reach_of(corpus, phrase) == Reach.of(a.usage)
-  prove second.reach_of(corpus, phrase) == Reach.of(b.usage)
   if a.usage.words > 0 and b.usage.words > 0 { _ = strength.strong_rise_is_a_trend(earlier, later) }
   listed == if_qualified(:spreading, a, b, least) and listed == if_qualified(:receding, b, a, least)
 }
@@ -118,12 +116,6 @@ proof fn users_are_in(corpus: Corpus, phrase: Fingerprint, passages: [Position],
   require every at: Position { passages.has(at) == is_used_at(corpus, phrase, at) }
   claim survey.by_source.keys().count(source => survey.has_one_by(passages, source))
     == survey.reach_of(corpus, phrase).sources
-
-  count_same(
-    survey.by_source.keys(),
-    source => survey.has_one_by(passages, source),
-    source => survey.is_user(corpus, phrase, source),
-  )
 }
 
 proof fn size_is_count(users: Set<Text>, sampled: Map<Text, Part>, is_user: fn(Text) -> Bool) {
@@ -152,12 +144,9 @@ proof fn reach_is_the_measured_one(
   claim survey.reach_of(corpus, phrase).sources == users.size
   claim survey.by_source.size == sampled.size and survey.words == usage.original_words(seen)
 
-  prove every source: Text { users.has(source) == survey.is_user(corpus, phrase, source) }
   prove every source: Text { sampled.has(source) == survey.by_source.has(source) }
 
   size_is_count(users, survey.by_source, source => survey.is_user(corpus, phrase, source))
-  pigeonhole(sampled.keys(), source => source, survey.by_source.keys())
-  pigeonhole(survey.by_source.keys(), source => source, sampled.keys())
 }
 
 proof fn words_are_the_same_for_every_term(
@@ -193,14 +182,6 @@ proof fn have_the_same_words(
 
   spec at_a = a.map(it => (it.date, it.id))
   spec at_b = b.map(it => (it.date, it.id))
-  prove every at in at_a { at_b.has(at) }
-  prove every at in at_b { at_a.has(at) }
   same_members_sorted(at_a, at_b, (x, y) => x < y)
   prove a.size == b.size
-  prove every i in 0..a.size {
-    at_a[i] == at_b[i] and a[i].words == b[i].words and a[i].is_copy == b[i].is_copy
-  }
-
-  prove a.map(it => if it.is_copy { 0 } else { Int(it.words) })
-    == b.map(it => if it.is_copy { 0 } else { Int(it.words) })
 }
