@@ -1,12 +1,13 @@
 // These tests run the real server on a simulated network, disk and clock. The clock starts on
 // 2027-03-01, just after 09:00 UTC.
 import json
+import random
 import tasks
 import server/access_test { Customer }
 import server/request_search
 import server/scenarios { Reply, TestClient, anonymous, as_user, day, kill, start, wait }
 import server/two_worlds
-import ./plain_model { Drafts, Name, Phrase, Scope, Totals, Word, january }
+import ./plain_model { Candidate, Drafts, Name, Phrase, Scope, Totals, Word, january }
 
 const admin_settings: List<Text> = ["ADMIN_NAME=head", "ADMIN_PASSWORD=head password"]
 
@@ -18,9 +19,12 @@ fn with_server(scenario: fn()) {
 // `blog_passages[..4]`, and then one from the year 0024 with each quote and dash in its tags.
 const first_release = embed "../fixtures/first_release/"
 
-fn with_old_data(scenario: fn()) {
-  paths = first_release.map(((name, _)) => "data/{name}")
-  files = List.filled_by(paths.size, i => (paths[i][..], first_release[i].1))
+// The same from the last release that had no list. It has the passages of `check_regions_differ`.
+const before_trending = embed "../fixtures/before_trending/"
+
+fn with_old_data(folder: [(Str, [u8])] = first_release, scenario: fn()) {
+  paths = folder.map(((name, _)) => "data/{name}")
+  files = List.filled_by(paths.size, i => (paths[i][..], folder[i].1))
   scenarios.run(main, settings: admin_settings.map(it => it[..]), files: files, scenario)
 }
 
@@ -682,6 +686,47 @@ test "the list is of its slice, and is the same after a restart" with scenarios 
     kill()
     start([])
     check_regions_differ(head)
+  })
+}
+
+test "the list covers passages that were stored before there was one" with scenarios {
+  with_old_data(before_trending, () => check_regions_differ(log_in("head")))
+}
+
+test "the list has every term that its spread qualifies, grouped as in the plain model" (seed: u64)
+    with scenarios {
+  set_time_limit(120s)
+  with_server(() => {
+    var rng = random.new(seed)
+    head = log_in("head")
+
+    // Each year favors another word.
+    for i in 0..40 {
+      text = List.filled_by(
+        1 + rng.below(6),
+        _ => Word.all[(i % 2 + rng.below(2) * rng.below(3)) % 3].name,
+      )
+      _ = append(head, [in_2023, in_2024][i % 2], "s{rng.below(20)}", text.join(" "))
+    }
+
+    spreads = plain_model.every_term().map(term => {
+      head.get("/spread?split=2024-01-01&term={term.percent_encode()}")
+    })
+
+    for trend in ["spreading", "receding"] {
+      candidates = spreads.filter_map(it => {
+        strength = try hundredths_at(it, "strength")
+        if it.text_at("trend") != trend or strength < 200 { return none }
+        Candidate { spelling: it.text_at("term"), strength }
+      })
+
+      expected = plain_model.listed(candidates).map(entry => {
+        shown = spreads.filter(it => it.text_at("term") == entry[0])[0].json_at("strength")
+        "{entry[0]} {shown} {json.encode(copy entry[1..])}"
+      })
+
+      expect trending_in_2024(head, "trend={trend}&min_strength=2") == expected.join(", ")
+    }
   })
 }
 

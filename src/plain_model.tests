@@ -156,6 +156,12 @@ pub fn uses_beside(drafts: [Draft], phrase: [Word], scope: Scope, side: Str, wor
   totals(drafts, longer, scope).uses
 }
 
+pub fn every_term() -> List<Text> {
+  ones: List<Text> = Word.all.map(word => "{word}")
+  twos = ones.flat_map(start => ones.map(word => "{start} {word}"))
+  ones + twos + twos.flat_map(start => ones.map(word => "{start} {word}"))
+}
+
 // A term that qualifies for the trending list, with its strength in hundredths.
 pub data Candidate { spelling: Text, strength: Int }
 

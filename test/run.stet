@@ -91,6 +91,21 @@ fn main() {
   check_size(api, "/neighbors?term=a&split=2025-01-01&limit=70", "neighbors", 70)
   check_size(api, "/passages?term=a&limit=1000", "passages", 2 * passage_count)
 
+  // The same sources used none of those words a year earlier, so over 1,000 pairs of them spread.
+  for i in 0..passage_count {
+    draft = Draft {
+      date: "2023-01-05",
+      source: "{i}".pad_start(200, 's'),
+      region: "r",
+      genre: "g",
+      text: "{"αβγδεζηθικλμ".char_list()[i]} ".repeat(6666),
+    }
+
+    _ = api.post_json<Receipt>("/passages", json.encode(draft))
+  }
+
+  check_size(api, "/trending?split=2024-01-01&min_strength=2&limit=1000", "terms", 1000)
+
   // On Windows, :term is a kill.
   stopped = exec.stop(server, :term, 10s)
   if stopped is not :exited(0) and Process.system() is not :windows {
