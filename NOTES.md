@@ -1,7 +1,9 @@
 # Notes
 
 ## Open questions
-None.
+- Should the `term` that other routes send back be spelled as the list spells it? For a few terms, such
+  as the Thai น้ำ, theirs would be read as different words if it were asked for again. Existing answers
+  had to stay as they were, so only the list was given a spelling that can be, and there the two differ.
 
 ## Rules that must always hold
 1. Counts over adjoining periods add up exactly.
@@ -54,7 +56,7 @@ None.
   if it has only copies.
 - A neighbor is in the term's own sentence, and never in a copy.
 - A trend's strength is rounded down exactly, and is shown with two decimals even when it's 0.00.
-- The list spells a term so that `/spread` reads it as the same words. For a few, such as the Thai
-  น้ำ, the `term` that other routes send back would be read as different words, so the two differ.
+- The list spells a term so that `/spread` reads it as the same words. That can take an underscore
+  or a hyphen, as in `_'tis`.
 - `limit` is at most 1,000. A query's unknown names are ignored, so `source=` narrows nothing.
 - Deleting an account leaves its passages.

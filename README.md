@@ -31,14 +31,36 @@ admin, get `/passages/1`, `/passages/2` and so on from the first until one is 40
 the second in that order, without its `id` and `is_copy`. Accounts have to be made again. A stored
 passage that's dated before 1400 will be refused, so correct its date or leave it out.
 
+## Finding a new word
+
+Ask which terms spread from 2023 to 2024. The reply is shortened here.
+
+    ask() { curl "127.0.0.1:8080/$1" -H "Authorization: Bearer $TOKEN"; }
+    ask 'trending?from=2023-01-01&split=2024-01-01&to=2024-12-31'
+
+    {"total": 1, "terms": [{"term": "rizz", "trend": "spreading", "strength": 4.00,
+      "before": {"sources": 0, …}, "after": {"sources": 16, …}, "related": ["big rizz"]}]}
+
+Then follow an entry up, with its `term` as it's spelled there:
+
+    ask 'timeline?term=rizz&by=month'           # When did it take off?
+    ask 'regions?term=rizz'                     # Where first?
+    ask 'neighbors?term=rizz&split=2024-01-01'  # In what company?
+    ask 'passages?term=rizz&from=2024-01-01'    # Is it a new word, or a name in the news?
+
+Strength is a guide, and not a probability. The list tries every term, so in a large corpus a few
+reach the default of 3.5 by chance, and a lower `min_strength` lets in much more chance. In 400,000
+passages of random words, chance alone made under 10 entries at 3.5, and about 6,000 at 2.
+
 ## Routes
 
 | Route | Who | What it does |
 |-|-|-|
 | `POST /passages` | collector | Appends a passage of up to 20,000 bytes, dated 1400-01-01 or later. Send an `Idempotency-Key` header to make a retry safe |
 | `GET /counts` | anyone | The term's usage. A rare phrase takes a researcher's token (see below) |
-| `GET /timeline` | researcher | Usage and trend for each period. `by` is `day`, `week`, `month` (the default) or `year` |
-| `GET /spread` | researcher | Usage before the date `split` and from it on, and the trend between the two |
+| `GET /timeline` | researcher | Usage, trend and strength for each period. `by` is `day`, `week`, `month` (the default) or `year` |
+| `GET /spread` | researcher | Usage before the date `split` and from it on, and the trend between the two, with its strength |
+| `GET /trending` | researcher | The terms whose spread at `split` has the `trend` (`spreading`, or else `receding`) and at least `min_strength` (3.5). That's 2 or more, with up to two decimals. It sends the first `limit` (50) entries, and the `total` of them |
 | `GET /regions` | researcher | Regions in the order that they took the term up, which is when `min_sources` (2) had used it |
 | `GET /neighbors` | researcher | The `limit` (50) words just left or right of the term whose share of its uses changed most at `split` |
 | `GET /passages` | researcher | The passages that use the term, `limit` (50) at a time. Pass a page's `next` as `after` |
@@ -47,7 +69,7 @@ passage that's dated before 1400 will be refused, so correct its date or leave i
 | `POST /join`, `/login`, `/logout`, `DELETE /me`, `GET /healthz` | | Accounts, and a readiness check |
 
 The routes about a term take `term`, and can be narrowed to a slice by `from` and `to` (both
-included), `region` and `genre`.
+included), `region` and `genre`. `/trending` takes a slice and no term.
 
 | Usage | Means |
 |-|-|
@@ -65,6 +87,20 @@ included), `region` and `genre`.
 | `steady` | The same number use it, at no higher a rate |
 | `unclear` | Anything else, as when a period has no text |
 
+A trend's `strength` says how far its sources lean toward one period. For `spreading`, it's
+(b − np) / √(np(1 − p)), rounded down to two decimals, or 0 if that's negative:
+- b is the later period's `sources`, and n is both periods' added together.
+- p is the largest of one half, the later period's share of both periods' `words`, and its share of
+  their `sampled_sources` added together.
+
+For `receding` the periods change places, and for other trends it's null. It's never more than √b, so
+a term needs 13 sources to reach 3.5, and 4 to reach 2.
+
+`/trending` goes down the qualifying terms by strength, then those with more words first, then by
+spelling in code points. A term that contains an earlier entry's term, or is contained in it, as whole
+words in a row, belongs to the first such entry. Any other gets an entry of its own. An entry's
+`related` has the first 20 terms that belong to it.
+
 NOTES.md has the rules for words, sentences and copies.
 
 ## Limits
@@ -75,7 +111,9 @@ NOTES.md has the rules for words, sentences and copies.
 - The server never counts stored passages again. The rules for sentences, words and copies last
   changed on 2027-01-08, so a passage that was stored before then and isn't plain ASCII may have
   phrases across a sentence's end, or be wrongly marked as a copy. A new copy of one in Thai, Lao,
-  Khmer, Burmese or Japanese isn't found. The steps under "Running it" count them again.
+  Khmer, Burmese or Japanese isn't found. `/trending` may leave out a term that only the older rules
+  found in a passage. The steps under "Running it" count them again.
+- The server makes two `/trending` lists at a time. Others wait their turn, for up to ten minutes.
 - A trend compares all sampled sources, even those that were sampled in only one period. So adding
   sources that always used a term can make it look as if it's spreading.
 - A passage is a copy if over half of its distinct five-word runs are in earlier passages, and then
@@ -133,6 +171,12 @@ These are proved of the functions that store a passage and work the numbers out:
   by a rise in rate that's gone once some one source is left out. Sampling more sources can't make it
   spread if all those that were sampled used it already, but otherwise it can. The other trends follow
   the table too.
+- **Strength.** A spread's strength, and each period's in a timeline, is the formula above, rounded
+  down exactly, for the two periods that its trend compares. It's null for other trends.
+- **Finding what moved.** Given two slices and a `min_strength`, the search behind `/trending` finds a
+  term's stored counts just when its spread has that trend and at least that strength, and gives it
+  the same strength. Getting from those counts to the list is only tested. That a spelling is read
+  back as the same words is checked on every call.
 - **Neighbors.** Reading the text again for neighbors finds the same uses and words as the counts.
 - **Guests.** What `/counts` works out depends only on passages' tags, dates, sizes and overlap with
   earlier ones, and on their uses of the term that was named. No other part of the text affects it.
@@ -160,10 +204,13 @@ Where the proofs stop:
 - They cover calls that return, and take the store's word for what its tables do.
 
 Only tested:
-- Against a plain model, through the server, by date, region and genre: the totals and trends that
-  each route sends, which passages are listed, and each neighbor's uses, rate and share.
+- Against a plain model, through the server, by date, region and genre: the totals, trends and
+  strengths that each route sends, which passages are listed, and each neighbor's uses, rate and share.
 - Against a plain model: the order of regions, and that periods follow the calendar. Also that
   copies change nothing about a region but its `copied_uses`.
+- The rest of `/trending`: cutting the slice at `split`, finding each term's words and a spelling for
+  them, the order and the entries, that their `before` and `after` are those of `/spread`, and that a
+  list is of one moment while collectors append.
 - Finding sentences and words, reading a question, the spelling of tags, evenness,
   `top_source_share` and the order of neighbors.
 - That valid requests are accepted, that each route lets in the right roles, and that guests learn
@@ -179,3 +226,8 @@ whole corpus took 0.1 to 0.4 s, and the neighbors of the commonest word took 3 t
 used 270 MB of memory and 1.1 GB of disk. Each such query holds about 70 MB while it runs, and 590
 guests' counts at once took the server to 800 MB. A few requests then ran out of memory under a limit
 of 1 GB, and none did under 2 GB. Refusing a rare phrase takes 0.4 s at that size.
+
+`/trending` walks every stored count, however small its slice. At that size the default list took 9
+to 14 s with the server under 300 MB, and about 30 s while collectors appended as fast as they could.
+Appends and counts were answered meanwhile. A corpus that was made so that 2 million terms qualify at
+`min_strength=2` took the server to 1 GB, which is about all that one list may use.

@@ -81,8 +81,7 @@ fn Survey.reach(self, passages: [Position]) -> Reach {
   Reach { sources: users.size, sampled_sources: @by_source.size, words: @words }
 }
 
-// `example` is the last passage to arrive with the phrase, since older rules may have split the
-// rest.
+// `example` is the last passage to arrive with the phrase, which was counted by the newest rules.
 pub data Rise { strength: Strength, example: PassageId }
 
 // Returns each phrase whose rise from one survey's slice to the other's has at least this strength.
