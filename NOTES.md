@@ -1,9 +1,11 @@
 # Notes
 
 ## Open questions
-- Should the `term` that other routes send back be spelled as the list spells it? For a few terms, such
-  as the Thai น้ำ, theirs would be read as different words if it were asked for again. Existing answers
-  had to stay as they were, so only the list was given a spelling that can be, and there the two differ.
+- May a guest count a rare phrase as one of several forms? The ticket makes the forms one term, but
+  taking the other forms' counts from the total would give the phrase's own, against rule 10. So a
+  guest gets 403 if any form alone would, even if three sources use the forms between them.
+- Should a guest's allowance go by forms? It still goes by requests, so a guest can now try ten words
+  with each. Their joint `sources` also shows whether the same sources use them.
 
 ## Rules that must always hold
 1. Counts over adjoining periods add up exactly.
@@ -16,11 +18,13 @@
 8. A passage's stored counts are those of its text, and never change.
 9. A rise in rate that one source alone supplies never makes a term spreading.
 10. A guest can't tell a phrase that one or two sources used from one that nobody used, by asking for
-    that phrase. The counts that guests do get still add up over adjoining periods.
+    that phrase, alone or among other forms. The counts that guests do get still add up over
+    adjoining periods.
 11. No change of roles leaves the service without an admin.
 12. The trending list agrees with `/spread`. No qualifying term is missed, no other is shown, and
     asking `/spread` for an entry's term, as it's spelled, gives the same numbers.
 13. The list reflects the corpus at one moment, and tells guests and collectors nothing of the text.
+14. The `uses` of several forms are the sum of each form's own, in every slice.
 
 ## Other rules
 - A sentence ends at every line break, ellipsis, full stop, question mark and exclamation mark, in
@@ -36,8 +40,10 @@
   character is one word.
 - Words ignore case, styled letters, curly apostrophes, the Armenian ՛ ՜ ՞, and underscores at either
   end. Accents count. A letter is styled if Unicode says so, as it does of ⓐ but not of 🅲 or ʀ.
-- Uses may overlap, so "ha ha ha" has "ha ha" twice.
-- A term that has no words, has more than three or crosses a sentence's end gets 400.
+- Uses may overlap, so "ha ha ha" has "ha ha" twice, and "big rizz king" has two uses of the term
+  whose forms are "big rizz" and "rizz king".
+- A term gets 400 if any of its values has no words, has more than three or crosses a sentence's end.
+  An empty value has no words, and a repeated one counts toward the limit of ten.
 - At `/counts`, a token that's wrong or has ended is the same as none.
 - Sources, regions and genres have up to 200 characters, ignore case and extra spaces, and are shown
   in lower case. In them, ‘ ’ ʼ ＇ are read and shown as ', “ ” as ", and ‐ ‑ ‒ – — − as -. That goes
@@ -54,9 +60,9 @@
   rank. Only uses inside the slice count toward taking it up.
 - A region's `first_sampled` is the date of its first passage in the slice that isn't a copy, or null
   if it has only copies.
-- A neighbor is in the term's own sentence, and never in a copy.
+- A neighbor is in the term's own sentence, and never in a copy. It may be another of the term's forms.
 - A trend's strength is rounded down exactly, and is shown with two decimals even when it's 0.00.
-- The list spells a term so that `/spread` reads it as the same words. That can take an underscore
-  or a hyphen, as in `_'tis`.
+- Every route spells a term and its forms as the list does, so that they're read as the same words if
+  they're asked for again. That can take an underscore or a hyphen, as in `_'tis`.
 - `limit` is at most 1,000. A query's unknown names are ignored, so `source=` narrows nothing.
 - Deleting an account leaves its passages.
