@@ -743,6 +743,27 @@ test "a listed term can be asked for as it's spelled" with scenarios {
   })
 }
 
+// The routes whose replies have a `term`. Each ignores a `split` that it has no use for.
+const naming_routes: List<Text> = ["counts", "timeline", "spread", "regions", "neighbors"]
+
+fn ask(client: TestClient, route: Str, term: Str) -> Reply {
+  client.get("/{route}?split=2024-01-01&term={term.percent_encode()}")
+}
+
+test "every route spells a term as the list does, so it can be asked for again" with scenarios {
+  typed = each("\u{e19}\u{e49}\u{e33}", "ໝາ", "_'Tis_")
+  with_server(() => {
+    head = log_in("head")
+    append_each(head, in_2023, 1, 16, "hello there")
+    append_each(head, in_2024, 1, 16, typed)
+    listed = head.get("/trending?split=2024-01-01").text_at("terms.0.term")
+    for route in naming_routes {
+      reply = ask(head, route, typed)
+      expect reply.text_at("term") == listed and ask(head, route, listed).body == reply.body
+    }
+  })
+}
+
 test "the list is only for researchers and admins, and a bad value gets 400 on its field"
     with scenarios {
   with_server(() => {

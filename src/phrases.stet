@@ -130,7 +130,8 @@ pub fn Term.parse(typed: Str) -> Term {
   Term { words: sentence }
 }
 
-pub fn Term.spelling(self) -> Text { words.join(@words) }
+// As the trending list spells it, so that it can be asked for again.
+pub fn Term.spelling(self) -> Text { words.join_exactly(@words) else words.join(@words) }
 
 expect phrases_in(words.split("a b c d. e")).map(phrase => phrase.join(" "))
   == ["a", "a b", "a b c", "b", "b c", "b c d", "c", "c d", "d", "e"]
@@ -138,6 +139,7 @@ expect phrases_in(words.split("a b c d. e")).map(phrase => phrase.join(" "))
 expect fingerprint(["a", "b"]) != fingerprint(["ab"])
 expect Term.parse(" No, CAP! ").spelling() == "no cap"
 expect Term.parse("มาOK").spelling() == "มาok"
+expect Term.parse("_'Tis_ so").spelling() == "_'tis so"
 expect Term.parse("no. cap") fails :crosses_sentences
 expect Term.parse("?") fails :no_words
 expect Term.parse("a b c d") fails :too_long
