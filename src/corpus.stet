@@ -7,7 +7,7 @@ import server/private_rows { Private }
 import server/store
 import ./copies { Overlap }
 import ./periods { Period, all_time }
-import ./phrases { Fingerprint, Term }
+import ./phrases { Fingerprint, Form }
 import ./tags { with_plain_marks }
 import ./usage { Observation }
 import ./words
@@ -210,7 +210,7 @@ fn Slice.has_tags_of(self, sample: Sample) -> Bool {
 
 // Returns every passage of the slice, oldest first, whether it has the term or not. A rate takes
 // both of its numbers from this one list, so they can't be for different slices.
-pub fn Corpus.observe(self, term: Term, slice: Slice) -> List<Observation> {
+pub fn Corpus.observe(self, term: Form, slice: Slice) -> List<Observation> {
   claim @is_observed_as(result, phrases.fingerprint(term.words), slice)
 
   Period { from, to } = slice.period
@@ -256,7 +256,7 @@ pub fn Corpus.observe(self, term: Term, slice: Slice) -> List<Observation> {
 
 // Whether three or more sources use the term outside copies, in the whole corpus. It only reads the
 // term's own passages, and stops at the third source.
-pub fn Corpus.is_common(self, term: Term) -> Bool {
+pub fn Corpus.is_common(self, term: Form) -> Bool {
   claim result == @has_three_users(phrases.fingerprint(term.words))
 
   phrase = phrases.fingerprint(term.words)

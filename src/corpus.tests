@@ -42,7 +42,7 @@ test "a slice has the same counts as in the model" (
     genre: genre.map(name => "{name}"),
   }
 
-  term = Term { words: phrase.map(word => "{word}") }
+  term = Form { words: phrase.map(word => "{word}") }
   measured = usage.measure(corpus_of(drafts).observe(term, slice))
   expect (measured.uses, measured.words, measured.copied_uses)
     == (expected.uses, expected.words, expected.copied_uses)
@@ -52,7 +52,7 @@ test "a slice has the same counts as in the model" (
 
 test "the same terms are common as in the model" (drafts: Drafts, phrase: Phrase) {
   users = plain_model.totals(drafts, phrase, Scope { first: 1, last: 4, region: none, genre: none })
-  term = Term { words: phrase.map(word => "{word}") }
+  term = Form { words: phrase.map(word => "{word}") }
   expect corpus_of(drafts).is_common(term) == (users.sources >= 3)
 }
 
@@ -61,7 +61,7 @@ test "adjoining slices add up, and each is what the timeline shows" (
   drafts: Drafts,
   phrase: Phrase,
 ) {
-  (corpus, term) = (corpus_of(drafts), Term { words: phrase.map(word => "{word}") })
+  (corpus, term) = (corpus_of(drafts), Form { words: phrase.map(word => "{word}") })
   whole = Period { from: january(1), to: january(4) }
   days = whole.divide(:day) else panic("four days are within the limit")
   observations = corpus.observe(term, Slice { period: whole })

@@ -138,7 +138,7 @@ pub spec fn Corpus.agrees_with(self, seen: Observation, phrase: Fingerprint) -> 
     and seen.uses == (@uses.row((phrase, seen.date, seen.id)) else 0)
 }
 
-pub spec fn Corpus.has_uses_in_text(self, seen: Observation, term: Term) -> Bool {
+pub spec fn Corpus.has_uses_in_text(self, seen: Observation, term: Form) -> Bool {
   @passage_at(seen.id) is some(passage)
     and sentences_of(passage) is some(sentences)
     and seen.uses == phrases.uses_in(sentences, term.words)
@@ -148,7 +148,7 @@ pub spec fn Corpus.has_uses_in_text(self, seen: Observation, term: Term) -> Bool
 // its own words, and its uses of the term within a sentence.
 pub proof fn observations_match_the_text(
   corpus: Corpus,
-  term: Term,
+  term: Form,
   slice: Slice,
   seen: [Observation],
   id: PassageId,
@@ -176,7 +176,7 @@ pub proof fn observations_match_the_text(
 
 // The counts of two adjoining periods, each fetched from the tables by itself, add up to those of
 // the period that they make together.
-pub fn Corpus.counts_add_up(self, term: Term, first: Slice, next: Period) -> Bool {
+pub fn Corpus.counts_add_up(self, term: Form, first: Slice, next: Period) -> Bool {
   require first.period.to.plus_days(1) == next.from
   claim result
 

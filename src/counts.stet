@@ -7,7 +7,7 @@ import server/http { IfSignedIn, Request }
 import server/rate
 import server/verbs { Verbs }
 import ./corpus { Corpus, Slice }
-import ./phrases { Term }
+import ./phrases { Form }
 import ./questions { Question }
 import ./roles { Role }
 import ./state { database }
@@ -48,7 +48,7 @@ const check_time_per_passage = 1us
 // Returns none if the caller may not count the term. A count confirms a guess at a phrase, so with
 // rare ones a guest could piece a passage together. The proofs cover this function, so all of the
 // reply belongs here.
-fn counts_for(level: Int, corpus: Corpus, term: Term, slice: Slice) -> Counts? {
+fn counts_for(level: Int, corpus: Corpus, term: Form, slice: Slice) -> Counts? {
   // This doesn't depend on the slice, so a guest who gets one period's count gets them all.
   claim (result is not none)
     == (level == Role.researcher.level
@@ -65,7 +65,7 @@ fn counts_for(level: Int, corpus: Corpus, term: Term, slice: Slice) -> Counts? {
 
 // A guest learns nothing of the text but the count of the term that they name. Two corpora may
 // differ in their text and in every other phrase's counts, and the reply or refusal is the same.
-pub fn tells_only_counts(level: Int, a: Corpus, b: Corpus, term: Term, slice: Slice) -> Bool
+pub fn tells_only_counts(level: Int, a: Corpus, b: Corpus, term: Form, slice: Slice) -> Bool
     fails nothing {
   proved require corpus.are_alike_for(a, b, phrases.fingerprint(term.words))
   claim result

@@ -1,6 +1,6 @@
 // The words that stand next to a term, and how they differ between two periods.
 import json { Json }
-import ./phrases { Term }
+import ./phrases { Form }
 import ./usage { Rate, Share }
 import ./words { Sentence }
 
@@ -18,7 +18,7 @@ pub type Tally {
 pub fn Tally.new(words: Int) -> Tally { Tally { words } }
 
 // A neighbor is always in the term's own sentence.
-pub fn Tally.add(edit self, term: Term, sentence: Sentence) {
+pub fn Tally.add(edit self, term: Form, sentence: Sentence) {
   claim @words == old @words
   claim @uses == old @uses + phrases.uses_before(sentence, term.words, sentence.size)
   claim every neighbor: (Side, Text) {
@@ -42,7 +42,7 @@ pub fn Tally.add(edit self, term: Term, sentence: Sentence) {
   }
 }
 
-pub fn Tally.add_all(edit self, term: Term, sentences: [Sentence]) {
+pub fn Tally.add_all(edit self, term: Form, sentences: [Sentence]) {
   claim @words == old @words
   claim @uses == old @uses + phrases.uses_in(sentences, term.words)
 
@@ -50,7 +50,7 @@ pub fn Tally.add_all(edit self, term: Term, sentences: [Sentence]) {
 }
 
 // Of the uses that begin in the sentence's first `limit` words, how many have this neighbor.
-pub spec fn uses_beside(neighbor: (Side, Text), term: Term, sentence: [Text], limit: Int) -> Int {
+pub spec fn uses_beside(neighbor: (Side, Text), term: Form, sentence: [Text], limit: Int) -> Int {
   (side, word) = neighbor
   range_list(0, limit).count(start => {
     phrases.is_at(term.words, sentence, start)

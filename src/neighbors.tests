@@ -9,7 +9,7 @@ fn changes(term: Str, before: Str, after: Str) -> List<Text> {
 
 fn tally_of(term: Str, text: Str) -> Tally {
   var tally = Tally(100)
-  for sentence in words.split(text) { tally.add(Term.parse(term), sentence) }
+  for sentence in words.split(text) { tally.add(Form.parse(term), sentence) }
   tally
 }
 

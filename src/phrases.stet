@@ -1,4 +1,4 @@
-// The short phrases that are counted, and the terms that look them up.
+// The short phrases that are counted, and the forms of a term that look them up.
 import sha256
 import ./words { Sentence }
 
@@ -118,28 +118,28 @@ pub spec fn has_own_fingerprint(phrase: [Text], sentences: [Sentence]) -> Bool {
 }
 
 // A word or a phrase that could have been counted.
-pub data Term { words: List<Text> } where 1 <= words.size <= max_words
+pub data Form { words: List<Text> } where 1 <= words.size <= max_words
 
-pub type BadTerm = no_words | too_long | crosses_sentences
+pub type BadForm = no_words | too_long | crosses_sentences
 
-pub fn Term.parse(typed: Str) -> Term {
+pub fn Form.parse(typed: Str) -> Form {
   sentences = words.split(typed)
-  if sentences.size > 1 { fail BadTerm.crosses_sentences }
-  sentence = sentences.first() else fail BadTerm.no_words
-  if sentence.size > max_words { fail BadTerm.too_long }
-  Term { words: sentence }
+  if sentences.size > 1 { fail BadForm.crosses_sentences }
+  sentence = sentences.first() else fail BadForm.no_words
+  if sentence.size > max_words { fail BadForm.too_long }
+  Form { words: sentence }
 }
 
 // As the trending list spells it, so that it can be asked for again.
-pub fn Term.spelling(self) -> Text { words.join_exactly(@words) else words.join(@words) }
+pub fn Form.spelling(self) -> Text { words.join_exactly(@words) else words.join(@words) }
 
 expect phrases_in(words.split("a b c d. e")).map(phrase => phrase.join(" "))
   == ["a", "a b", "a b c", "b", "b c", "b c d", "c", "c d", "d", "e"]
 
 expect fingerprint(["a", "b"]) != fingerprint(["ab"])
-expect Term.parse(" No, CAP! ").spelling() == "no cap"
-expect Term.parse("มาOK").spelling() == "มาok"
-expect Term.parse("_'Tis_ so").spelling() == "_'tis so"
-expect Term.parse("no. cap") fails :crosses_sentences
-expect Term.parse("?") fails :no_words
-expect Term.parse("a b c d") fails :too_long
+expect Form.parse(" No, CAP! ").spelling() == "no cap"
+expect Form.parse("มาOK").spelling() == "มาok"
+expect Form.parse("_'Tis_ so").spelling() == "_'tis so"
+expect Form.parse("no. cap") fails :crosses_sentences
+expect Form.parse("?") fails :no_words
+expect Form.parse("a b c d") fails :too_long

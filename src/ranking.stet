@@ -1,8 +1,8 @@
 // Puts the terms that qualify for the trending list in order, and gathers each one's variants.
-import ./phrases { Term }
+import ./phrases { Form }
 import ./strength { Strength }
 
-pub data Qualified { term: Term, spelling: Text, strength: Strength }
+pub data Qualified { term: Form, spelling: Text, strength: Strength }
 
 // `related` has the spellings of the first terms that belong to it.
 pub data Entry { leader: Qualified, related: List<Text> = [] }

@@ -4,7 +4,7 @@ import ./plain_model { Candidate }
 // Each entry's term, followed by those that are related to it.
 fn listed(candidates: [Candidate]) -> List<List<Text>> {
   terms = candidates.map(it => Qualified {
-    term: Term { words: it.spelling.split(' ').map(word => copy word) },
+    term: Form { words: it.spelling.split(' ').map(word => copy word) },
     spelling: it.spelling,
     strength: Strength.units(it.strength),
   })

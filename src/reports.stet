@@ -10,7 +10,7 @@ import ./access { Researcher }
 import ./corpus { Corpus, Slice }
 import ./neighbors { Neighbor, Tally }
 import ./periods { Period, Unit, max_periods }
-import ./phrases { Term }
+import ./phrases { Form }
 import ./questions { Extent, ListSize, Question, bad_field }
 import ./regions { Adoption }
 import ./state { database }
@@ -88,7 +88,7 @@ fn show_spread(
   database.read(request, state => spread_of(term, state.corpus.observe(term, slice), comparison))
 }
 
-fn spread_of(term: Term, observations: [Observation], comparison: Comparison) -> Spread {
+fn spread_of(term: Form, observations: [Observation], comparison: Comparison) -> Spread {
   proved require usage.is_oldest_first(observations)
   claim result.before == usage.measure(observations.filter(it => it.date < comparison.split))
   claim result.after == usage.measure(observations.filter(it => it.date >= comparison.split))
@@ -208,7 +208,7 @@ fn show_neighbors(
 fn tally_neighbors(
   researcher: Researcher,
   corpus: Corpus,
-  term: Term,
+  term: Form,
   observations: [Observation],
 ) -> Tally {
   // Reading the text again finds just the uses and words that the stored counts have.

@@ -5,7 +5,7 @@ part survey_claims
 import time { Date }
 import ./corpus { Corpus, PassageId, Position, Slice }
 import ./periods { Period }
-import ./phrases { Fingerprint, Term }
+import ./phrases { Fingerprint, Form }
 import ./strength { Reach, Strength }
 import ./trend
 import ./usage { Measured, Observation, Part, Usage }
@@ -23,7 +23,7 @@ pub fn Survey.new(corpus: Corpus, slice: Slice) -> Survey {
   claim result.is_of(corpus, slice)
 
   // No passage has an empty word, so this has the slice's passages with no uses.
-  passages = corpus.observe(Term { words: [""] }, slice)
+  passages = corpus.observe(Form { words: [""] }, slice)
   var copies = Set<Position>(), source_at = Map<Position, Text>()
   for done, passage in passages {
     invariant every at: Position {
@@ -51,7 +51,7 @@ pub fn Survey.new(corpus: Corpus, slice: Slice) -> Survey {
 }
 
 // The term's usage in the slice. It only reads the term's own passages.
-pub fn Survey.measure(self, corpus: Corpus, term: Term) -> Usage {
+pub fn Survey.measure(self, corpus: Corpus, term: Form) -> Usage {
   var users = Map<Text, Part>(), copied_uses = 0
   for at, uses in corpus.uses_during(phrases.fingerprint(term.words), @period) {
     if @source_at.get(at) is some(source) {

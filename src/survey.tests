@@ -29,13 +29,13 @@ fn drawn_corpus(seed: u64) -> Corpus {
   corpus
 }
 
-fn every_term() -> List<Term> {
-  var terms = List<Term>()
+fn every_term() -> List<Form> {
+  var terms = List<Form>()
   for first in vocabulary {
-    terms.push(Term { words: [first] })
+    terms.push(Form { words: [first] })
     for second in vocabulary {
-      terms.push(Term { words: [first, second] })
-      for third in vocabulary { terms.push(Term { words: [first, second, third] }) }
+      terms.push(Form { words: [first, second] })
+      for third in vocabulary { terms.push(Form { words: [first, second, third] }) }
     }
   }
 

@@ -5,7 +5,7 @@ part of survey
 // that strength, and gives it the same strength.
 pub fn agrees_with_spread(
   corpus: Corpus,
-  term: Term,
+  term: Form,
   from: Slice,
   to: Slice,
   least: Strength,

@@ -3,7 +3,7 @@ import json { Json }
 import server/http
 import ./access { Researcher }
 import ./corpus { Corpus, Slice }
-import ./phrases { Fingerprint, Term }
+import ./phrases { Fingerprint, Form }
 import ./questions { ListSize }
 import ./ranking { Qualified }
 import ./strength { Strength }
@@ -77,7 +77,7 @@ fn find_terms(
     for phrase in phrases.phrases_in(sentences) {
       rise = rises.swap_remove(phrases.fingerprint(phrase)) else continue
       spelling = words.join_exactly(phrase) else continue  // No question could name it.
-      found.push(Qualified { term: Term { words: phrase }, spelling, strength: rise.strength })
+      found.push(Qualified { term: Form { words: phrase }, spelling, strength: rise.strength })
     }
   }
 
