@@ -56,7 +56,7 @@ pub fn phrases_in(sentences: [Sentence]) -> List<[Text]> {
   found
 }
 
-spec fn is_within(phrase: [Text], sentence: [Text]) -> Bool {
+pub spec fn is_within(phrase: [Text], sentence: [Text]) -> Bool {
   any start in 0..sentence.size {
     start + phrase.size <= sentence.size and phrase == sentence[start..start + phrase.size]
   }
@@ -128,6 +128,17 @@ pub fn Form.parse(typed: Str) -> Form {
   sentence = sentences.first() else fail BadForm.no_words
   if sentence.size > max_words { fail BadForm.too_long }
   Form { words: sentence }
+}
+
+// Whether it has the other's words in a row.
+pub fn Form.contains(self, other: Form) -> Bool {
+  claim result == is_within(other.words, @words)
+
+  for end in other.words.size..@words.size + 1 {
+    if @words[end - other.words.size..end] == other.words { return true }
+  }
+
+  false
 }
 
 // As the trending list spells it, so that it can be asked for again.

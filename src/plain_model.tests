@@ -24,6 +24,14 @@ pub fn text_of(drafts: [Draft], at: Int) -> Text {
   lines_of(drafts, at).map(line => line.map(word => word.name).join(" ")).join(". ")
 }
 
+pub fn spelling(phrase: [Word]) -> Text { phrase.map(word => word.name).join(" ") }
+
+// The forms of the term that has these values, or none if one of them contains another.
+pub fn forms_of(sent: [Phrase]) -> List<Phrase>? {
+  is_nested = sent.any(a => sent.any(b => a != b and contains(spelling(a), spelling(b))))
+  if is_nested { none } else { Set.of(sent).keys() }
+}
+
 pub fn january(day: time.Day) -> Date { Date { year: 2024, month: 1, day } }
 
 fn windows(line: [Word], size: Int) -> List<List<Word>> {
