@@ -9,6 +9,7 @@ import ./copies { Overlap }
 import ./periods { Period, all_time }
 import ./phrases { Fingerprint, Form }
 import ./tags { with_plain_marks }
+import ./terms { Term }
 import ./usage { Observation }
 import ./words
 
@@ -210,19 +211,19 @@ fn Slice.has_tags_of(self, sample: Sample) -> Bool {
 
 // Returns every passage of the slice, oldest first, whether it has the term or not. A rate takes
 // both of its numbers from this one list, so they can't be for different slices.
-pub fn Corpus.observe(self, term: Form, slice: Slice) -> List<Observation> {
-  claim @is_observed_as(result, phrases.fingerprint(term.words), slice)
+pub fn Corpus.observe(self, term: Term, slice: Slice) -> List<Observation> {
+  claim @is_observed_as(result, term.fingerprints(), slice)
 
   Period { from, to } = slice.period
-  phrase = phrases.fingerprint(term.words)
-  uses = @uses_during(phrase, slice.period)
+  forms = term.fingerprints()
+  uses = @uses_during(forms, slice.period)
   proof sample_keys_go_by_date(from)
   proof sample_keys_go_by_date(to)
   var observations = List<Observation>()
   for row in @samples.all().from(from).through(to) {
     invariant usage.is_oldest_first(observations)
     invariant every it in observations {
-      @agrees_with(it, phrase) and @is_in(slice, (it.date, it.id))
+      @agrees_with(it, forms) and @is_in(slice, (it.date, it.id))
     }
 
     invariant every position: Position {
@@ -254,12 +255,12 @@ pub fn Corpus.observe(self, term: Form, slice: Slice) -> List<Observation> {
   observations
 }
 
-// Whether three or more sources use the term outside copies, in the whole corpus. It only reads the
-// term's own passages, and stops at the third source.
-pub fn Corpus.is_common(self, term: Form) -> Bool {
-  claim result == @has_three_users(phrases.fingerprint(term.words))
+// Whether three or more sources use the form outside copies, in the whole corpus. It only reads the
+// form's own passages, and stops at the third source.
+pub fn Corpus.is_common(self, form: Form) -> Bool {
+  claim result == @has_three_users(phrases.fingerprint(form.words))
 
-  phrase = phrases.fingerprint(term.words)
+  phrase = phrases.fingerprint(form.words)
   proof use_keys_go_by_date(phrase, all_time.from)
   proof use_keys_go_by_date(phrase, all_time.to)
   var users = Set<Text>()
@@ -292,28 +293,36 @@ pub fn Corpus.is_common(self, term: Form) -> Bool {
   false
 }
 
-pub fn Corpus.uses_during(self, phrase: Fingerprint, period: Period) -> Map<Position, u32> {
+// How many times each passage of the period uses any of the forms.
+pub fn Corpus.uses_during(self, forms: [Fingerprint], period: Period) -> Map<Position, u32> {
   claim every at: Position {
-    if period.from <= at.0 <= period.to { result.get(at) == @uses.row((phrase, at.0, at.1)) }
+    if period.from <= at.0 <= period.to { (result.get(at) else 0) == @uses_at(forms, at) }
   }
 
-  proof use_keys_go_by_date(phrase, period.from)
-  proof use_keys_go_by_date(phrase, period.to)
   var uses = Map<Position, u32>()
-  for row in @uses.all().from((phrase, period.from)).through((phrase, period.to)) {
+  for done, phrase in forms {
     invariant every at: Position {
-      if period.from <= at.0 <= period.to {
-        uses.get(at)
-          == if _rest.rows_left().get((phrase, at.0, at.1)) is none {
-            @uses.row((phrase, at.0, at.1))
-          } else {
-            none
-          }
-      }
+      if period.from <= at.0 <= period.to { (uses.get(at) else 0) == @uses_at(forms[..done], at) }
     }
 
-    (_, date, id) = row.key()
-    uses[(date, id)] = row.value()
+    proof use_keys_go_by_date(phrase, period.from)
+    proof use_keys_go_by_date(phrase, period.to)
+    for row in @uses.all().from((phrase, period.from)).through((phrase, period.to)) {
+      invariant every at: Position {
+        if period.from <= at.0 <= period.to {
+          (uses.get(at) else 0)
+            == @uses_at(forms[..done], at)
+              + if _rest.rows_left().get((phrase, at.0, at.1)) is none {
+                @uses.row((phrase, at.0, at.1)) else 0
+              } else {
+                0
+              }
+        }
+      }
+
+      (_, date, id) = row.key()
+      uses.get_or_insert((date, id), 0) += row.value()
+    }
   }
 
   uses

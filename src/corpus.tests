@@ -42,7 +42,7 @@ test "a slice has the same counts as in the model" (
     genre: genre.map(name => "{name}"),
   }
 
-  term = Form { words: phrase.map(word => "{word}") }
+  term = Term.of(Form { words: phrase.map(word => "{word}") })
   measured = usage.measure(corpus_of(drafts).observe(term, slice))
   expect (measured.uses, measured.words, measured.copied_uses)
     == (expected.uses, expected.words, expected.copied_uses)
@@ -61,7 +61,7 @@ test "adjoining slices add up, and each is what the timeline shows" (
   drafts: Drafts,
   phrase: Phrase,
 ) {
-  (corpus, term) = (corpus_of(drafts), Form { words: phrase.map(word => "{word}") })
+  (corpus, term) = (corpus_of(drafts), Term.of(Form { words: phrase.map(word => "{word}") }))
   whole = Period { from: january(1), to: january(4) }
   days = whole.divide(:day) else panic("four days are within the limit")
   observations = corpus.observe(term, Slice { period: whole })

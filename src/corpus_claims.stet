@@ -81,8 +81,8 @@ spec fn Corpus.has_right_overlap(self, at: Position) -> Bool {
 
 // A passage is marked as a copy just when more than half of its runs are in earlier passages, in
 // whatever order they arrived.
-pub proof fn copies_match_the_text(corpus: Corpus, seen: Observation, phrase: Fingerprint) {
-  require corpus.is_traced() and corpus.agrees_with(seen, phrase)
+pub proof fn copies_match_the_text(corpus: Corpus, seen: Observation, forms: [Fingerprint]) {
+  require corpus.is_traced() and corpus.agrees_with(seen, forms)
 
   spec at = (seen.date, seen.id)
   claim corpus.runs_at(at) is some(runs)
@@ -110,11 +110,11 @@ spec fn only_overlap_grew(before: Sample?, after: Sample?) -> Bool {
 pub spec fn Corpus.is_observed_as(
   self,
   observations: [Observation],
-  phrase: Fingerprint,
+  forms: [Fingerprint],
   slice: Slice,
 ) -> Bool {
   usage.is_oldest_first(observations)
-    and every it in observations { @agrees_with(it, phrase) and @is_in(slice, (it.date, it.id)) }
+    and every it in observations { @agrees_with(it, forms) and @is_in(slice, (it.date, it.id)) }
     and every position: Position {
       if @is_in(slice, position) {
         any it in observations { (it.date, it.id) == position }
@@ -129,33 +129,37 @@ pub spec fn Corpus.is_in(self, slice: Slice, position: Position) -> Bool {
     and (slice.genre else sample.genre) == sample.genre
 }
 
-pub spec fn Corpus.agrees_with(self, seen: Observation, phrase: Fingerprint) -> Bool {
+pub spec fn Corpus.agrees_with(self, seen: Observation, forms: [Fingerprint]) -> Bool {
   @samples.row((seen.date, seen.id)) is some(sample)
     and seen.source == sample.source
     and seen.region == sample.region
     and seen.words == sample.words
     and seen.is_copy == (2 * sample.overlap.copied > sample.overlap.runs)
-    and seen.uses == (@uses.row((phrase, seen.date, seen.id)) else 0)
+    and seen.uses == @uses_at(forms, (seen.date, seen.id))
 }
 
-pub spec fn Corpus.has_uses_in_text(self, seen: Observation, term: Form) -> Bool {
+pub spec fn Corpus.uses_at(self, forms: [Fingerprint], at: Position) -> Int {
+  forms.sum(phrase => Int(@uses.row((phrase, at.0, at.1)) else 0))
+}
+
+pub spec fn Corpus.has_uses_in_text(self, seen: Observation, term: Term) -> Bool {
   @passage_at(seen.id) is some(passage)
     and sentences_of(passage) is some(sentences)
-    and seen.uses == phrases.uses_in(sentences, term.words)
+    and seen.uses == term.uses_in(sentences)
 }
 
 // What a count or a report is given is what's in the text: each stored passage of the slice, with
 // its own words, and its uses of the term within a sentence.
 pub proof fn observations_match_the_text(
   corpus: Corpus,
-  term: Form,
+  term: Term,
   slice: Slice,
   seen: [Observation],
   id: PassageId,
   passage: Passage,
 ) {
   require corpus.is_counted() and corpus.passage_at(id) == passage
-  require corpus.is_observed_as(seen, phrases.fingerprint(term.words), slice)
+  require corpus.is_observed_as(seen, term.fingerprints(), slice)
   claim seen.any(it => it.id == id)
     == (slice.period.has(passage.date)
       and (slice.region else passage.region) == passage.region
@@ -166,7 +170,7 @@ pub proof fn observations_match_the_text(
       if it.id == id {
         (it.date, it.source, it.region) == (passage.date, passage.source, passage.region)
           and it.words == sentences.sum(sentence => sentence.size)
-          and if phrases.has_own_fingerprint(term.words, sentences) {
+          and if every form in term.forms { phrases.has_own_fingerprint(form.words, sentences) } {
             corpus.has_uses_in_text(it, term)
           }
       }
@@ -176,7 +180,7 @@ pub proof fn observations_match_the_text(
 
 // The counts of two adjoining periods, each fetched from the tables by itself, add up to those of
 // the period that they make together.
-pub fn Corpus.counts_add_up(self, term: Form, first: Slice, next: Period) -> Bool {
+pub fn Corpus.counts_add_up(self, term: Term, first: Slice, next: Period) -> Bool {
   require first.period.to.plus_days(1) == next.from
   claim result
 
@@ -184,16 +188,7 @@ pub fn Corpus.counts_add_up(self, term: Form, first: Slice, next: Period) -> Boo
   second = Slice { ..first, period: next }
   both = Slice { ..first, period: Period { from: first.period.from, to: next.to } }
   (earlier, later, whole) = (@observe(term, first), @observe(term, second), @observe(term, both))
-  proof slices_join(
-    self,
-    phrases.fingerprint(term.words),
-    first,
-    second,
-    both,
-    earlier,
-    later,
-    whole,
-  )
+  proof slices_join(self, term.fingerprints(), first, second, both, earlier, later, whole)
   (a, b, total) = (usage.measure(earlier), usage.measure(later), usage.measure(whole))
   total.uses == a.uses + b.uses
     and total.words == a.words + b.words

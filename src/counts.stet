@@ -1,16 +1,18 @@
 // The route that guests can use. It only counts a term that the caller names, and never lists
 // words, passages or sources.
 import error
+import format { Flat }
 import json { Json }
 import tasks
 import server/http { IfSignedIn, Request }
 import server/rate
 import server/verbs { Verbs }
 import ./corpus { Corpus, Slice }
-import ./phrases { Form }
+import ./phrases
 import ./questions { Question }
 import ./roles { Role }
 import ./state { database }
+import ./terms { Spelling, Term }
 import ./usage { Usage }
 
 pub fn add_routes(edit router: http.Router<Text>) {
@@ -25,12 +27,13 @@ Lookups is http.Limit {
   rate = rate.Rate { name: "counts", n: 3600, per: 1h, burst: 600 }
 }
 
-data Counts is Json { term: Text, usage: Usage }
+data Counts is Json { term: Flat<Spelling>, usage: Usage }
 
 fn count(visitor: IfSignedIn<Text, Lookups>, request: Request, question: Question) -> Counts {
   (term, slice) = question.read()
   level = visitor.caller?.role else Role.guest.level
-  refuse_at = Clock.monotonic() + check_time_per_passage * database.state().corpus.samples.size()
+  check_time = check_time_per_passage * database.state().corpus.samples.size()
+  refuse_at = Clock.monotonic() + check_time * term.forms.count(form => form.words.size > 1)
   database.read(request, state => counts_for(level, state.corpus, term, slice)) else {
     _ = tasks.sleep(refuse_at - Clock.monotonic())
     fail error.forbidden(
@@ -41,36 +44,46 @@ fn count(visitor: IfSignedIn<Text, Lookups>, request: Request, question: Questio
 }
 
 // Finding that a phrase is rare takes longer the more passages have it. So a refusal waits as if
-// they all did, or its speed would show a guest that nobody used the phrase. This is about twice
-// what was measured.
+// they all had each of the term's phrases, or its speed would show a guest that nobody used one.
+// This is about twice what was measured.
 const check_time_per_passage = 1us
 
 // Returns none if the caller may not count the term. A count confirms a guess at a phrase, so with
 // rare ones a guest could piece a passage together. The proofs cover this function, so all of the
 // reply belongs here.
-fn counts_for(level: Int, corpus: Corpus, term: Form, slice: Slice) -> Counts? {
+fn counts_for(level: Int, corpus: Corpus, term: Term, slice: Slice) -> Counts? {
   // This doesn't depend on the slice, so a guest who gets one period's count gets them all.
   claim (result is not none)
-    == (level == Role.researcher.level
-      or level == Role.admin.level
-      or term.words.size == 1
-      or corpus.has_three_users(phrases.fingerprint(term.words)))
+    == (level == Role.researcher.level or level == Role.admin.level or every form in term.forms {
+      form.words.size == 1 or corpus.has_three_users(phrases.fingerprint(form.words))
+    })
 
-  if not (roles.may_research(level) or term.words.size == 1 or corpus.is_common(term)) {
-    return none
+  // Each form has to pass alone. Otherwise the total, less the others' counts, would be its own.
+  if not roles.may_research(level) {
+    for form in term.forms {
+      if form.words.size > 1 and not corpus.is_common(form) { return none }
+    }
   }
 
-  Counts { term: term.spelling(), usage: usage.measure(corpus.observe(term, slice)) }
+  Counts { term: Flat(term.spelling()), usage: usage.measure(corpus.observe(term, slice)) }
 }
 
-// A guest learns nothing of the text but the count of the term that they name. Two corpora may
+// A guest learns nothing of the text but the counts of the forms that they name. Two corpora may
 // differ in their text and in every other phrase's counts, and the reply or refusal is the same.
-pub fn tells_only_counts(level: Int, a: Corpus, b: Corpus, term: Form, slice: Slice) -> Bool
+pub fn tells_only_counts(level: Int, a: Corpus, b: Corpus, term: Term, slice: Slice) -> Bool
     fails nothing {
-  proved require corpus.are_alike_for(a, b, phrases.fingerprint(term.words))
+  proved require every form in term.forms {
+    corpus.are_alike_for(a, b, phrases.fingerprint(form.words))
+  }
+
   claim result
 
-  proof corpus.alike_are_observed_alike(a, b, phrases.fingerprint(term.words), slice)
-  proof corpus.alike_have_the_same_users(a, b, phrases.fingerprint(term.words))
+  proof corpus.alike_are_observed_alike(a, b, term.fingerprints(), slice)
+  prove every phrase in term.fingerprints() {
+    a.has_three_users(phrase) == b.has_three_users(phrase)
+  } by {
+    corpus.alike_have_the_same_users(a, b, phrase)
+  }
+
   counts_for(level, a, term, slice) == counts_for(level, b, term, slice)
 }

@@ -1,6 +1,7 @@
 // The words that stand next to a term, and how they differ between two periods.
 import json { Json }
 import ./phrases { Form }
+import ./terms { Term }
 import ./usage { Rate, Share }
 import ./words { Sentence }
 
@@ -17,44 +18,46 @@ pub type Tally {
 // `words` is the amount of the period's text, with or without the term.
 pub fn Tally.new(words: Int) -> Tally { Tally { words } }
 
-// A neighbor is always in the term's own sentence.
-pub fn Tally.add(edit self, term: Form, sentence: Sentence) {
+// A neighbor is just left or right of the form that was used, and always in its sentence.
+pub fn Tally.add(edit self, form: Form, sentence: Sentence) {
   claim @words == old @words
-  claim @uses == old @uses + phrases.uses_before(sentence, term.words, sentence.size)
+  claim @uses == old @uses + phrases.uses_before(sentence, form.words, sentence.size)
   claim every neighbor: (Side, Text) {
     (@beside.get(neighbor) else 0)
-      == ((old @beside).get(neighbor) else 0) + uses_beside(neighbor, term, sentence, sentence.size)
+      == ((old @beside).get(neighbor) else 0) + uses_beside(neighbor, form, sentence, sentence.size)
   }
 
-  for end in term.words.size..sentence.size + 1 {
-    invariant @uses == old @uses + phrases.uses_before(sentence, term.words, end - term.words.size)
+  for end in form.words.size..sentence.size + 1 {
+    invariant @uses == old @uses + phrases.uses_before(sentence, form.words, end - form.words.size)
     invariant every neighbor: (Side, Text) {
       (@beside.get(neighbor) else 0)
         == ((old @beside).get(neighbor) else 0)
-          + uses_beside(neighbor, term, sentence, end - term.words.size)
+          + uses_beside(neighbor, form, sentence, end - form.words.size)
     }
 
-    start = end - term.words.size
-    if sentence[start..end] != term.words { continue }
+    start = end - form.words.size
+    if sentence[start..end] != form.words { continue }
     @uses += 1
     if start > 0 { @beside.increment((:left, sentence[start - 1])) }
     if end < sentence.size { @beside.increment((:right, sentence[end])) }
   }
 }
 
-pub fn Tally.add_all(edit self, term: Form, sentences: [Sentence]) {
+pub fn Tally.add_all(edit self, term: Term, sentences: [Sentence]) {
   claim @words == old @words
-  claim @uses == old @uses + phrases.uses_in(sentences, term.words)
+  claim @uses == old @uses + term.uses_in(sentences)
 
-  for sentence in sentences { @add(term, sentence) }
+  for form in term.forms {
+    for sentence in sentences { @add(form, sentence) }
+  }
 }
 
 // Of the uses that begin in the sentence's first `limit` words, how many have this neighbor.
-pub spec fn uses_beside(neighbor: (Side, Text), term: Form, sentence: [Text], limit: Int) -> Int {
+pub spec fn uses_beside(neighbor: (Side, Text), form: Form, sentence: [Text], limit: Int) -> Int {
   (side, word) = neighbor
   range_list(0, limit).count(start => {
-    phrases.is_at(term.words, sentence, start)
-      and sentence.get(if side is :left { start - 1 } else { start + term.words.size }) == word
+    phrases.is_at(form.words, sentence, start)
+      and sentence.get(if side is :left { start - 1 } else { start + form.words.size }) == word
   })
 }
 

@@ -1,5 +1,6 @@
 import ./words
 
+// The term's forms are parted by slashes.
 fn changes(term: Str, before: Str, after: Str) -> List<Text> {
   compare(tally_of(term, before), tally_of(term, after)).map(it => {
     change = it.change.map(share => share.text()) else "none"
@@ -9,7 +10,7 @@ fn changes(term: Str, before: Str, after: Str) -> List<Text> {
 
 fn tally_of(term: Str, text: Str) -> Tally {
   var tally = Tally(100)
-  for sentence in words.split(text) { tally.add(Form.parse(term), sentence) }
+  tally.add_all(Term.parse(term.split('/').map(form => copy form)), words.split(text))
   tally
 }
 
@@ -34,3 +35,9 @@ expect changes("no cap", "", "wow no cap really")
 
 expect changes("ha ha", "ha ha ha", "ha ha")
   == ["left ha: 1 to 0, -0.5000", "right ha: 1 to 0, -0.5000"]
+
+expect changes("no cap/nocap", "oh no cap bro", "oh nocap fam. No cap bro")
+  == ["right bro: 1 to 1, -0.5000", "left oh: 1 to 1, -0.5000", "right fam: 0 to 1, 0.5000"]
+
+expect changes("big rizz/rizz king", "", "big rizz king")
+  == ["left big: 0 to 1, none", "right king: 0 to 1, none"]

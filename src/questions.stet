@@ -4,14 +4,15 @@ import time { Date }
 import server/http
 import ./corpus { Slice }
 import ./periods { Period, all_time }
-import ./phrases { Form }
+import ./phrases
 import ./tags { Tag }
+import ./terms { Term }
 
 pub data Question { term: Text, from: Date?, to: Date?, region: Tag?, genre: Tag? }
 pub Question is http.Query
 
-pub fn Question.read(self) -> (Form, Slice) {
-  term = Form.parse(@term) catch problem {
+pub fn Question.read(self) -> (Term, Slice) {
+  term = Term.of(phrases.Form.parse(@term)) catch problem {
     fail bad_field("term", match problem {
       :no_words => "must have a word"
       :too_long => "can have at most {phrases.max_words} words"

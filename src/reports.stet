@@ -1,5 +1,6 @@
 // The routes for researchers' reports.
 import error
+import format { Flat }
 import json { Json }
 import semaphore { Semaphore }
 import tasks
@@ -10,11 +11,11 @@ import ./access { Researcher }
 import ./corpus { Corpus, Slice }
 import ./neighbors { Neighbor, Tally }
 import ./periods { Period, Unit, max_periods }
-import ./phrases { Form }
 import ./questions { Extent, ListSize, Question, bad_field }
 import ./regions { Adoption }
 import ./state { database }
 import ./strength { Strength }
+import ./terms { Spelling, Term }
 import ./timeline { Point }
 import ./trend { Trend }
 import ./trending { Criteria, Trending }
@@ -35,14 +36,14 @@ pub fn add_routes(edit router: http.Router<Text>) {
 }
 
 data Steps is http.Query { by: Unit = :month }
-data Timeline is Json { term: Text, total: Usage, periods: List<Point> }
+data Timeline is Json { term: Flat<Spelling>, total: Usage, periods: List<Point> }
 
 fn show_timeline(_: Researcher, request: Request, question: Question, steps: Steps) -> Timeline {
   (term, slice) = question.read()
   database.read(request, state => {
     observations = state.corpus.observe(term, slice)
     Timeline {
-      term: term.spelling(),
+      term: Flat(term.spelling()),
       total: usage.measure(observations),
       periods: timeline.points(observations, periods_for(question, steps.by, observations)),
     }
@@ -74,7 +75,7 @@ fn Comparison.middle_of(self, observations: [Observation]) -> Int {
   observations.partition_point(passage => passage.date < @split)
 }
 
-data Spread { term: Text, trend: Trend, strength: Strength?, before: Usage, after: Usage }
+data Spread { term: Flat<Spelling>, trend: Trend, strength: Strength?, before: Usage, after: Usage }
 Spread is Json { writes_null = true }
 
 fn show_spread(
@@ -88,7 +89,7 @@ fn show_spread(
   database.read(request, state => spread_of(term, state.corpus.observe(term, slice), comparison))
 }
 
-fn spread_of(term: Form, observations: [Observation], comparison: Comparison) -> Spread {
+fn spread_of(term: Term, observations: [Observation], comparison: Comparison) -> Spread {
   proved require usage.is_oldest_first(observations)
   claim result.before == usage.measure(observations.filter(it => it.date < comparison.split))
   claim result.after == usage.measure(observations.filter(it => it.date >= comparison.split))
@@ -122,7 +123,7 @@ fn spread_of(term: Form, observations: [Observation], comparison: Comparison) ->
   (before, after) = (Measured(observations[..middle]), Measured(observations[middle..]))
   direction = trend.between(before, after)
   Spread {
-    term: term.spelling(),
+    term: Flat(term.spelling()),
     trend: direction,
     strength: strength.of(direction, before.usage, after.usage),
     before: before.usage,
@@ -162,7 +163,7 @@ type SourceCount = Int where it >= 1
 
 // By default, one source can't take up a term for its whole region.
 data Threshold is http.Query { min_sources: SourceCount = 2 }
-data Regions is Json { term: Text, regions: List<Adoption> }
+data Regions is Json { term: Flat<Spelling>, regions: List<Adoption> }
 
 fn show_regions(
   _: Researcher,
@@ -174,14 +175,14 @@ fn show_regions(
   database.read(request, state => {
     observations = state.corpus.observe(term, slice)
     Regions {
-      term: term.spelling(),
+      term: Flat(term.spelling()),
       regions: regions.in_order(observations, threshold.min_sources),
     }
   })
 }
 
 data Top is http.Query { limit: ListSize = 50 }
-data Neighbors is Json { term: Text, neighbors: List<Neighbor> }
+data Neighbors is Json { term: Flat<Spelling>, neighbors: List<Neighbor> }
 
 fn show_neighbors(
   researcher: Researcher,
@@ -198,7 +199,7 @@ fn show_neighbors(
     before = tally_neighbors(researcher, state.corpus, term, observations[..middle])
     after = tally_neighbors(researcher, state.corpus, term, observations[middle..])
     Neighbors {
-      term: term.spelling(),
+      term: Flat(term.spelling()),
       neighbors: neighbors.compare(before, after).first_items(top.limit),
     }
   })
@@ -208,7 +209,7 @@ fn show_neighbors(
 fn tally_neighbors(
   researcher: Researcher,
   corpus: Corpus,
-  term: Form,
+  term: Term,
   observations: [Observation],
 ) -> Tally {
   // Reading the text again finds just the uses and words that the stored counts have.

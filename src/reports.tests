@@ -33,7 +33,7 @@ test "a spread and a timeline have the model's trend and strength" (seed: u64) {
   for _ in 0..50 {
     (earlier, later) = (drawn_day(edit rng, 1), drawn_day(edit rng, 2))
     expected = plain_model.trend(originals(earlier), originals(later))
-    spread = spread_of(Form { words: ["rizz"] }, earlier + later, Comparison { split: january(2) })
+    spread = spread_of(Term.parse(["rizz"]), earlier + later, Comparison { split: january(2) })
     expect spread.trend.name == expected
     point = timeline.points(earlier + later, days)[1]
     expect point.trend.name == expected

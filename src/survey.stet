@@ -7,6 +7,7 @@ import ./corpus { Corpus, PassageId, Position, Slice }
 import ./periods { Period }
 import ./phrases { Fingerprint, Form }
 import ./strength { Reach, Strength }
+import ./terms { Term }
 import ./trend
 import ./usage { Measured, Observation, Part, Usage }
 
@@ -23,7 +24,7 @@ pub fn Survey.new(corpus: Corpus, slice: Slice) -> Survey {
   claim result.is_of(corpus, slice)
 
   // No passage has an empty word, so this has the slice's passages with no uses.
-  passages = corpus.observe(Form { words: [""] }, slice)
+  passages = corpus.observe(Term.of(Form { words: [""] }), slice)
   var copies = Set<Position>(), source_at = Map<Position, Text>()
   for done, passage in passages {
     invariant every at: Position {
@@ -39,7 +40,7 @@ pub fn Survey.new(corpus: Corpus, slice: Slice) -> Survey {
     }
   }
 
-  proof words_are_the_same_for_every_term(corpus, slice, passages, phrases.fingerprint([""]))
+  proof words_are_the_same_for_every_term(corpus, slice, passages, [phrases.fingerprint([""])])
   by_source = usage.parts_by_source(passages)
   Survey {
     period: slice.period,
@@ -50,10 +51,10 @@ pub fn Survey.new(corpus: Corpus, slice: Slice) -> Survey {
   }
 }
 
-// The term's usage in the slice. It only reads the term's own passages.
-pub fn Survey.measure(self, corpus: Corpus, term: Form) -> Usage {
+// The form's usage in the slice. It only reads the form's own passages.
+pub fn Survey.measure(self, corpus: Corpus, form: Form) -> Usage {
   var users = Map<Text, Part>(), copied_uses = 0
-  for at, uses in corpus.uses_during(phrases.fingerprint(term.words), @period) {
+  for at, uses in corpus.uses_during([phrases.fingerprint(form.words)], @period) {
     if @source_at.get(at) is some(source) {
       users.get_or_insert(source, @by_source[source]).uses += uses
     } else if @copies.has(at) {

@@ -54,7 +54,7 @@ test "a survey finds just the phrases that are spreading strongly enough" (seed:
   (corpus, (from, to)) = (drawn_corpus(seed), each_pair_of_slices())
   var expected = Map<Fingerprint, Strength>()
   for term in every_term() {
-    (earlier, later) = (corpus.observe(term, from), corpus.observe(term, to))
+    (earlier, later) = (corpus.observe(Term.of(term), from), corpus.observe(Term.of(term), to))
     (before, after) = (Measured(earlier), Measured(later))
     if trend.between(before, after) is not :spreading { continue }
     if strength.of(:spreading, before.usage, after.usage) is some(it) and it >= 2.0 {
@@ -70,6 +70,6 @@ test "a survey measures each term as a count does" (seed: u64) {
   (corpus, (slice, _)) = (drawn_corpus(seed), each_pair_of_slices())
   survey = Survey(corpus, slice)
   for term in every_term() {
-    expect survey.measure(corpus, term) == usage.measure(corpus.observe(term, slice))
+    expect survey.measure(corpus, term) == usage.measure(corpus.observe(Term.of(term), slice))
   }
 }

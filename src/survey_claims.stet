@@ -5,7 +5,7 @@ part of survey
 // that strength, and gives it the same strength.
 pub fn agrees_with_spread(
   corpus: Corpus,
-  term: Form,
+  form: Form,
   from: Slice,
   to: Slice,
   least: Strength,
@@ -13,7 +13,7 @@ pub fn agrees_with_spread(
   require least >= 2.0
   claim result
 
-  phrase = phrases.fingerprint(term.words)
+  (term, phrase) = (Term.of(form), phrases.fingerprint(form.words))
   (first, second) = (Survey(corpus, from), Survey(corpus, to))
   listed = rises(corpus, first, second, least).get(phrase)?.strength
 
@@ -57,9 +57,9 @@ pub spec fn Survey.is_of(self, corpus: Corpus, slice: Slice) -> Bool {
 
 // Whichever term is counted, the slice has this many words.
 spec fn has_words(corpus: Corpus, slice: Slice, words: Int) -> Bool {
-  every phrase: Fingerprint {
+  every forms: List<Fingerprint> {
     every seen: List<Observation> {
-      if corpus.is_observed_as(seen, phrase, slice) { usage.original_words(seen) == words }
+      if corpus.is_observed_as(seen, forms, slice) { usage.original_words(seen) == words }
     }
   }
 }
@@ -138,7 +138,7 @@ proof fn reach_is_the_measured_one(
   users: Set<Text>,
   sampled: Map<Text, Part>,
 ) {
-  require survey.is_of(corpus, slice) and corpus.is_observed_as(seen, phrase, slice)
+  require survey.is_of(corpus, slice) and corpus.is_observed_as(seen, [phrase], slice)
   require every source: Text { users.has(source) == usage.is_used_by(seen, source) }
   require every source: Text { sampled.has(source) == usage.is_sampled(seen, source) }
   claim survey.reach_of(corpus, phrase).sources == users.size
@@ -153,19 +153,19 @@ proof fn words_are_the_same_for_every_term(
   corpus: Corpus,
   slice: Slice,
   passages: [Observation],
-  counted: Fingerprint,
+  counted: [Fingerprint],
 ) {
   require corpus.is_observed_as(passages, counted, slice)
   claim has_words(corpus, slice, usage.original_words(passages))
 
-  prove every phrase: Fingerprint {
+  prove every forms: List<Fingerprint> {
     every seen: List<Observation> {
-      if corpus.is_observed_as(seen, phrase, slice) {
+      if corpus.is_observed_as(seen, forms, slice) {
         usage.original_words(seen) == usage.original_words(passages)
       }
     }
   } by {
-    have_the_same_words(corpus, slice, seen, phrase, passages, counted)
+    have_the_same_words(corpus, slice, seen, forms, passages, counted)
   }
 }
 
@@ -173,9 +173,9 @@ proof fn have_the_same_words(
   corpus: Corpus,
   slice: Slice,
   a: [Observation],
-  in_a: Fingerprint,
+  in_a: [Fingerprint],
   b: [Observation],
-  in_b: Fingerprint,
+  in_b: [Fingerprint],
 ) {
   require corpus.is_observed_as(a, in_a, slice) and corpus.is_observed_as(b, in_b, slice)
   claim usage.original_words(a) == usage.original_words(b)

@@ -1,6 +1,7 @@
 // A term as it's asked for: one form, or several that are counted together.
 import json { Json }
 import ./phrases { Fingerprint, Form }
+import ./words { Sentence }
 
 pub const max_forms = 10
 
@@ -38,6 +39,11 @@ pub fn Term.parse(values: [Text]) -> Term {
 // The keys that its forms are counted under.
 pub fn Term.fingerprints(self) -> List<Fingerprint> {
   @forms.map(form => phrases.fingerprint(form.words))
+}
+
+// A use of any form is a use of the term.
+pub spec fn Term.uses_in(self, sentences: [Sentence]) -> Int {
+  @forms.sum(form => phrases.uses_in(sentences, form.words))
 }
 
 // How a reply names its term. It only has `forms` if there are several.

@@ -27,7 +27,7 @@ proof fn use_keys_go_by_date(phrase: Fingerprint, date: Date) {
 
 proof fn slices_join(
   corpus: Corpus,
-  phrase: Fingerprint,
+  forms: [Fingerprint],
   first: Slice,
   second: Slice,
   both: Slice,
@@ -35,9 +35,9 @@ proof fn slices_join(
   later: [Observation],
   whole: [Observation],
 ) {
-  require corpus.is_observed_as(earlier, phrase, first)
-  require corpus.is_observed_as(later, phrase, second)
-  require corpus.is_observed_as(whole, phrase, both)
+  require corpus.is_observed_as(earlier, forms, first)
+  require corpus.is_observed_as(later, forms, second)
+  require corpus.is_observed_as(whole, forms, both)
   require first.period.to < second.period.from
   require every at: Position {
     corpus.is_in(both, at) == (corpus.is_in(first, at) or corpus.is_in(second, at))
@@ -142,11 +142,11 @@ proof fn count_in_both(a: Set<Fingerprint>, b: Set<Fingerprint>, f: fn(Fingerpri
   pigeonhole(b.keys().filter(f), run => run, a.keys().filter(f))
 }
 
-pub proof fn alike_are_observed_alike(a: Corpus, b: Corpus, phrase: Fingerprint, slice: Slice) {
-  require are_alike_for(a, b, phrase)
+pub proof fn alike_are_observed_alike(a: Corpus, b: Corpus, forms: [Fingerprint], slice: Slice) {
+  require not forms.is_empty() and every phrase in forms { are_alike_for(a, b, phrase) }
   claim every in_a: List<Observation> {
     every in_b: List<Observation> {
-      if a.is_observed_as(in_a, phrase, slice) and b.is_observed_as(in_b, phrase, slice) {
+      if a.is_observed_as(in_a, forms, slice) and b.is_observed_as(in_b, forms, slice) {
         identical(in_a, in_b)
       }
     }
