@@ -4,19 +4,24 @@ import time { Date }
 import server/http
 import ./corpus { Slice }
 import ./periods { Period, all_time }
-import ./phrases
+import ./phrases { BadForm }
 import ./tags { Tag }
-import ./terms { Term }
+import ./terms { BadTerm, Term }
 
-pub data Question { term: Text, from: Date?, to: Date?, region: Tag?, genre: Tag? }
+// `term` is sent once for each form.
+pub type Values = List<Text> where not it.is_empty(), "is needed"
+
+pub data Question { term: Values, from: Date?, to: Date?, region: Tag?, genre: Tag? }
 pub Question is http.Query
 
 pub fn Question.read(self) -> (Term, Slice) {
-  term = Term.of(phrases.Form.parse(@term)) catch problem {
+  term = Term.parse(@term) catch problem {
     fail bad_field("term", match problem {
-      :no_words => "must have a word"
-      :too_long => "can have at most {phrases.max_words} words"
-      :crosses_sentences => "can't cross the end of a sentence"
+      BadForm.no_words => "must have a word"
+      BadForm.too_long => "can have at most {phrases.max_words} words"
+      BadForm.crosses_sentences => "can't cross the end of a sentence"
+      BadTerm.too_many_values => "can be sent at most {terms.max_forms} times"
+      BadTerm.nested_forms => "can't have one form that contains another"
     })
   }
 
