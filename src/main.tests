@@ -1292,6 +1292,7 @@ test "a guest learns nothing of the order of words that only two sources use" wi
 
     terms = ["mara", "mara+left", "left+mara", "mara+left+her"]
     worlds.also_get(terms.flat_map(it => ["/counts?term={it}", "/counts?term={it}&region=north"]))
+    worlds.also_get(["/counts?term=husband&term=mara+left", "/counts?term=left+her&term=mara+left"])
   })
 }
 
@@ -1337,6 +1338,35 @@ test "a guest can count a phrase in any slice once three sources use it outside 
     // It turns out that b wrote a's passage first, which leaves two sources.
     _ = append(ann, "2024-01-01", "b", "no cap he has rizz")
     expect anonymous().get("/counts?term=no+cap").status() == 403
+  })
+}
+
+test "a guest can't count a rare phrase by sending other forms with it" with scenarios {
+  with_server(() => {
+    (head, ann) = (log_in("head"), member("ann", :collector))
+    append_in_turn(head, ["no cap", "no cap", "no cap", "mara left", "mara went", "mara ran"])
+    refusal = ask(anonymous(), "counts", ["left mara"])
+    expect refusal.status() == 403
+
+    // Three sources use each of these terms, but not each of its phrases.
+    hiding: List<List<Text>> = [
+      ["no cap", "mara left"],
+      ["mara left", "no cap"],
+      ["no cap", "left mara"],
+      ["cap", "mara left"],
+      ["mara left", "mara went", "mara ran"],
+    ]
+
+    for guest in [anonymous(), sign_up("gus"), ann] {
+      for forms in hiding {
+        reply = ask(guest, "counts", forms)
+        expect reply.status() == 403 and reply.body == refusal.body
+      }
+
+      expect ask(guest, "counts", ["no cap", "left", "nocap"]).int_at("usage.uses") == 4
+    }
+
+    expect hiding.map(forms => ask(head, "counts", forms).int_at("usage.uses")) == [4, 4, 3, 4, 3]
   })
 }
 
