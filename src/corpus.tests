@@ -1,5 +1,5 @@
 // Compares the corpus with the plain model.
-import ./plain_model { Day, Draft, Drafts, Name, Phrase, Scope, january }
+import ./plain_model { Day, Draft, Drafts, Name, Phrase, Phrases, Scope, Word, january }
 import ./rule_trials { stored_on, stored_text }
 import ./timeline
 
@@ -20,6 +20,8 @@ fn corpus_of(drafts: [Draft]) -> Corpus {
   corpus
 }
 
+fn term_with(forms: [List<Word>]) -> Term { Term.parse(forms.map(it => plain_model.spelling(it))) }
+
 test "the same passages are copies as in the model" (drafts: Drafts) {
   corpus = corpus_of(drafts)
   for at, draft in drafts {
@@ -29,21 +31,24 @@ test "the same passages are copies as in the model" (drafts: Drafts) {
 
 test "a slice has the same counts as in the model" (
   drafts: Drafts,
-  phrase: Phrase,
+  sent: Phrases,
   days: (Day, Day),
   region: Name?,
   genre: Name?,
 ) {
   (first, last) = (min(days.0, days.1), max(days.0, days.1))
-  expected = plain_model.totals(drafts, phrase, Scope { first, last, region, genre })
+  forms = plain_model.term_of(each(sent[..1], sent[..]))
+  expected = plain_model.totals(drafts, forms, Scope { first, last, region, genre })
   slice = Slice {
     period: Period { from: january(first), to: january(last) },
     region: region.map(name => "{name}"),
     genre: genre.map(name => "{name}"),
   }
 
-  term = Term.of(Form { words: phrase.map(word => "{word}") })
-  measured = usage.measure(corpus_of(drafts).observe(term, slice))
+  corpus = corpus_of(drafts)
+  measured = usage.measure(corpus.observe(term_with(forms), slice))
+  expect measured.uses
+    == forms.sum(it => usage.measure(corpus.observe(term_with([it]), slice)).uses)
   expect (measured.uses, measured.words, measured.copied_uses)
     == (expected.uses, expected.words, expected.copied_uses)
   expect (measured.sources, measured.sampled_sources)
@@ -51,7 +56,8 @@ test "a slice has the same counts as in the model" (
 }
 
 test "the same terms are common as in the model" (drafts: Drafts, phrase: Phrase) {
-  users = plain_model.totals(drafts, phrase, Scope { first: 1, last: 4, region: none, genre: none })
+  users =
+    plain_model.totals(drafts, [phrase], Scope { first: 1, last: 4, region: none, genre: none })
   term = Form { words: phrase.map(word => "{word}") }
   expect corpus_of(drafts).is_common(term) == (users.sources >= 3)
 }
@@ -59,9 +65,9 @@ test "the same terms are common as in the model" (drafts: Drafts, phrase: Phrase
 // The proofs start from a list of observations. This starts from the tables, as requests do.
 test "adjoining slices add up, and each is what the timeline shows" (
   drafts: Drafts,
-  phrase: Phrase,
+  sent: Phrases,
 ) {
-  (corpus, term) = (corpus_of(drafts), Term.of(Form { words: phrase.map(word => "{word}") }))
+  (corpus, term) = (corpus_of(drafts), term_with(plain_model.term_of(each(sent[..1], sent[..]))))
   whole = Period { from: january(1), to: january(4) }
   days = whole.divide(:day) else panic("four days are within the limit")
   observations = corpus.observe(term, Slice { period: whole })

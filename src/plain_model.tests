@@ -14,6 +14,7 @@ pub type Source = a | b | c | d
 pub data Draft { day: Day, source: Source, region: Name, genre: Name, lines: Lines, borrowed: u8? }
 pub type Drafts = List<Draft> where it.size <= 8
 pub type Phrase = List<Word> where 1 <= it.size <= 3
+pub type Phrases = List<Phrase> where 1 <= it.size <= 10
 
 fn lines_of(drafts: [Draft], at: Int) -> List<Line> {
   borrowed = drafts[at].borrowed else return drafts[at].lines
@@ -27,9 +28,16 @@ pub fn text_of(drafts: [Draft], at: Int) -> Text {
 pub fn spelling(phrase: [Word]) -> Text { phrase.map(word => word.name).join(" ") }
 
 // The forms of the term that has these values, or none if one of them contains another.
-pub fn forms_of(sent: [Phrase]) -> List<Phrase>? {
+pub fn forms_of(sent: [List<Word>]) -> List<List<Word>>? {
   is_nested = sent.any(a => sent.any(b => a != b and contains(spelling(a), spelling(b))))
   if is_nested { none } else { Set.of(sent).keys() }
+}
+
+// Makes a term of the phrases, leaving out each that can't go with those before it.
+pub fn term_of(phrases: [Phrase]) -> List<List<Word>> {
+  var forms = List<List<Word>>()
+  for phrase in phrases { forms = forms_of(forms + [phrase]) else continue }
+  forms
 }
 
 pub fn january(day: time.Day) -> Date { Date { year: 2024, month: 1, day } }
@@ -66,32 +74,35 @@ pub fn within(drafts: [Draft], scope: Scope) -> List<Int> {
   found.sorted_by(at => drafts[at].day)
 }
 
-pub fn uses_in(drafts: [Draft], at: Int, phrase: [Word]) -> Int {
-  lines_of(drafts, at).sum(line => windows(line, phrase.size).count(window => window == phrase))
+// A use of any form is a use of the term.
+pub fn uses_in(drafts: [Draft], at: Int, forms: [List<Word>]) -> Int {
+  lines_of(drafts, at).sum(line => {
+    [1, 2, 3, 4].sum(size => windows(line, size).count(window => forms.has(window)))
+  })
 }
 
 pub data Totals { uses: Int, words: Int, copied_uses: Int, sources: Int, sampled_sources: Int }
 
-pub fn totals(drafts: [Draft], phrase: [Word], scope: Scope) -> Totals {
+pub fn totals(drafts: [Draft], forms: [List<Word>], scope: Scope) -> Totals {
   copied = within(drafts, scope).filter(at => is_copy(drafts, at))
   Totals {
-    ..totals_of(originals(drafts, phrase, scope)),
-    copied_uses: copied.sum(at => uses_in(drafts, at, phrase)),
+    ..totals_of(originals(drafts, forms, scope)),
+    copied_uses: copied.sum(at => uses_in(drafts, at, forms)),
   }
 }
 
-pub fn may_guest_count(drafts: [Draft], phrase: [Word]) -> Bool {
+pub fn may_guest_count(drafts: [Draft], forms: [List<Word>]) -> Bool {
   everything = Scope { first: 1, last: 4, region: none, genre: none }
-  phrase.size == 1 or totals(drafts, phrase, everything).sources >= 3
+  forms.all(form => form.size == 1 or totals(drafts, [form], everything).sources >= 3)
 }
 
 // A passage that isn't a copy.
 pub data Original { source: Text, uses: Int, words: Int }
 
-pub fn originals(drafts: [Draft], phrase: [Word], scope: Scope) -> List<Original> {
+pub fn originals(drafts: [Draft], forms: [List<Word>], scope: Scope) -> List<Original> {
   within(drafts, scope).filter(at => not is_copy(drafts, at)).map(at => Original {
     source: drafts[at].source.name,
-    uses: uses_in(drafts, at, phrase),
+    uses: uses_in(drafts, at, forms),
     words: lines_of(drafts, at).sum(line => line.size),
   })
 }
@@ -159,8 +170,14 @@ fn hundredths(from: Totals, to: Totals) -> Int {
 }
 
 // How many uses outside copies have this word just to their left or right.
-pub fn uses_beside(drafts: [Draft], phrase: [Word], scope: Scope, side: Str, word: Word) -> Int {
-  longer: List<Word> = if side == "left" { [word] + phrase } else { phrase + [word] }
+pub fn uses_beside(
+  drafts: [Draft],
+  forms: [List<Word>],
+  scope: Scope,
+  side: Str,
+  word: Word,
+) -> Int {
+  longer = forms.map(form => if side == "left" { [word] + form } else { form + [word] })
   totals(drafts, longer, scope).uses
 }
 

@@ -26,7 +26,7 @@ test "forms may share letters or words" {
 }
 
 test "values are read as in the model" (first: Phrase, second: Phrase, third: Phrase) {
-  sent = [first, second, third]
+  sent: List<List<plain_model.Word>> = [first, second, third]
   values = sent.map(phrase => plain_model.spelling(phrase))
   if plain_model.forms_of(sent) is some(forms) {
     expect Term.parse(values).forms.map(form => form.spelling())
