@@ -58,14 +58,21 @@ fn counts_for(level: Int, corpus: Corpus, term: Term, slice: Slice) -> Counts? {
       form.words.size == 1 or corpus.has_three_users(phrases.fingerprint(form.words))
     })
 
-  // Each form has to pass alone. Otherwise the total, less the others' counts, would be its own.
-  if not roles.may_research(level) {
-    for form in term.forms {
-      if form.words.size > 1 and not corpus.is_common(form) { return none }
-    }
+  if not (roles.may_research(level) or is_open_to_guests(corpus, term)) { return none }
+  Counts { term: Flat(term.spelling()), usage: usage.measure(corpus.observe(term, slice)) }
+}
+
+// Each form has to pass alone. Otherwise the total, less the others' counts, would be its own.
+fn is_open_to_guests(corpus: Corpus, term: Term) -> Bool {
+  claim result == every form in term.forms {
+    form.words.size == 1 or corpus.has_three_users(phrases.fingerprint(form.words))
   }
 
-  Counts { term: Flat(term.spelling()), usage: usage.measure(corpus.observe(term, slice)) }
+  for form in term.forms {
+    if form.words.size > 1 and not corpus.is_common(form) { return false }
+  }
+
+  true
 }
 
 // A guest learns nothing of the text but the counts of the forms that they name. Two corpora may
@@ -79,11 +86,14 @@ pub fn tells_only_counts(level: Int, a: Corpus, b: Corpus, term: Term, slice: Sl
   claim result
 
   proof corpus.alike_are_observed_alike(a, b, term.fingerprints(), slice)
-  prove every phrase in term.fingerprints() {
-    a.has_three_users(phrase) == b.has_three_users(phrase)
+  prove every form in term.forms {
+    a.has_three_users(phrases.fingerprint(form.words))
+      == b.has_three_users(phrases.fingerprint(form.words))
   } by {
-    corpus.alike_have_the_same_users(a, b, phrase)
+    corpus.alike_have_the_same_users(a, b, phrases.fingerprint(form.words))
   }
 
-  counts_for(level, a, term, slice) == counts_for(level, b, term, slice)
+  (from_a, from_b) = (counts_for(level, a, term, slice), counts_for(level, b, term, slice))
+  prove (from_a is none) == (from_b is none)
+  from_a == from_b
 }

@@ -18,6 +18,7 @@ pub fn agrees_with_spread(
   listed = rises(corpus, first, second, least).get(phrase)?.strength
 
   (earlier, later) = (corpus.observe(term, from), corpus.observe(term, to))
+  prove term.fingerprints() == [phrase]
   (a, b) = (Measured(earlier), Measured(later))
   (users_a, sampled_a) = (usage.independent_sources(earlier), usage.parts_by_source(earlier))
   (users_b, sampled_b) = (usage.independent_sources(later), usage.parts_by_source(later))

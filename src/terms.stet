@@ -38,6 +38,9 @@ pub fn Term.parse(values: [Text]) -> Term {
 
 // The keys that its forms are counted under.
 pub fn Term.fingerprints(self) -> List<Fingerprint> {
+  claim result.size == @forms.size
+  claim every i, form in @forms { result[i] == phrases.fingerprint(form.words) }
+
   @forms.map(form => phrases.fingerprint(form.words))
 }
 
