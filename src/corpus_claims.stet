@@ -195,6 +195,28 @@ pub fn Corpus.counts_add_up(self, term: Term, first: Slice, next: Period) -> Boo
     and total.copied_uses == a.copied_uses + b.copied_uses
 }
 
+// In any slice, a term's uses are the sum of those that its forms get when each is asked for alone.
+pub fn Corpus.forms_add_up(self, term: Term, slice: Slice) -> Bool {
+  claim result
+
+  (keys, together) = (term.fingerprints(), @observe(term, slice))
+  var uses = 0
+  for done, form in term.forms {
+    invariant uses == @original_uses_of(keys[..done], together)
+
+    alone = @observe(Term.of(form), slice)
+    proof form_adds_its_own(self, slice, keys, together, done, alone)
+    uses += usage.measure(alone).uses
+  }
+
+  uses == usage.measure(together).uses
+}
+
+// How many times the passages that aren't copies use these forms.
+spec fn Corpus.original_uses_of(self, forms: [Fingerprint], passages: [Observation]) -> Int {
+  passages.sum(it => if it.is_copy { 0 } else { @uses_at(forms, (it.date, it.id)) })
+}
+
 // The source of the passage, if it has the phrase and isn't a copy.
 spec fn Corpus.user_at(self, phrase: Fingerprint, at: Position) -> Text? {
   sample = try @samples.row(at)

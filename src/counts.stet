@@ -8,7 +8,7 @@ import server/http { IfSignedIn, Request }
 import server/rate
 import server/verbs { Verbs }
 import ./corpus { Corpus, Slice }
-import ./phrases
+import ./phrases { Form }
 import ./questions { Question }
 import ./roles { Role }
 import ./state { database }
@@ -96,4 +96,16 @@ pub fn tells_only_counts(level: Int, a: Corpus, b: Corpus, term: Term, slice: Sl
   (from_a, from_b) = (counts_for(level, a, term, slice), counts_for(level, b, term, slice))
   prove (from_a is none) == (from_b is none)
   from_a == from_b
+}
+
+// Whatever other forms come with it, a guest can't tell whether or how a rare phrase is used. The
+// two corpora may differ in anything, so long as under three sources use the phrase in each.
+pub fn hides_rare_phrase(a: Corpus, b: Corpus, term: Term, rare: Form, slice: Slice) -> Bool
+    fails nothing {
+  proved require term.forms.has(rare) and rare.words.size > 1
+  proved require not a.has_three_users(phrases.fingerprint(rare.words))
+  proved require not b.has_three_users(phrases.fingerprint(rare.words))
+  claim result
+
+  counts_for(Role.guest.level, a, term, slice) == counts_for(Role.guest.level, b, term, slice)
 }

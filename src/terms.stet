@@ -17,12 +17,33 @@ spec fn are_apart(forms: [Form]) -> Bool {
   }
 }
 
+// So at any place in a sentence, at most one of a term's forms is counted.
+pub proof fn no_use_is_counted_twice(term: Term, sentence: [Text], start: Int, i: Int, j: Int) {
+  require 0 <= i < term.forms.size and 0 <= j < term.forms.size
+  require phrases.is_at(term.forms[i].words, sentence, start)
+  require phrases.is_at(term.forms[j].words, sentence, start)
+  claim i == j
+}
+
 pub type BadTerm = too_many_values | nested_forms
 
 pub fn Term.of(take form: Form) -> Term { Term { forms: [form] } }
 
 pub fn Term.parse(values: [Text]) -> Term {
   require not values.is_empty()
+
+  // Every value is one of the forms, and there are no others.
+  claim if succeeds {
+    every value in values {
+      if Form.parse(value) returns form { result.forms.has(form) }
+    }
+  }
+
+  claim if succeeds {
+    every form in result.forms {
+      any value in values { is_read_as(value, form) }
+    }
+  }
 
   if values.size > max_forms { fail BadTerm.too_many_values }
   var forms = List<Form>()
@@ -34,6 +55,10 @@ pub fn Term.parse(values: [Text]) -> Term {
   }
 
   Term { forms }
+}
+
+spec fn is_read_as(value: Str, form: Form) -> Bool {
+  if Form.parse(value) returns parsed { parsed == form }
 }
 
 // The keys that its forms are counted under.

@@ -53,6 +53,32 @@ proof fn slices_join(
   same_members_sorted(whole, earlier + later, (a, b) => (a.date, a.id) < (b.date, b.id))
 }
 
+proof fn form_adds_its_own(
+  corpus: Corpus,
+  slice: Slice,
+  forms: [Fingerprint],
+  together: [Observation],
+  done: Int,
+  alone: [Observation],
+) {
+  require 0 <= done < forms.size
+  require corpus.is_observed_as(together, forms, slice)
+  require corpus.is_observed_as(alone, [forms[done]], slice)
+  claim corpus.original_uses_of(forms[..done + 1], together)
+    == corpus.original_uses_of(forms[..done], together) + usage.original_uses(alone)
+
+  // Both lists have the same passages, in the same order.
+  spec at_together = together.map(it => (it.date, it.id))
+  spec at_alone = alone.map(it => (it.date, it.id))
+  same_members_sorted(at_together, at_alone, (x, y) => x < y)
+  prove together.size == alone.size
+  prove every i in 0..alone.size {
+    together[i].is_copy == alone[i].is_copy
+      and corpus.uses_at(forms[..done + 1], (together[i].date, together[i].id))
+        == corpus.uses_at(forms[..done], (together[i].date, together[i].id)) + alone[i].uses
+  }
+}
+
 // `after` is `before` with a new passage, whose runs `trace_runs` has gone through.
 spec fn is_added(before: Corpus, after: Corpus, new: Position, runs: Set<Fingerprint>) -> Bool {
   before.samples.row(new) is none
