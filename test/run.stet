@@ -56,6 +56,25 @@ fn check_size(api: web.Client, path: Url, field: Str, expected: Int) {
   if size != expected { panic("{field} has {size} items, and not {expected}") }
 }
 
+// The most forms that a term can have. Together, they're over a quarter of the words.
+fn check_ten_forms(api: web.Client, guest: web.Client) {
+  var uses = 0
+  for digit in 0..10 {
+    uses += json.parse(api.get("/counts?term={digit}").body).at("usage").at("uses").int()
+  }
+
+  check_number(guest, with_digits("/counts"), ["usage", "uses"], uses)
+  check_number(api, with_digits("/spread"), ["before", "uses"], uses)
+  check_number(api, with_digits("/timeline"), ["total", "uses"], uses)
+  check_size(api, with_digits("/regions"), "regions", 3)
+  check_size(api, with_digits("/neighbors"), "neighbors", 70)
+  check_size(api, with_digits("/passages"), "passages", 2 * passage_count)
+}
+
+fn with_digits(path: Url) -> Url {
+  "{path}?split=2025-01-01&limit=70&term=0&term=1&term=2&term=3&term=4&term=5&term=6&term=7&term=8&term=9"
+}
+
 fn main() {
   url = settings.url("URL") else panic("URL isn't set")
   var api = web.Client { site: web.site(url) }, server = start()
@@ -90,6 +109,8 @@ fn main() {
   check_size(api, "/regions?term=a", "regions", 3)
   check_size(api, "/neighbors?term=a&split=2025-01-01&limit=70", "neighbors", 70)
   check_size(api, "/passages?term=a&limit=1000", "passages", 2 * passage_count)
+
+  check_ten_forms(api, guest)
 
   // The same sources used none of those words a year earlier, so over 1,000 pairs of them spread.
   for i in 0..passage_count {
