@@ -52,6 +52,21 @@ Strength is a guide, and not a probability. The list tries every term, so in a l
 reach the default of 3.5 by chance, and a lower `min_strength` lets in much more chance. In 400,000
 passages of random words, chance alone made under 10 entries at 3.5, and about 6,000 at 2.
 
+## Counting a term's forms together
+
+Send `term` up to ten times, once for each inflection or spelling. A use of any form is a use of the
+term, so forms that are too thin alone can have a trend together.
+
+    ask 'spread?term=rizz&term=rizzed&term=rizzing&split=2024-01-01'
+
+    {"term": "rizz", "forms": ["rizz", "rizzed", "rizzing"], "trend": "spreading", "strength": 1.73,
+      "before": {"uses": 0, …}, "after": {"uses": 3, "sources": 3, …}}
+
+Forms that are read as the same words count once. A reply only has `forms` if that leaves several, in
+the order that they were first sent, and its `term` is the first. Both are spelled so that they can be
+asked for again. One form can't contain another as whole words in a row, as "big rizz" does "rizz",
+and such a term gets 400.
+
 ## Routes
 
 | Route | Who | What it does |
@@ -68,8 +83,9 @@ passages of random words, chance alone made under 10 entries at 3.5, and about 6
 | `PUT /members/:name/role` | admin | Makes anyone else, even another admin, a `guest`, `collector`, `researcher` or `admin`, from their next request |
 | `POST /join`, `/login`, `/logout`, `DELETE /me`, `GET /healthz` | | Accounts, and a readiness check |
 
-The routes about a term take `term`, and can be narrowed to a slice by `from` and `to` (both
-included), `region` and `genre`. `/trending` takes a slice and no term.
+The routes about a term take `term`, once for each form, and can be narrowed to a slice by `from` and
+`to` (both included), `region` and `genre`. `/trending` takes a slice and no term, and lists each form
+by itself.
 
 | Usage | Means |
 |-|-|
@@ -138,15 +154,21 @@ their token gets every count. Each address gets 600 requests at once and 3,600 a
 them and whether or not they're refused. In scripts without spaces each character is a word, so the
 rule for phrases covers any term of two or three characters.
 
+A guest can count several forms together only if they could count each alone. Otherwise they get the
+same 403, even if three sources use the forms between them. Ten forms are still one request.
+
 A guest can still learn:
 - Which words a slice has, and how often. If a passage is alone in its day, region and genre, trying
   a dictionary gives all of its words, and a short one can often be guessed from those.
+- Whether the same sources use two words, from their `sources` apart and together. So starting from a
+  word that only one source uses, they can find that source's other words in a slice, but not its name.
 - Whether three sources use a phrase, and if they do, its count in any slice. So the common phrases
   of such a passage can be found too, and one that's made only of those can be pieced together.
 - How many words and sources a slice has, and from asking again, what has been added since.
-- About how many passages there are. A refusal is held for a microsecond for each, so that its speed
-  doesn't show how often the phrase is used. An overloaded server can take longer than that, and may
-  then be slower to refuse a phrase that one or two sources use in very many passages.
+- About how many passages there are. A refusal is held for a microsecond for each, times the number of
+  phrases among the forms, so that its speed doesn't show how often they're used. An overloaded server
+  can take longer than that, and may then be slower to refuse a phrase that one or two sources use in
+  very many passages.
 
 A collector can learn more by adding passages. Posting a phrase under two new sources shows whether
 any other has used it, and a receipt's `is_copy` confirms a guess at five words in a row.
@@ -162,6 +184,8 @@ These are proved of the functions that store a passage and work the numbers out:
 - **Slices.** A query gets each stored passage of its slice once, and no other, with the counts that
   were stored. So the `uses`, `words` and `copied_uses` of two adjoining periods add up to those of
   both together.
+- **Forms.** In every slice, a term's `uses` are the sum of those that its forms get alone. No form
+  comes twice or contains another, so at most one of them begins at any place in a sentence.
 - **Rates.** A slice's rate is its uses over its own words, to the nearest thousandth.
 - **Periods.** A timeline's periods adjoin. Each one, and each half of a spread, is measured from
   just the passages that are dated in it, and a timeline's periods add up to all of its passages.
@@ -179,9 +203,10 @@ These are proved of the functions that store a passage and work the numbers out:
   back as the same words is checked on every call.
 - **Neighbors.** Reading the text again for neighbors finds the same uses and words as the counts.
 - **Guests.** What `/counts` works out depends only on passages' tags, dates, sizes and overlap with
-  earlier ones, and on their uses of the term that was named. No other part of the text affects it.
-  It refuses just when the caller is neither a researcher nor an admin, the term has several words,
-  and under three sources use it outside copies. So the slice never decides that.
+  earlier ones, and on their uses of the forms that were named. No other part of the text affects it.
+  It refuses just when the caller is neither a researcher nor an admin, and some form has several words
+  and is used by under three sources outside copies. So the slice never decides that, and no other
+  forms can get a guest that phrase's count.
 
 These are proved of every route. All but the first are also checked at each change:
 - Only a researcher or an admin can have a stored passage opened.
@@ -204,15 +229,17 @@ Where the proofs stop:
 - They cover calls that return, and take the store's word for what its tables do.
 
 Only tested:
-- Against a plain model, through the server, by date, region and genre: the totals, trends and
-  strengths that each route sends, which passages are listed, and each neighbor's uses, rate and share.
+- Against a plain model, through the server, by date, region and genre, for one form and for several:
+  the totals, trends and strengths that each route sends, which passages are listed, and each
+  neighbor's uses, rate and share.
 - Against a plain model: the order of regions, and that periods follow the calendar. Also that
   copies change nothing about a region but its `copied_uses`.
 - The rest of `/trending`: cutting the slice at `split`, finding each term's words and a spelling for
   them, the order and the entries, that their `before` and `after` are those of `/spread`, and that a
   list is of one moment while collectors append.
-- Finding sentences and words, reading a question, the spelling of tags, evenness,
-  `top_source_share` and the order of neighbors.
+- Finding sentences and words, reading a question, the spelling of tags and of a reply's `term` and
+  `forms`, evenness, `top_source_share` and the order of neighbors. Also that the order of the forms
+  changes nothing else.
 - That valid requests are accepted, that each route lets in the right roles, and that guests learn
   nothing from the other routes or from a refusal's wording. Timing isn't tested, and was only
   measured by hand.
@@ -225,7 +252,9 @@ A query walks every passage in its slice. With 400,000 passages and 8 million wo
 whole corpus took 0.1 to 0.4 s, and the neighbors of the commonest word took 3 to 5 s. The server
 used 270 MB of memory and 1.1 GB of disk. Each such query holds about 70 MB while it runs, and 590
 guests' counts at once took the server to 800 MB. A few requests then ran out of memory under a limit
-of 1 GB, and none did under 2 GB. Refusing a rare phrase takes 0.4 s at that size.
+of 1 GB, and none did under 2 GB. Refusing a rare phrase takes 0.4 s at that size, and 4 s if all
+of ten forms are phrases. The ten commonest words together took up to about twice as long as the
+commonest alone, and no more memory to speak of.
 
 `/trending` walks every stored count, however small its slice. At that size the default list took 9
 to 14 s with the server under 300 MB, and about 30 s while collectors appended as fast as they could.
