@@ -24,6 +24,10 @@ pub fn agrees_with_spread(
   (users_b, sampled_b) = (usage.independent_sources(later), usage.parts_by_source(later))
   proof reach_is_the_measured_one(corpus, from, first, earlier, phrase, users_a, sampled_a)
   proof reach_is_the_measured_one(corpus, to, second, later, phrase, users_b, sampled_b)
+  prove first.reach_of(corpus, phrase).sources == a.usage.sources
+  prove second.reach_of(corpus, phrase).sources == b.usage.sources
+  prove first.by_source.size == a.usage.sampled_sources and first.words == a.usage.words
+  prove second.by_source.size == b.usage.sampled_sources and second.words == b.usage.words
   if a.usage.words > 0 and b.usage.words > 0 { _ = strength.strong_rise_is_a_trend(earlier, later) }
   listed == if_qualified(:spreading, a, b, least) and listed == if_qualified(:receding, b, a, least)
 }
