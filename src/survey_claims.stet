@@ -18,18 +18,40 @@ pub fn agrees_with_spread(
   listed = rises(corpus, first, second, least).get(phrase)?.strength
 
   (earlier, later) = (corpus.observe(term, from), corpus.observe(term, to))
-  prove term.fingerprints() == [phrase]
   (a, b) = (Measured(earlier), Measured(later))
   (users_a, sampled_a) = (usage.independent_sources(earlier), usage.parts_by_source(earlier))
   (users_b, sampled_b) = (usage.independent_sources(later), usage.parts_by_source(later))
   proof reach_is_the_measured_one(corpus, from, first, earlier, phrase, users_a, sampled_a)
   proof reach_is_the_measured_one(corpus, to, second, later, phrase, users_b, sampled_b)
-  prove first.reach_of(corpus, phrase).sources == a.usage.sources
-  prove second.reach_of(corpus, phrase).sources == b.usage.sources
-  prove first.by_source.size == a.usage.sampled_sources and first.words == a.usage.words
-  prove second.by_source.size == b.usage.sampled_sources and second.words == b.usage.words
+  prove first.reach_of(corpus, phrase) == Reach.of(a.usage)
+  prove second.reach_of(corpus, phrase) == Reach.of(b.usage)
+  if a.usage.words > 0 and b.usage.words > 0 {
+    rise = strength.of_rise(Reach.of(a.usage), Reach.of(b.usage))
+    if listed != if rise >= least { some(rise) } else { none } { return false }
+  }
+
+  qualified = qualified_either_way(earlier, later, least)
+  listed == qualified.0 and listed == qualified.1
+}
+
+// The strength that qualifies as spreading from one to the other, and as receding the other way.
+fn qualified_either_way(
+  earlier: [Observation],
+  later: [Observation],
+  least: Strength,
+) -> (Strength?, Strength?) {
+  require least >= 2.0
+  claim result.0 == result.1
+  claim if usage.original_words(earlier) == 0 or usage.original_words(later) == 0 {
+    result.0 is none
+  } else {
+    rise = strength.of_rise(Reach.of(usage.measure(earlier)), Reach.of(usage.measure(later)))
+    result.0 == if rise >= least { some(rise) } else { none }
+  }
+
+  (a, b) = (Measured(earlier), Measured(later))
   if a.usage.words > 0 and b.usage.words > 0 { _ = strength.strong_rise_is_a_trend(earlier, later) }
-  listed == if_qualified(:spreading, a, b, least) and listed == if_qualified(:receding, b, a, least)
+  (if_qualified(:spreading, a, b, least), if_qualified(:receding, b, a, least))
 }
 
 // A spread's strength, if it has the wanted trend and at least this strength.

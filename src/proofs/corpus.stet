@@ -48,7 +48,7 @@ proof fn slices_join(
   // Both sides have the same passages, and both are oldest first.
   prove every it in whole { earlier.has(it) or later.has(it) }
   prove every it in earlier { whole.has(it) }
-  prove every it in later { whole.has(it) }
+  prove every it in later { whole.has(it) }  // The prover finds this, but it's half of the reason.
 
   same_members_sorted(whole, earlier + later, (a, b) => (a.date, a.id) < (b.date, b.id))
 }
@@ -71,7 +71,6 @@ proof fn form_adds_its_own(
   spec at_together = together.map(it => (it.date, it.id))
   spec at_alone = alone.map(it => (it.date, it.id))
   same_members_sorted(at_together, at_alone, (x, y) => x < y)
-  prove together.size == alone.size
   prove every i in 0..alone.size {
     together[i].is_copy == alone[i].is_copy
       and corpus.uses_at(forms[..done + 1], (together[i].date, together[i].id))
