@@ -186,41 +186,45 @@ These are proved of the functions that store a passage and work the numbers out:
   both together.
 - **Forms.** In every slice, a term's `uses` are the sum of those that its forms get alone. No form
   comes twice or contains another, so at most one of them begins at any place in a sentence.
-- **Rates.** A slice's rate is its uses over its own words, to the nearest thousandth.
+- **Rates.** A slice's rate is its uses per million of its own words, to the nearest thousandth.
 - **Periods.** A timeline's periods adjoin. Each one, and each half of a spread, is measured from
   just the passages that are dated in it, and a timeline's periods add up to all of its passages.
-- **Spreading.** A term is called spreading just when the table above says so. That takes more
-  sources than in the period that it's compared with, which in a timeline is the latest earlier one
-  that has text of its own. It's never spreading if, copies aside, only its old users use it, nor
-  by a rise in rate that's gone once some one source is left out. Sampling more sources can't make it
-  spread if all those that were sampled used it already, but otherwise it can. The other trends follow
-  the table too.
+- **Trends.** Every trend follows the table above. In a timeline, a period is compared with the
+  latest earlier one that has text outside copies.
+- **Spreading.** A spreading term has more sources than before, so its old users and their copiers
+  can't make it spread. If its sources haven't grown faster than the text, its rate has to be higher
+  whichever source is left out. If they have, one new user can be enough. Sampling more sources can
+  make it spread too, unless every source in the earlier period already used it.
 - **Strength.** A spread's strength, and each period's in a timeline, is the formula above, rounded
   down exactly, for the two periods that its trend compares. It's null for other trends.
-- **Finding what moved.** Given two slices and a `min_strength`, the search behind `/trending` finds a
-  term's stored counts just when its spread has that trend and at least that strength, and gives it
-  the same strength. Getting from those counts to the list is only tested. That a spelling is read
-  back as the same words is checked on every call.
-- **Neighbors.** Reading the text again for neighbors finds the same uses and words as the counts.
-- **Guests.** What `/counts` works out depends only on passages' tags, dates, sizes and overlap with
-  earlier ones, and on their uses of the forms that were named. No other part of the text affects it.
-  It refuses just when the caller is neither a researcher nor an admin, and some form has several words
-  and is used by under three sources outside copies. So the slice never decides that, and no other
-  forms can get a guest that phrase's count.
+- **Finding what moved.** The search behind `/trending` picks just the terms whose spread has the
+  wanted trend and at least `min_strength`, and gives each its spread's strength. Making the list from
+  those is only tested. Each spelling in the list is checked on every call, and a term that couldn't
+  be asked for again would be left out.
+- **Neighbors.** The totals that neighbors are measured against are the same `uses` and `words` that
+  `/counts` gives. Which neighbors are listed, and their own numbers, are only tested.
+- **Guests' counts.** The numbers from `/counts` depend only on passages' tags, dates, sizes and
+  overlap with earlier ones, and on their uses of the forms that were named.
+- **Rare phrases.** A phrase of several words is rare if under three sources use it outside copies.
+  `/counts` withholds a term just when one of its forms is rare and the caller is neither a researcher
+  nor an admin, whatever the slice and the other forms. That doesn't keep the phrase secret. A guest
+  may work it out from other counts (see "What a guest can learn"), or from how long a refusal takes
+  (see REVIEWS.md).
 
 These are proved of every route. All but the first are also checked at each change:
-- Only a researcher or an admin can have a stored passage opened.
+- A stored passage's text is only read for a researcher or an admin.
 - Only a collector or an admin adds a passage, and none is changed or removed.
 - A stored passage's tags, size and counts never change. A copy stays a copy, and a passage only
   becomes one in a change that adds a passage.
-- The record of where a run of words first appeared only moves to a new passage that's earlier.
+- The passage that's recorded as the first with a run of words is only replaced by a new, earlier one.
 
 That no change of roles leaves the service without an admin is checked at each change, and tested
 with admins who demote each other at once. It isn't proved.
 
 Where the proofs stop:
 - They take sentences and words as `words.split` finds them, and which of those are only a third of
-  a word in a run as `words.is_lone_letter` does.
+  a word in a run as `words.is_lone_letter` does. They take two sources to be independent whenever
+  their stored names differ.
 - Phrases and runs are stored by a 128-bit hash. Two that shared one would be counted as the same,
   and the claims about uses leave that case out.
 - That the counts and copies match the text is proved of `Corpus.append`, starting from an empty
@@ -237,6 +241,7 @@ Only tested:
 - The rest of `/trending`: cutting the slice at `split`, finding each term's words and a spelling for
   them, the order and the entries, that their `before` and `after` are those of `/spread`, and that a
   list is of one moment while collectors append.
+- The `is_copy` that's sent with a receipt or a passage.
 - Finding sentences and words, reading a question, the spelling of tags and of a reply's `term` and
   `forms`, evenness, `top_source_share` and the order of neighbors. Also that the order of the forms
   changes nothing else.
