@@ -70,3 +70,78 @@ Each of these was seen, and could hurt a user, but may be what's wanted.
   kill. A kill while eight collectors appended lost none of the 977 accepted passages.
 - A second server on the same folder is refused. Joining under a deleted collector's or admin's name
   gives no role, even after a restart with that `ADMIN_NAME`.
+
+## 2027-01-09, a second review, of 886176a
+
+Two more bugs, both in how words are found, and both seen on the built server. The code hasn't changed
+since the review above, so its two are still open. "Before", "after" and the split are as they are
+there, and each case starts from an empty corpus.
+
+### Bug 1. A katakana word isn't counted if it follows a drawn-out hiragana word
+Informal Japanese draws a word out with ー (U+30FC), as in "すげー" or "あー". The mark lengthens the
+vowel before it, and no word begins with it. But it's counted as the start of the next word if that's
+in katakana, as many new words are. So both words lose the use, with no warning.
+
+| s1 to s16 have | Right answer | The program's |
+|-|-|-|
+| "ラーメン" before, and "すげーラーメン" after | "ラーメン" has 16 `uses` after and is `steady`, as it is with "すげえラーメン" | 0 `uses` after, and `receding` with strength 4.00 |
+| "エモい" before, and "あーエモい" after | "エモい" is `steady`, as it is with "ああエモい" | 0 `uses` after, and `receding` with 4.00 |
+| "すげー" before, and "すげーラーメン" after | "すげー" is `steady`, and `/trending` shows "ラーメン" | "すげー" is `receding` with 4.00. The list has "す げ ーラーメン", with "ーラーメン" in `related` |
+
+### Bug 2. Korean chat letters are fused into syllables that nobody wrote
+Korean chat writes laughing and crying as lone letters, as in "ㅋㅋㅠㅠ". Where a consonant comes
+before a vowel, the two are counted as one syllable. That's more than ignoring a letter's style, since
+it can make another word.
+
+| s1 to s16 have "안녕" before, and after | Right answer | The program's |
+|-|-|-|
+| "ㅎㅠ" (U+314E U+3160) | "휴" (U+D734, "phew") has no uses | It has 16, and `/trending` lists it with 4.00. `/passages` for "휴" lists a passage whose whole text is "ㅎㅠ" |
+| "ㅋㅠ" (U+314B U+3160) | "큐" (U+D050, "cue") has no uses | It has 16, and is listed with 4.00 |
+| "ㅋㅋㅠㅠ" | The list shows those four letters | It shows "ᄏ큐ᅲ" (U+110F U+D050 U+1172). The count is right |
+
+### For the owner to decide
+Each of these was seen, and could hurt a user, but may be what's wanted.
+1. **A shared footer makes new text a copy.** Three sources have "He has rizz", "Such big rizz" and "No
+   rizz today", each above the line "Sent from my phone, so please excuse any typos and the short
+   reply". The last two are copies, so "rizz" has 1 source. That follows README.md's rule, but nothing
+   tells collectors to take footers off.
+2. **Posting again doesn't mend a mistyped year.** If a passage from 2024 is sent as 2014, the one with
+   the right date is a copy for good, and the region's `first_use` is in 2014. README.md says that a
+   passage can't be corrected.
+3. **A collector can open a rare phrase to every guest.** One source has "Mara left". Once a collector
+   posts it under two made-up sources, anyone can count it. README.md only says what the collector learns.
+4. **German quotes make one source two.** „Die Zeit“ is stored as `„die zeit"`, and isn't `"Die Zeit"`.
+   In place of "ipek" and "İPEK" above, they make "mid" `spreading`. Nor do « » match `"`, or "ＮＨＫ"
+   "NHK". NOTES.md lists the marks that are read alike, but README.md just says "quotes and dashes".
+5. **Some neighbors can't be asked for as they're spelled.** In "น้ำ", the neighbor of "น้" is sent as
+   U+0E4D U+0E32, and `/counts` for that gives 0 `uses` of "า". The neighbor "'tis" is read as "tis".
+   The ticket only asked for this of `term` and `forms`.
+6. **More spellings that make a word `receding`,** if 16 sources take them up: "don´t" (U+00B4) for
+   "don't", the Thai "ทำ" typed with U+0E4D U+0E32, which looks the same, and "l'incel" for "un incel".
+   Also, "rizz's" has no use of "rizz", and "ｗｅｂ３．０" has one of "web3" but none of "web3.0".
+7. **One Greek letter makes a semicolon end a sentence.** "5 μm no; cap" has no use of "no cap", though
+   it has one if the μ is the micro sign, U+00B5. The face "(´・ω・`)" does the same. That's as NOTES.md has it.
+8. **A busy server refuses a good question with 500.** With 400,000 passages on four cores, 60 counts
+   or timelines of the commonest word at once gave 3 `over_cpu`, with `x-should-retry: false`, even to a
+   researcher. With 16 at once, none failed. It looks like the server library's way of holding callers off.
+9. **A guest can make the load that shows a rare phrase.** With one source's phrase in 50,000 of 100,000
+   passages, 60 refusals at once took 0.34 to 0.54 s, and 0.25 to 0.28 s for an unused phrase, in four
+   trials of each. README.md names this gap. It bears on the first review's bug 2.
+
+### What was tried, and found right
+- `/trending` on 400,000 passages: four lists at once, twelve whose callers hung up, and lists among 90
+  guests' counts, reports and appends. A researcher who was demoted or logged out while waiting got
+  401. A stop while busy gave 503, and lists were answered again after the restart.
+- A table file that's missing or cut short stops the start. One that's damaged, or cut while in use,
+  gave 500 `damaged` and no wrong count. A folder that's replaced while in use refuses appends, and one
+  that's reached through a link works and refuses a second server.
+- With files held to 3 MB, as on a full disk, appends got 507 until there was room, and a restart had
+  just the accepted ones.
+- A retry with an `Idempotency-Key` after a new login, a promotion or a demotion adds nothing. Paging
+  while older passages arrive skips and repeats none of those that were there.
+- A guest's allowance holds against tokens, `HEAD` and `X-Forwarded-For`. A malformed `Authorization`
+  counts as none, and `/passages/:id` doesn't tell a guest or a collector which ids exist.
+- README.md's steps for counting again, on both older folders in fixtures/, and for adding an admin
+  after the last one leaves.
+- Broken JSON and control characters, terms of 20,000 letters, and about 70 more odd texts. With 8
+  million Thai or Chinese characters, the neighbors of a common one took 1 s.
