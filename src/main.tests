@@ -22,6 +22,9 @@ const first_release = embed "../fixtures/first_release/"
 // The same from the last release that had no list. It has the passages of `check_regions_differ`.
 const before_trending = embed "../fixtures/before_trending/"
 
+// The same from the last release that kept the dot of İ. It has `ipek_passages`.
+const dotted_names = embed "../fixtures/dotted_names/"
+
 fn with_old_data(folder: [(Str, [u8])] = first_release, scenario: fn()) {
   paths = folder.map(((name, _)) => "data/{name}")
   files = List.filled_by(paths.size, i => (paths[i][..], folder[i].1))
@@ -1009,6 +1012,104 @@ test "every tag has plain quotes and dashes, whether it's posted, asked for or a
     expect head.get("/passages/5").body
       == `{"id":5,"date":"0024-05-01","source":"\"the\" ''' 'n","region":"------","genre":"sci-fi","is_copy":false,"text":"It’s old – “very” old"}`
     expect head.get("/counts?term=old&region=------&genre=sci-fi").int_at("usage.uses") == 2
+  })
+}
+
+// Sixteen sources go from one text in 2023 to the other in 2024.
+fn append_change(head: TestClient, earlier: Str, later: Str) {
+  append_each(head, in_2023, 1, 16, earlier)
+  append_each(head, in_2024, 1, 16, later)
+}
+
+fn uses_of(client: TestClient, term: Str) -> Int {
+  ask(client, "counts", [term]).int_at("usage.uses")
+}
+
+test "another way to type a word doesn't give it a trend" with scenarios {
+  (plain, other, third) = each(
+    ("iyi", "İyi", "İYİ"),
+    ("iyi", "İyi", "I\u{307}yi"),
+    ("don't", "don\u{2bc}t", "don’t"),
+    ("جميل", "جم\u{640}يل", "ج\u{640}\u{640}ميل"),
+  )
+
+  with_server(() => {
+    head = log_in("head")
+    append_change(head, plain, other)
+    for typed in [plain, other, third] {
+      expect ask(head, "counts", [typed]).text_at("term") == plain and uses_of(head, typed) == 32
+      expect evidence_for(head, typed) == "steady null"
+    }
+
+    expect trending_in_2024(head) == "" and trending_in_2024(head, "trend=receding") == ""
+  })
+}
+
+test "I isn't the capital of ı" with scenarios {
+  with_server(() => {
+    head = log_in("head")
+    append_change(head, "ışık", "Işık")
+    expect uses_of(head, "ışık") == 16 and uses_of(head, "Işık") == 16
+  })
+}
+
+test "Turkish capitals don't hide a copy, and a stray ʼ or stretch mark isn't a word"
+    with scenarios {
+  with_server(() => {
+    head = log_in("head")
+    expect not is_copy(append(head, in_2024, "a", "bu iyi bir fikir değil mi"))
+    expect is_copy(append(head, in_2024, "b", "BU İYİ BİR FİKİR DEĞİL Mİ"))
+
+    stray = "\u{2bc}hello\u{2bc} \u{640}\u{640}\u{640} there"
+    expect append(head, in_2024, "c", stray).int_at("words") == 2
+    expect uses_of(head, "hello there") == 1
+    expect head.get("/passages/3").text_at("text") == stray
+  })
+}
+
+const ipek_passages: List<(Text, Text, Text, Text, Text)> = [
+  (in_2023, "ipek", "so mid", "north", "şiir"),
+  (in_2023, "b", "hello there", "north", "şiir"),
+  (in_2024, "ipek", "very mid", "north", "şiir"),
+  (in_2024, "İPEK", "mid again", "İzmir", "ŞİİR"),
+  (in_2024, "b", "good evening", "north", "şiir"),
+]
+
+fn check_ipek_is_one_source(head: TestClient) {
+  expect trend_in_2024(head, "term=mid") == "repeating"
+  after = totals_at(head.get("/spread?term=mid&split=2024-01-01"), "after")
+  expect (after.sources, after.sampled_sources) == (1, 2)
+  for (region, genre) in [("izmir", ""), ("İZMİR", ""), ("izmir", "şiir"), ("İZMİR", "ŞİİR")] {
+    query = "term=mid&region={region.percent_encode()}&genre={genre.percent_encode()}"
+    counts = totals_at(head.get("/counts?{query}"), "usage")
+    expect (counts.uses, counts.words) == (1, 2)
+  }
+
+  expect head.get("/passages/4").body
+    == `{"id":4,"date":"2024-05-01","source":"ipek","region":"izmir","genre":"şiir","is_copy":false,"text":"mid again"}`
+}
+
+test "a source that's typed with a dotted capital is one source" with scenarios {
+  with_server(() => {
+    head = log_in("head")
+    for (date, source, text, region, genre) in ipek_passages {
+      _ = append(head, date, source, text, region, genre)
+    }
+
+    check_ipek_is_one_source(head)
+  })
+}
+
+test "so is one that was stored with its dot" with scenarios {
+  with_old_data(dotted_names, () => {
+    head = log_in("head")
+    check_ipek_is_one_source(head)
+
+    expect append(head, in_2023, "İpek", "quite mid").int_at("id") == 6
+    kill()
+    start([])
+    expect head.get("/counts?term=mid").int_at("usage.sources") == 1
+    expect head.get("/passages/4").text_at("source") == "ipek"
   })
 }
 
