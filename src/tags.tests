@@ -13,3 +13,21 @@ test "in a name, each of Unicode's characters is its plain form, or else only lo
     expect key("a{c}b") == expected
   }
 }
+
+const ways_to_type_i: List<Text> = ["i", "I", "İ", "i\u{307}", "I\u{307}", "İ\u{307}"]
+
+test "in a name, every way to type i is the same, with any accent and whatever is around it" (
+  before: Text,
+  after: Text,
+) {
+  for accent in ["", "\u{301}", "\u{323}", "\u{328}\u{303}"] {
+    for way in ways_to_type_i {
+      expect key("{before}{way}{accent}{after}") == key("{before}i{accent}{after}")
+    }
+  }
+}
+
+test "other letters keep their dots, and ı isn't i" {
+  name = each("ż", "ı", "ı\u{307}", "í\u{307}", "iż")
+  expect key(name) == name
+}

@@ -169,15 +169,53 @@ test "every character that folding changes can be typed back, wherever it stands
 }
 
 // Letters that fold oddly, marks, invisible characters, and what can stand inside a word.
-const awkward = "aA1１_'’·,. -ŀŉİǰßᾳͺกำຳໜゟりアｶﾞﾟー内ⓐ㋐ﷺﹰﱞ\u{5f3}\u{301}\u{334}\u{345}\u{e31}\u{3099}\u{20e3}\u{fe0f}\u{200d}\u{3164}\u{1100}\u{1161}՞ℹ"
+const awkward = "aAiI1１_'’ʼ·,. -ŀŉİǰßᾳͺกำຳໜゟりアｶﾞﾟー内ⓐ㋐ﷺﹰﹷﱞ\u{640}\u{307}\u{323}\u{5f3}\u{301}\u{334}\u{345}\u{e31}\u{3099}\u{20e3}\u{fe0f}\u{200d}\u{3164}\u{1100}\u{1161}՞ℹ"
+
+// Up to `most` of these characters, in any order.
+fn drawn_from(alphabet: Str, most: Int, edit rng: random.Rng) -> Text {
+  chars = alphabet.char_list()
+  List.filled_by(rng.below(most + 1), _ => "{chars[rng.below(chars.size)]}").join("")
+}
 
 test "any phrase of awkward characters can be typed back" (seed: u64) {
   var rng = random.new(seed)
-  chars = awkward.char_list()
-  for _ in 0..50 {
-    text = List.filled_by(1 + rng.below(8), _ => "{chars[rng.below(chars.size)]}").join("")
-    expect can_all_be_retyped(text)
-  }
+  for _ in 0..60 { expect can_all_be_retyped(drawn_from(awkward, 8, edit rng)) }
 }
 
 test "so can any other phrase" (text: Text) { expect can_all_be_retyped(text) }
+
+// The ways in each list are one thing to a reader, so no count may tell them apart.
+const alike: List<List<Text>> = [
+  ["i", "I", "İ", "i\u{307}", "I\u{307}", "İ\u{307}", "Ｉ\u{307}"],
+  ["ị", "İ\u{323}", "Ị\u{307}"],
+  ["’", "\u{2bc}"],
+  ["’n", "ŉ"],
+  ["", "\u{640}", "\u{640}\u{640}"],
+  ["ب\u{64e}", "ب\u{640}\u{64e}", "بﹷ"],
+]
+
+test "ways to type the same thing give the same words, whatever is around them" (seed: u64) {
+  var rng = random.new(seed)
+  for _ in 0..20 {
+    (before, after) = (drawn_from(awkward, 3, edit rng), drawn_from(awkward, 3, edit rng))
+    for ways in alike {
+      for way in ways[1..] {
+        expect split("{before}{way}{after}") == split("{before}{ways[0]}{after}")
+      }
+    }
+  }
+}
+
+test "a letter is the same word in either case, but for ı" {
+  wrong = chars_with("Ll").filter(c => {
+    capital = unicode.upper("{c}")
+    split("{c} a{c}a") != split("{capital} a{capital}a")
+  })
+
+  expect wrong == ['ı']
+}
+
+test "a dot is an accent unless it's right over an i" {
+  word = each("ż", "ı\u{307}", "í\u{307}", "j\u{307}", "iż")
+  expect shown(word) == word
+}
