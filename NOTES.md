@@ -1,11 +1,7 @@
 # Notes
 
 ## Open questions
-- May a guest count a rare phrase as one of several forms? The ticket makes the forms one term, but
-  taking the other forms' counts from the total would give the phrase's own, against rule 10. So a
-  guest gets 403 if any form alone would, even if three sources use the forms between them.
-- Should a guest's allowance go by forms? It still goes by requests, so a guest can now try ten words
-  with each. Their joint `sources` also shows whether the same sources use them.
+None.
 
 ## Rules that must always hold
 1. Counts over adjoining periods add up exactly.
@@ -25,6 +21,8 @@
     asking `/spread` for an entry's term, as it's spelled, gives the same numbers.
 13. The list reflects the corpus at one moment, and tells guests and collectors nothing of the text.
 14. The `uses` of several forms are the sum of each form's own, in every slice.
+15. Names that differ only in İ, or a dotted i or I, for i are one source, region or genre, whenever
+    their passages were stored.
 
 ## Other rules
 - A sentence ends at every line break, ellipsis, full stop, question mark and exclamation mark, in
@@ -40,6 +38,10 @@
   character is one word.
 - Words ignore case, styled letters, curly apostrophes, the Armenian ՛ ՜ ՞, and underscores at either
   end. Accents count. A letter is styled if Unicode says so, as it does of ⓐ but not of 🅲 or ʀ.
+- In words, sources, regions and genres, İ is read as i, and so is i or I with a dot above (U+0307).
+  The dot may come after a mark that's under the letter, but over another accent it counts.
+- In text and terms, ʼ (U+02BC) is read just as ’ is, and so ŉ as ’n. The Arabic stretch mark (U+0640)
+  is read as if it weren't there. A name keeps it.
 - Uses may overlap, so "ha ha ha" has "ha ha" twice, and "big rizz king" has two uses of the term
   whose forms are "big rizz" and "rizz king".
 - A term gets 400 if any of its values has no words, has more than three or crosses a sentence's end.

@@ -23,8 +23,8 @@ Anyone can join, and is a guest until an admin gives them a role. An admin can u
     curl -X PUT 127.0.0.1:8080/members/ann/role -H "Authorization: Bearer $TOKEN" \
       --json '{"role": "researcher"}'
 
-A folder that the first release wrote opens as it is, and its tags get plain quotes and dashes. That
-release can't open it afterward, so take a copy first if you may want to go back.
+A folder that an earlier release wrote opens as it is, and its tags get plain quotes and dashes, and i
+for İ. That release can't open it afterward, so take a copy first if you may want to go back.
 
 To count a corpus again by newer rules, start a second server on an empty `DATA` folder. As an
 admin, get `/passages/1`, `/passages/2` and so on from the first until one is 404, and post each to
@@ -139,6 +139,8 @@ NOTES.md has the rules for words, sentences and copies.
   turn a newer one into a copy, lower counts that were already reported, and close a phrase to guests.
 - Sources are independent if their names differ by more than case, spacing, quotes and dashes. Nothing
   knows that "Ann's blog" and "Anns blog" have one owner, and the two can make a term spread.
+- I is always the capital of i, and ı is a letter of its own. So the Turkish "Işık" isn't "ışık", as a
+  word or as a name. Send both as a term's forms, and type such names in lower case.
 - Guests' load is only capped by each address's allowance. Its 600 counts at once can keep a large
   corpus's server busy for half a minute, and with little memory a researcher's report may fail.
 - An account has one role, so only an admin can both collect and research.

@@ -6,6 +6,7 @@ import time { Date }
 import server/private_rows { Private }
 import server/store
 import ./copies { Overlap }
+import ./dotted_i { undot }
 import ./periods { Period, all_time }
 import ./phrases { Fingerprint, Form }
 import ./tags { with_plain_marks }
@@ -27,10 +28,14 @@ data SampleV1 { source: Text, region: Text, genre: Text, words: u32, overlap: Ov
 pub PassageV1 is store.Row
 pub SampleV1 is store.Row
 
-pub Passage is store.Row {
+// Version 2 kept the dot of İ in each tag.
+data PassageV2 { date: Date, source: Text, region: Text, genre: Text, text: Text }
+data SampleV2 { source: Text, region: Text, genre: Text, words: u32, overlap: Overlap }
+
+pub PassageV2 is store.Row {
   version = 2
-  fn upgrade(take old: PassageV1) -> Passage {
-    Passage {
+  fn upgrade(take old: PassageV1) -> PassageV2 {
+    PassageV2 {
       date: old.date,
       source: with_plain_marks(old.source),
       region: with_plain_marks(old.region),
@@ -40,13 +45,39 @@ pub Passage is store.Row {
   }
 }
 
-pub Sample is store.Row {
+pub SampleV2 is store.Row {
   version = 2
-  fn upgrade(take old: SampleV1) -> Sample {
-    Sample {
+  fn upgrade(take old: SampleV1) -> SampleV2 {
+    SampleV2 {
       source: with_plain_marks(old.source),
       region: with_plain_marks(old.region),
       genre: with_plain_marks(old.genre),
+      words: old.words,
+      overlap: old.overlap,
+    }
+  }
+}
+
+pub Passage is store.Row {
+  version = 3
+  fn upgrade(take old: PassageV2) -> Passage {
+    Passage {
+      date: old.date,
+      source: undot(old.source),
+      region: undot(old.region),
+      genre: undot(old.genre),
+      text: old.text,
+    }
+  }
+}
+
+pub Sample is store.Row {
+  version = 3
+  fn upgrade(take old: SampleV2) -> Sample {
+    Sample {
+      source: undot(old.source),
+      region: undot(old.region),
+      genre: undot(old.genre),
       words: old.words,
       overlap: old.overlap,
     }

@@ -1,5 +1,6 @@
 // The names that passages are tagged with: sources, regions and genres.
 import unicode
+import ./dotted_i
 
 // A name as a caller typed it.
 pub type Tag = Text
@@ -14,7 +15,7 @@ pub fn key(name: Str) -> Text {
   }
 
   // The marks come last, since losing its case can give a name one: ŉ becomes ʼn.
-  with_plain_marks(unicode.name_key(unicode.words(visible).join(" ")))
+  with_plain_marks(dotted_i.undot(unicode.name_key(unicode.words(visible).join(" "))))
 }
 
 // Keyboards and editors differ in which quotes and dashes they type.

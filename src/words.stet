@@ -4,12 +4,14 @@
 // The stored counts were made by these rules. If the rules change, the passages have to be counted
 // again.
 import unicode
+import ./dotted_i
 
 // A sentence's words, in the spelling that they're counted under. None has a space in it.
 pub type Sentence = List<Text>
 
 // Sentences that have no words are left out.
-pub fn split(text: Str) -> List<Sentence> {
+pub fn split(typed: Str) -> List<Sentence> {
+  text = without_false_letters(typed)
   var sentences = List<Sentence>(), start = 0, previous = ' '
   for (at, c) in unicode.char_indices(text) {
     end = at + c.utf8_size()
@@ -25,6 +27,15 @@ pub fn split(text: Str) -> List<Sentence> {
   sentences.append(split_at_stand_ins(text[start..]))
   sentences.retain(sentence => not sentence.is_empty())
   sentences
+}
+
+// The Arabic stretch mark. It only makes a word look wider.
+const tatweel = '\u{640}'
+
+// Unicode calls the tatweel and the apostrophe ʼ letters, and ŉ is ʼn as one character. They're
+// dealt with first, so that no rule for sentences or words takes them for letters.
+fn without_false_letters(text: Str) -> Text {
+  text.replace("{tatweel}", "").replace("ŉ", "ʼn").replace("ʼ", "’")
 }
 
 // Writes words as one phrase, with no space where that would end the sentence.
@@ -257,17 +268,17 @@ fn written_words(sentence: Str) -> List<Str> {
 }
 
 // Drops the differences that don't make another word: case, styled and full-width letters, curly
-// apostrophes, tones and invisible characters. Accents are kept.
+// apostrophes, tones, invisible characters and the tatweel in a styled vowel. Accents are kept.
 fn fold(word: Str) -> Text {
   if word.is_ascii() { return word.lower_ascii() }
   var plain = ""
   for c in unicode.nfkc(word).chars {
     if c is '‘' | '’' {
       plain.push('\'')
-    } else if not (unicode.is_default_ignorable(c) or is_armenian_tone(c)) {
+    } else if not (unicode.is_default_ignorable(c) or is_armenian_tone(c) or c == tatweel) {
       plain.push_char(c)
     }
   }
 
-  unicode.nfc(unicode.fold_full(plain))
+  dotted_i.undot(unicode.nfc(unicode.fold_full(plain)))
 }
