@@ -31,6 +31,11 @@ admin, get `/passages/1`, `/passages/2` and so on from the first until one is 40
 the second in that order, without its `id` and `is_copy`. Accounts have to be made again. A stored
 passage that's dated before 1400 will be refused, so correct its date or leave it out.
 
+To check that a refusal's speed shows nothing on your machine, run this while it's idle. It prints how
+much later a used phrase was refused in each trial, and fails unless most are within 0.05 ms.
+
+    PROGRAM=tmp/main DATA=$(mktemp -d) PORT=8391 URL=http://127.0.0.1:8391 stet run slow/refusal_time.stet
+
 ## Finding a new word
 
 Ask which terms spread from 2023 to 2024. The reply is shortened here.
