@@ -3,11 +3,11 @@
 import error
 import format { Flat }
 import json { Json }
-import tasks
 import server/http { IfSignedIn, Request }
 import server/rate
 import server/verbs { Verbs }
 import ./corpus { Corpus, Slice }
+import ./hold
 import ./phrases { Form }
 import ./questions { Question }
 import ./roles { Role }
@@ -32,19 +32,31 @@ data Counts is Json { term: Flat<Spelling>, usage: Usage }
 fn count(visitor: IfSignedIn<Text, Lookups>, request: Request, question: Question) -> Counts {
   (term, slice) = question.read()
   level = visitor.caller?.role else Role.guest.level
-  check_time = check_time_per_passage * database.state().corpus.samples.size()
-  refuse_at = Clock.monotonic() + check_time * term.forms.count(form => form.words.size > 1)
-  database.read(request, state => counts_for(level, state.corpus, term, slice)) else {
-    _ = tasks.sleep(refuse_at - Clock.monotonic())
-    fail error.forbidden(
-      "a guest can count a phrase only if at least 3 sources use it outside copies",
-      code: "rare_phrase",
-    )
-  }
+  is_allowed = hold.passes_or_waits(refusal_time(term), () => {
+    database.read(request, state => may_count(level, state.corpus, term))
+  })
+
+  if not is_allowed { fail rare_phrase() }
+
+  // This checks again, since a passage may have become a copy meanwhile.
+  database.read(request, state => counts_for(level, state.corpus, term, slice))
+    else fail rare_phrase()
+}
+
+fn rare_phrase() -> error.Error {
+  error.forbidden(
+    "a guest can count a phrase only if at least 3 sources use it outside copies",
+    code: "rare_phrase",
+  )
 }
 
 // Finding that a phrase is rare takes longer the more passages have it. So a refusal waits as if
 // they all had each of the term's phrases, or its speed would show a guest that nobody used one.
+fn refusal_time(term: Term) -> Duration {
+  check_time = check_time_per_passage * database.state().corpus.samples.size()
+  check_time * term.forms.count(form => form.words.size > 1)
+}
+
 // This is about twice what was measured.
 const check_time_per_passage = 1us
 
@@ -58,8 +70,12 @@ fn counts_for(level: Int, corpus: Corpus, term: Term, slice: Slice) -> Counts? {
       form.words.size == 1 or corpus.has_three_users(phrases.fingerprint(form.words))
     })
 
-  if not (roles.may_research(level) or is_open_to_guests(corpus, term)) { return none }
+  if not may_count(level, corpus, term) { return none }
   Counts { term: Flat(term.spelling()), usage: usage.measure(corpus.observe(term, slice)) }
+}
+
+fn may_count(level: Int, corpus: Corpus, term: Term) -> Bool {
+  roles.may_research(level) or is_open_to_guests(corpus, term)
 }
 
 // Each form has to pass alone. Otherwise the total, less the others' counts, would be its own.
