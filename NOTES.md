@@ -14,8 +14,8 @@ None.
 8. A passage's stored counts are those of its text, and never change.
 9. A rise in rate that one source alone supplies never makes a term spreading.
 10. A guest can't tell a phrase that one or two sources used from one that nobody used, by asking for
-    that phrase, alone or among other forms. The counts that guests do get still add up over
-    adjoining periods.
+    that phrase, alone or among other forms. On an idle server that goes for the reply's speed too,
+    even if they hang up. The counts that guests do get still add up over adjoining periods.
 11. No change of roles leaves the service without an admin.
 12. The trending list agrees with `/spread`. No qualifying term is missed, no other is shown, and
     asking `/spread` for an entry's term, as it's spelled, gives the same numbers.

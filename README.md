@@ -172,10 +172,19 @@ A guest can still learn:
 - Whether three sources use a phrase, and if they do, its count in any slice. So the common phrases
   of such a passage can be found too, and one that's made only of those can be pieced together.
 - How many words and sources a slice has, and from asking again, what has been added since.
-- About how many passages there are. A refusal is held for a microsecond for each, times the number of
-  phrases among the forms, so that its speed doesn't show how often they're used. An overloaded server
-  can take longer than that, and may then be slower to refuse a phrase that one or two sources use in
-  very many passages.
+- About how many passages there are, from how long a refusal takes.
+
+For each phrase among the forms, a refusal is held for a millisecond, and a microsecond more for each
+passage in the corpus. The check is done within that time, so on an idle server a phrase that one or
+two sources use is refused as fast as one that nobody used. Hanging up doesn't shorten it. But the
+check is still more work the more passages have the phrase, and timing can show that in two ways:
+- If the check outlasts the hold, the refusal is late. That takes a busy server, a disk that has to
+  be waited for, or a machine that's over twice as slow as the one under "Size".
+- Other requests may wait a little while the check runs.
+
+A guest can send those other requests, or make the server busy, within their allowance. Either way it
+shows most for a phrase that's in very many passages, such as a signature. A count that's answered
+isn't held, and takes longer the more its forms are used anywhere in the corpus.
 
 A collector can learn more by adding passages. Posting a phrase under two new sources shows whether
 any other has used it, and a receipt's `is_copy` confirms a guess at five words in a row.
@@ -215,8 +224,7 @@ These are proved of the functions that store a passage and work the numbers out:
 - **Rare phrases.** A phrase of several words is rare if under three sources use it outside copies.
   `/counts` withholds a term just when one of its forms is rare and the caller is neither a researcher
   nor an admin, whatever the slice and the other forms. That doesn't keep the phrase secret. A guest
-  may work it out from other counts (see "What a guest can learn"), or from how long a refusal takes
-  (see REVIEWS.md).
+  may work it out from other counts, or from a busy server's timing (see "What a guest can learn").
 
 These are proved of every route. All but the first are also checked at each change:
 - A stored passage's text is only read for a researcher or an admin.
@@ -253,8 +261,9 @@ Only tested:
   `forms`, evenness, `top_source_share` and the order of neighbors. Also that the order of the forms
   changes nothing else.
 - That valid requests are accepted, that each route lets in the right roles, and that guests learn
-  nothing from the other routes or from a refusal's wording. Timing isn't tested, and was only
-  measured by hand.
+  nothing from the other routes or from a refusal's wording.
+- That a refusal's wait ends at the same moment whatever its check took, on a simulated clock. Real
+  times are only measured by hand, with slow/refusal_time.stet.
 - That passages from before 1400 are refused, and that the first release's data opens with plain tags.
 - That an accepted passage survives crashes and disk faults.
 

@@ -53,11 +53,13 @@ fn rare_phrase() -> error.Error {
 // Finding that a phrase is rare takes longer the more passages have it. So a refusal waits as if
 // they all had each of the term's phrases, or its speed would show a guest that nobody used one.
 fn refusal_time(term: Term) -> Duration {
-  check_time = check_time_per_passage * database.state().corpus.samples.size()
+  check_time =
+    check_time_per_phrase + check_time_per_passage * database.state().corpus.samples.size()
   check_time * term.forms.count(form => form.words.size > 1)
 }
 
-// This is about twice what was measured.
+// These are at least twice what was measured.
+const check_time_per_phrase = 1ms
 const check_time_per_passage = 1us
 
 // Returns none if the caller may not count the term. A count confirms a guess at a phrase, so with

@@ -1472,6 +1472,20 @@ test "a guest can't count a rare phrase by sending other forms with it" with sce
   })
 }
 
+// A scene's times are too coarse to compare, so this only shows that the route waits. See
+// hold.tests.
+test "a refusal is held for each phrase among the forms, whether or not it's used" with scenarios {
+  with_server(() => {
+    append_each(log_in("head"), in_2024, 1, 2, "secret phrase")
+    others = List.filled_by(9, i => "no cap {i}")
+    for guess in ["secret phrase", "phrase secret"] {
+      sent_at = Clock.monotonic()
+      expect ask(anonymous(), "counts", others + [guess]).status() == 403
+      expect Clock.monotonic() - sent_at >= 10ms
+    }
+  })
+}
+
 test "a guest can't try a whole dictionary at once, and refusals count too" with scenarios {
   (prefix, expected) = each(("word", 200), ("no+cap+", 403))
   is_signed_in = each(false, true)
