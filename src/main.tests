@@ -320,6 +320,29 @@ test "a question that can't be answered is refused, and not answered with 0" wit
   })
 }
 
+fn is_refused_on(reply: Reply, field: Str) -> Bool {
+  reply.status() == 400 and reply.text_at("field") == field
+}
+
+test "a misspelt filter is refused, and not answered with the whole corpus's numbers"
+    with scenarios {
+  with_server(() => {
+    head = log_in("head")
+    _ = append(head, in_2024, "s1", "big rizz")
+    _ = append(head, in_2024, "s2", "no rizz", region: "south")
+    expect head.get("/counts?term=rizz&region=north").int_at("usage.uses") == 1
+    for pair in ["regoin=north", "source=s1", "by=year", "x="] {
+      expect is_refused_on(head.get("/counts?term=rizz&{pair}"), pair.cut('=').0)
+    }
+
+    rare = anonymous().get("/counts?term=big+rizz&regoin=north")
+    expect is_refused_on(rare, "regoin")
+    expect anonymous().get("/counts?term=never+used&regoin=north").body == rare.body
+
+    expect is_refused_on(head.get("/trending?split=2024-01-01&term=rizz"), "term")
+  })
+}
+
 test "a guest can tell broad use from one source repeating itself" with scenarios {
   with_server(() => {
     ann = member("ann", :collector)
@@ -565,9 +588,10 @@ fn trending_in_2024(head: TestClient, query: Str = "") -> Text {
   reply = head.get("/trending?split=2024-01-01&{query}")
   terms = column(reply, "terms", "term")
   expect reply.int_at("total") == terms.size
+  slice = query.split('&').filter(pair => pair.cut('=').0 is not "trend" | "min_strength").join("&")
   var entries = List<Text>()
   for i, term in terms {
-    spread = head.get("/spread?split=2024-01-01&{query}&term={term.percent_encode()}")
+    spread = head.get("/spread?split=2024-01-01&{slice}&term={term.percent_encode()}")
     for field in ["trend", "strength", "before", "after"] {
       expect reply.json_at("terms.{i}.{field}") == spread.json_at(field)
     }
@@ -746,13 +770,14 @@ test "a listed term can be asked for as it's spelled" with scenarios {
   })
 }
 
-// The routes whose replies have a `term`. Each ignores a `split` that it has no use for.
+// The routes whose replies have a `term`.
 const naming_routes: List<Text> = ["counts", "timeline", "spread", "regions", "neighbors"]
 
 fn term_query(forms: [Text]) -> Text { forms.map(it => "term={it.percent_encode()}").join("&") }
 
 fn ask(client: TestClient, route: Str, forms: [Text]) -> Reply {
-  client.get("/{route}?split=2024-01-01&{term_query(forms)}")
+  split = if route is "spread" | "neighbors" { "split=2024-01-01&" } else { "" }
+  client.get("/{route}?{split}{term_query(forms)}")
 }
 
 test "every route spells a term as the list does, so it can be asked for again" with scenarios {

@@ -64,15 +64,15 @@ fn check_ten_forms(api: web.Client, guest: web.Client) {
   }
 
   check_number(guest, with_digits("/counts"), ["usage", "uses"], uses)
-  check_number(api, with_digits("/spread"), ["before", "uses"], uses)
+  check_number(api, "{with_digits("/spread")}&split=2025-01-01", ["before", "uses"], uses)
   check_number(api, with_digits("/timeline"), ["total", "uses"], uses)
   check_size(api, with_digits("/regions"), "regions", 3)
-  check_size(api, with_digits("/neighbors"), "neighbors", 70)
+  check_size(api, "{with_digits("/neighbors")}&split=2025-01-01&limit=70", "neighbors", 70)
   check_size(api, with_digits("/passages"), "passages", 2 * passage_count)
 }
 
 fn with_digits(path: Url) -> Url {
-  "{path}?split=2025-01-01&limit=70&term=0&term=1&term=2&term=3&term=4&term=5&term=6&term=7&term=8&term=9"
+  "{path}?term=0&term=1&term=2&term=3&term=4&term=5&term=6&term=7&term=8&term=9"
 }
 
 fn main() {
