@@ -343,6 +343,67 @@ test "a misspelt filter is refused, and not answered with the whole corpus's num
   })
 }
 
+// Each route that reads a query, with a good value for every name that README.md gives it.
+const slice_query = "from=2023-01-01&to=2024-12-31&region=north&genre=chat"
+
+const full_queries: List<(Text, Text)> = [
+  ("counts", "term=rizz&{slice_query}"),
+  ("timeline", "term=rizz&{slice_query}&by=year"),
+  ("spread", "term=rizz&{slice_query}&split=2024-01-01"),
+  ("trending", "{slice_query}&split=2024-01-01&trend=receding&min_strength=2&limit=5"),
+  ("regions", "term=rizz&{slice_query}&min_sources=1"),
+  ("neighbors", "term=rizz&{slice_query}&split=2024-01-01&limit=5"),
+  ("passages", "term=rizz&{slice_query}&after=1&limit=5"),
+]
+
+fn names_in(query: Str) -> List<Text> { query.split('&').map(pair => copy pair.cut('=').0) }
+
+test "a route takes just its own names, and gives the first other before any bad value"
+    with scenarios {
+  (route, query) = full_queries[each(0..full_queries.size)]
+  every_name = Set.of(full_queries.flat_map(it => names_in(it.1))).keys()
+  misspelt = names_in(query).flat_map(it => ["{it}s", it.upper_ascii(), "{it} ", "{it}[]"].list())
+  with_server(() => {
+    head = log_in("head")
+    _ = append(head, in_2024, "s1", "big rizz")
+    for good in [copy query, "&{query}&&", query.replace("region", "%72egion")] {
+      expect head.get("/{route}?{good}").status() == 200
+    }
+
+    for name in every_name + misspelt + ["source", "bölge"] {
+      if names_in(query).has(name) { continue }
+      sent = name.percent_encode()
+      for bad in ["{query}&{sent}=1&gnere=blog", "{sent}=&{query}", "from=soon&{sent}"] {
+        expect is_refused_on(head.get("/{route}?{bad}"), name)
+      }
+    }
+
+    expect head.get("/{route}?{query}&=north").status() == 400
+  })
+}
+
+test "any other name is refused on every route, however it's encoded" (name: Text) with scenarios {
+  with_server(() => {
+    head = log_in("head")
+    for (route, query) in full_queries {
+      if name.is_empty() or names_in(query).has(name) { continue }
+      expect is_refused_on(head.get("/{route}?{query}&{name.percent_encode()}=north"), name)
+    }
+  })
+}
+
+test "a caller who isn't allowed on a route is told that, whatever names they send" with scenarios {
+  with_server(() => {
+    callers = [(anonymous(), 401), (sign_up("gus"), 403), (member("ann", :collector), 403)]
+    for (route, query) in full_queries {
+      for (client, status) in callers {
+        expect client.get("/{route}?{query}&regoin=north&gnere=blog").status()
+          == if route == "counts" { 400 } else { status }
+      }
+    }
+  })
+}
+
 test "a guest can tell broad use from one source repeating itself" with scenarios {
   with_server(() => {
     ann = member("ann", :collector)
