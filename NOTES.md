@@ -66,5 +66,8 @@ None.
 - A trend's strength is rounded down exactly, and is shown with two decimals even when it's 0.00.
 - Every route spells a term and its forms as the list does, so that they're read as the same words if
   they're asked for again. That can take an underscore or a hyphen, as in `_'tis`.
-- `limit` is at most 1,000. A query's unknown names are ignored, so `source=` narrows nothing.
+- `limit` is at most 1,000.
+- A name that a route doesn't take is reported before any value that's bad or missing. Names are
+  case-sensitive. An empty one, as in `&=north`, gets 400 with no `field`, and a stray `&` is ignored.
+  Routes that read no query, such as `/passages/:id`, ignore theirs.
 - Deleting an account leaves its passages.

@@ -90,7 +90,8 @@ and such a term gets 400.
 
 The routes about a term take `term`, once for each form, and can be narrowed to a slice by `from` and
 `to` (both included), `region` and `genre`. `/trending` takes a slice and no term, and lists each form
-by itself.
+by itself. On these seven routes, any other name in the query gets 400, even if its value is empty,
+and `field` has the first such name. A caller who isn't allowed on the route gets 401 or 403 instead.
 
 | Usage | Means |
 |-|-|

@@ -9,7 +9,7 @@ import server/verbs { Verbs }
 import ./corpus { Corpus, Slice }
 import ./hold
 import ./phrases { Form }
-import ./questions { Question }
+import ./questions { Only, Question }
 import ./roles { Role }
 import ./state { database }
 import ./terms { Spelling, Term }
@@ -29,7 +29,12 @@ Lookups is http.Limit {
 
 data Counts is Json { term: Flat<Spelling>, usage: Usage }
 
-fn count(visitor: IfSignedIn<Text, Lookups>, request: Request, question: Question) -> Counts {
+fn count(
+  visitor: IfSignedIn<Text, Lookups>,
+  request: Request,
+  _: Only<Question>,
+  question: Question,
+) -> Counts {
   (term, slice) = question.read()
   level = visitor.caller?.role else Role.guest.level
   is_allowed = hold.passes_or_waits(refusal_time(term), () => {

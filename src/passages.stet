@@ -6,7 +6,7 @@ import server/http { Created, Reply, Request, Response }
 import server/verbs { Verbs }
 import ./access { Collector, Researcher }
 import ./corpus { Corpus, Counted, Passage, PassageId }
-import ./questions { ListSize, Question, bad_field }
+import ./questions { ListSize, Only, Question, bad_field }
 import ./state { database }
 import ./tags { Tag }
 
@@ -78,7 +78,13 @@ data Page { passages: List<PassageReply>, next: PassageId? }
 Page is Json { writes_null = true }
 
 // Lists the passages that use a term, copies included, oldest first.
-fn search(researcher: Researcher, request: Request, question: Question, paging: Paging) -> Page {
+fn search(
+  researcher: Researcher,
+  request: Request,
+  _: Only<Question, Paging>,
+  question: Question,
+  paging: Paging,
+) -> Page {
   (term, slice) = question.read()
   database.read(request, state => {
     ids = state.corpus.observe(term, slice).filter(it => it.uses > 0).map(it => it.id)

@@ -1,6 +1,8 @@
 // The part of a query string that counts and reports share: a term, and where to look for it.
 import error
+import format
 import time { Date }
+import url
 import server/http
 import ./corpus { Slice }
 import ./periods { Period, all_time }
@@ -38,6 +40,30 @@ pub fn Extent.read(self) -> Slice {
   (region, genre) = (@region.map(name => tags.key(name)), @genre.map(name => tags.key(name)))
   Slice { period: Period { from, to }, region, genre }
 }
+
+// The server library ignores a name that no input reads, so a misspelt filter would narrow nothing.
+// A handler takes this to refuse any name that isn't a field of these records. Put it before them,
+// so that a misspelt name is reported and not the one that's then missing.
+pub type Only<A, B = NoNames, C = NoNames> {}
+
+pub data NoNames {}
+pub NoNames is http.Query
+
+pub Only<A: http.Query, B: http.Query, C: http.Query> is http.Input {
+  source = :query
+  fn read(request: http.Request, _name: Str) -> Only<A, B, C> {
+    known = names_of<A> + names_of<B> + names_of<C>
+    for param in url.parse_query(request.target().cut('?').1 else "") {
+      if not known.has(param.name) {
+        fail bad_field(param.name, "isn't a name that this route takes")
+      }
+    }
+
+    Only {}
+  }
+}
+
+const names_of<T: http.Query>: List<Str> = format.names_of<T, http.InQuery>()
 
 // For the routes that answer one. They walk every passage in the slice, which in a large corpus
 // takes more than a request's usual time and memory.

@@ -11,7 +11,7 @@ import ./access { Researcher }
 import ./corpus { Corpus, Slice }
 import ./neighbors { Neighbor, Tally }
 import ./periods { Period, Unit, max_periods }
-import ./questions { Extent, ListSize, Question, bad_field }
+import ./questions { Extent, ListSize, Only, Question, bad_field }
 import ./regions { Adoption }
 import ./state { database }
 import ./strength { Strength }
@@ -38,7 +38,13 @@ pub fn add_routes(edit router: http.Router<Text>) {
 data Steps is http.Query { by: Unit = :month }
 data Timeline is Json { term: Flat<Spelling>, total: Usage, periods: List<Point> }
 
-fn show_timeline(_: Researcher, request: Request, question: Question, steps: Steps) -> Timeline {
+fn show_timeline(
+  _: Researcher,
+  request: Request,
+  _: Only<Question, Steps>,
+  question: Question,
+  steps: Steps,
+) -> Timeline {
   (term, slice) = question.read()
   database.read(request, state => {
     observations = state.corpus.observe(term, slice)
@@ -81,6 +87,7 @@ Spread is Json { writes_null = true }
 fn show_spread(
   _: Researcher,
   request: Request,
+  _: Only<Question, Comparison>,
   question: Question,
   comparison: Comparison,
 ) -> Spread {
@@ -138,6 +145,7 @@ pub const lists_at_once = 2
 fn show_trending(
   researcher: Researcher,
   request: Request,
+  _: Only<Extent, Comparison, Criteria>,
   extent: Extent,
   comparison: Comparison,
   criteria: Criteria,
@@ -168,6 +176,7 @@ data Regions is Json { term: Flat<Spelling>, regions: List<Adoption> }
 fn show_regions(
   _: Researcher,
   request: Request,
+  _: Only<Question, Threshold>,
   question: Question,
   threshold: Threshold,
 ) -> Regions {
@@ -187,6 +196,7 @@ data Neighbors is Json { term: Flat<Spelling>, neighbors: List<Neighbor> }
 fn show_neighbors(
   researcher: Researcher,
   request: Request,
+  _: Only<Question, Comparison, Top>,
   question: Question,
   comparison: Comparison,
   top: Top,
