@@ -1153,6 +1153,31 @@ test "Turkish capitals don't hide a copy, and a stray ʼ or stretch mark isn't a
   })
 }
 
+test "a katakana word is counted after a drawn-out word" with scenarios {
+  with_server(() => {
+    head = log_in("head")
+    append_change(head, "すげー", "すげーラーメン")
+    expect evidence_for(head, "すげー") == "steady null"
+    drawn_out = ask(head, "spread", ["すげー"])
+    expect (drawn_out.int_at("before.uses"), drawn_out.int_at("after.uses")) == (16, 16)
+    expect evidence_for(head, "ラーメン") == "spreading 3.46"
+    after = totals_at(ask(head, "spread", ["ラーメン"]), "after")
+    expect (after.uses, after.words) == (16, 64)
+
+    others = [
+      ("あーエモい", 4, "エモい", 1),
+      ("すげーーラーメン", 4, "ラーメン", 17),
+      ("すげｰﾗｰﾒﾝ", 4, "ラーメン", 18),
+      ("スゲーラーメン", 1, "ラーメン", 18),
+    ]
+
+    for (text, size, term, uses) in others {
+      expect append(head, in_2024, "a", text).int_at("words") == size
+      expect uses_of(head, term) == uses
+    }
+  })
+}
+
 const ipek_passages: List<(Text, Text, Text, Text, Text)> = [
   (in_2023, "ipek", "so mid", "north", "şiir"),
   (in_2023, "b", "hello there", "north", "şiir"),
