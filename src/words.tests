@@ -219,3 +219,19 @@ test "a dot is an accent unless it's right over an i" {
   word = each("ż", "ı\u{307}", "í\u{307}", "j\u{307}", "iż")
   expect shown(word) == word
 }
+
+test "a long vowel mark only joins katakana to katakana, whatever it draws out" (seed: u64) {
+  var rng = random.new(seed)
+  for _ in 0..20 {
+    (before, after) = (drawn_from(awkward, 3, edit rng), drawn_from(awkward, 3, edit rng))
+    long = ["ー", "ｰ"][rng.below(2)] + drawn_from("ーｰﾞ\u{200d}", 3, edit rng)
+    next = ["ラ", "ﾗ", "㋶"][rng.below(3)] + after
+    for other in ["げ", "あ\u{3099}", "あﾞ", "内", "o", "1", " ", "・", "。", "ア "] {
+      expect split("{before}{other}{long}{next}") == split("{before}{other}{long} {next}")
+    }
+
+    for katakana in ["ゲ", "ｹﾞ", "ケ\u{3099}", "㋘"] { expect split("{katakana}{long}ラ") is [[_]] }
+  }
+}
+
+expect shown("ーラ あーー あｰﾞ") == "ー ラ あ ーー あ ー\u{3099}"
