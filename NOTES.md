@@ -35,7 +35,8 @@ None.
 - A word is a run of letters and digits, and may have an apostrophe inside. A hyphen parts two words,
   punctuation within a sentence doesn't break a phrase, and emoji aren't words.
 - In scripts without spaces (Chinese, Japanese but for katakana, Thai, Lao, Khmer and Burmese), each
-  character is one word.
+  character is one word. One or more of ー (or ｰ) that don't follow katakana are a word of their own,
+  so "すげーラーメン" is す, げ, ー and ラーメン.
 - Words ignore case, styled letters, curly apostrophes, the Armenian ՛ ՜ ՞, and underscores at either
   end. Accents count. A letter is styled if Unicode says so, as it does of ⓐ but not of 🅲 or ʀ.
 - In words, sources, regions and genres, İ is read as i, and so is i or I with a dot above (U+0307).

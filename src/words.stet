@@ -178,18 +178,31 @@ fn words_in(sentence: Str) -> Sentence {
 
 // How a character takes part in a word.
 type Kind =
-  | letter    // It joins other letters. Digits and underscores are letters here.
-  | katakana  // It only joins other katakana.
-  | alone     // Its script has no spaces, and finding its words would take a dictionary.
-  | mark      // It belongs to the character before it.
+  | letter      // It joins other letters. Digits and underscores are letters here.
+  | katakana    // It only joins other katakana.
+  | long_vowel  // It's part of a katakana word, but never leads into one.
+  | voicing     // A half-width voicing mark. It joins katakana and long vowels on either side.
+  | alone       // Its script has no spaces, and finding its words would take a dictionary.
+  | mark        // It belongs to the character before it.
   | gap
+
+// What kind a word is once the next character has joined it, or none if that doesn't.
+table extended(word: Kind, next: Kind) -> Kind? {
+  _           | :mark                                => word
+  :letter     | :letter                              => word
+  :katakana   | :katakana or :long_vowel or :voicing => word
+  :long_vowel | :long_vowel or :voicing              => word
+  :voicing    | :katakana or :long_vowel or :voicing => next
+  _           | _                                    => none
+}
 
 fn kind_of(c: Char) -> Kind {
   if c is 'a'..='z' | 'A'..='Z' | '0'..='9' | '_' { return :letter }
   if Int(c) < 128 or c == '\u{200b}' { return :gap }  // That's the zero-width space.
 
   // Unicode gives these no script.
-  if c is 'ー' | 'ｰ' | '\u{ff9e}' | '\u{ff9f}' { return :katakana }
+  if c is 'ー' | 'ｰ' { return :long_vowel }
+  if c is '\u{ff9e}' | '\u{ff9f}' { return :voicing }
   if is_armenian_tone(c) { return :mark }
   category = unicode.category(c)
   if category is :other_symbol {
@@ -253,7 +266,11 @@ fn written_words(sentence: Str) -> List<Str> {
   var found = List<Str>(), start = 0, current = Kind.gap
   for i, (at, c) in chars {
     kind = if is_made_emoji(c, sentence[at + c.utf8_size()..]) { Kind.gap } else { kind_of(c) }
-    if kind is :mark or (kind == current and kind is not :alone) { continue }
+    if extended(current, kind) is some(longer) {
+      current = longer
+      continue
+    }
+
     if current is :letter and i + 1 < chars.size and joins(chars[i - 1].1, c, chars[i + 1].1) {
       continue
     }
