@@ -1178,6 +1178,35 @@ test "a katakana word is counted after a drawn-out word" with scenarios {
   })
 }
 
+test "Korean chat letters aren't counted or listed as a syllable" with scenarios {
+  with_server(() => {
+    head = log_in("head")
+    (letters, half_width, syllable) = ("\u{314e}\u{3160}", "\u{ffbe}\u{ffd7}", "\u{d734}")
+    append_change(head, "안녕", letters)
+    expect uses_of(head, syllable) == 0
+    expect ask(head, "passages", [syllable]).int_at("passages.size") == 0
+    expect trending_in_2024(head) == "{letters} 4.00 []"
+    for typed in [letters, half_width] {
+      expect uses_of(head, typed) == 16
+      for route in naming_routes { expect ask(head, route, [typed]).text_at("term") == letters }
+    }
+  })
+}
+
+test "they're spelled as they were written, and a decomposed syllable is still one" with scenarios {
+  with_server(() => {
+    head = log_in("head")
+    laughing = "\u{314b}\u{314b}\u{3160}\u{3160}"
+    expect append(head, in_2024, "a", "안녕 {laughing}").int_at("words") == 2
+    expect column(ask(head, "neighbors", ["안녕"]), "neighbors", "word") == [laughing]
+
+    expect append(head, in_2024, "b", "\u{ac00}\u{3133}").int_at("words") == 1
+    expect uses_of(head, "\u{ac03}") == 0
+    _ = append(head, in_2024, "c", "\u{1112}\u{1172}")
+    expect uses_of(head, "\u{d734}") == 1
+  })
+}
+
 const ipek_passages: List<(Text, Text, Text, Text, Text)> = [
   (in_2023, "ipek", "so mid", "north", "şiir"),
   (in_2023, "b", "hello there", "north", "şiir"),
