@@ -169,7 +169,7 @@ test "every character that folding changes can be typed back, wherever it stands
 }
 
 // Letters that fold oddly, marks, invisible characters, and what can stand inside a word.
-const awkward = "aAiI1１_'’ʼ·,. -ŀŉİǰßᾳͺกำຳໜゟりアｶﾞﾟー内ⓐ㋐ﷺﹰﹷﱞ\u{640}\u{307}\u{323}\u{5f3}\u{301}\u{334}\u{345}\u{e31}\u{3099}\u{20e3}\u{fe0f}\u{200d}\u{3164}\u{1100}\u{1161}՞ℹ"
+const awkward = "aAiI1１_'’ʼ·,. -ŀŉİǰßᾳͺกำຳໜゟりアｶﾞﾟー内ⓐ㋐ﷺﹰﹷﱞ\u{640}\u{307}\u{323}\u{5f3}\u{301}\u{334}\u{345}\u{e31}\u{3099}\u{20e3}\u{fe0f}\u{200d}\u{3164}\u{1100}\u{1161}가ㄳㅠﾾ՞ℹ"
 
 // Up to `most` of these characters, in any order.
 fn drawn_from(alphabet: Str, most: Int, edit rng: random.Rng) -> Text {
@@ -235,3 +235,40 @@ test "a long vowel mark only joins katakana to katakana, whatever it draws out" 
 }
 
 expect shown("ーラ あーー あｰﾞ") == "ー ラ あ ーー あ ー\u{3099}"
+
+fn chars_from(first: Char, last: Char) -> List<Char> {
+  List.filled_by(Int(last) - Int(first) + 1, i => Int(first) + i).filter_map(it => Char.of(u32(it)))
+}
+
+fn korean_letters() -> List<Char> {
+  chars_from('\u{3131}', '\u{318e}').filter(c => c != '\u{3164}')
+}
+
+test "a lone Korean letter stays itself beside any other letter, syllable or part of one" {
+  letters = korean_letters()
+  others = letters + chars_from('\u{1100}', '\u{11ff}') + "가각휴a1".char_list()
+  for c in letters {
+    wrong = others.filter(other => {
+      text = "{other}{c}{other}"
+      not unicode.is_default_ignorable(other) and shown(text) != text
+    })
+
+    expect wrong.is_empty()
+  }
+}
+
+test "a half-width Korean letter is the full-width one" {
+  letters = korean_letters()
+  for half in chars_from('\u{ffa1}', '\u{ffdc}').filter(c => unicode.is_letter(c)) {
+    [full] = letters.filter(c => unicode.nfkc("{c}") == unicode.nfkc("{half}"))
+      else panic("it has one full-width form")
+    expect shown("가{half}{half}ㅏ") == "가{full}{full}ㅏ"
+  }
+}
+
+test "every syllable is itself when it's decomposed, even between lone letters" {
+  wrong = chars_from('가', '힣').filter(c => shown("ㅎ{unicode.nfd("{c}")}ㄳ") != "ㅎ{c}ㄳ")
+  expect wrong.is_empty()
+}
+
+expect shown("ㅎ\u{3164}\u{ffa0}\u{200d}ㅠ ＯＫㅋÉ") == "ㅎㅠ okㅋé"
