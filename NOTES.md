@@ -43,6 +43,9 @@ None.
   The dot may come after a mark that's under the letter, but over another accent it counts.
 - In text and terms, ʼ (U+02BC) is read just as ’ is, and so ŉ as ’n. The Arabic stretch mark (U+0640)
   is read as if it weren't there. A name keeps it.
+- Korean's lone letters (U+3131 to U+318E, but for the filler) never fuse into a syllable, and are
+  spelled as those letters, even if they're sent half-width. They aren't the parts of a syllable that
+  look like them (U+1100 to U+11FF), nor the circled letters, which are read as those parts.
 - Uses may overlap, so "ha ha ha" has "ha ha" twice, and "big rizz king" has two uses of the term
   whose forms are "big rizz" and "rizz king".
 - A term gets 400 if any of its values has no words, has more than three or crosses a sentence's end.

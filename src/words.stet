@@ -289,7 +289,7 @@ fn written_words(sentence: Str) -> List<Str> {
 fn fold(word: Str) -> Text {
   if word.is_ascii() { return word.lower_ascii() }
   var plain = ""
-  for c in unicode.nfkc(word).chars {
+  for c in unstyled(word).chars {
     if c is '‘' | '’' {
       plain.push('\'')
     } else if not (unicode.is_default_ignorable(c) or is_armenian_tone(c) or c == tatweel) {
@@ -298,4 +298,35 @@ fn fold(word: Str) -> Text {
   }
 
   dotted_i.undot(unicode.nfc(unicode.fold_full(plain)))
+}
+
+// NFKC, but for Korean's lone letters, as in "ㅋㅋㅠㅠ". It would make them the parts of a
+// syllable.
+fn unstyled(word: Str) -> Text {
+  var plain = "", start = 0
+  for (at, c) in unicode.char_indices(word) {
+    letter = korean_letter(c) else continue
+    plain.add(unicode.nfkc(word[start..at]))
+    plain.push_char(letter)
+    start = at + c.utf8_size()
+  }
+
+  plain.add(unicode.nfkc(word[start..]))
+  plain
+}
+
+// The full-width form of a lone Korean letter. The half-width ones are in the same order, with
+// gaps.
+fn korean_letter(c: Char) -> Char? {
+  (first, first_full_width) = match c {
+    '\u{3131}'..='\u{3163}' | '\u{3165}'..='\u{318e}' => return c
+    '\u{ffa1}'..='\u{ffbe}' => ('\u{ffa1}', 'ㄱ')
+    '\u{ffc2}'..='\u{ffc7}' => ('\u{ffc2}', 'ㅏ')
+    '\u{ffca}'..='\u{ffcf}' => ('\u{ffca}', 'ㅕ')
+    '\u{ffd2}'..='\u{ffd7}' => ('\u{ffd2}', 'ㅛ')
+    '\u{ffda}'..='\u{ffdc}' => ('\u{ffda}', 'ㅡ')
+    else => return none
+  }
+
+  Char.of(u32(Int(first_full_width) + Int(c) - Int(first)))
 }
