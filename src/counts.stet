@@ -82,6 +82,11 @@ fn counts_for(level: Int, corpus: Corpus, term: Term, slice: Slice) -> Counts? {
 }
 
 fn may_count(level: Int, corpus: Corpus, term: Term) -> Bool {
+  claim result
+    == (level == Role.researcher.level or level == Role.admin.level or every form in term.forms {
+      form.words.size == 1 or corpus.has_three_users(phrases.fingerprint(form.words))
+    })
+
   roles.may_research(level) or is_open_to_guests(corpus, term)
 }
 
