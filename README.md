@@ -29,7 +29,32 @@ for İ. That release can't open it afterward, so take a copy first if you may wa
 To count a corpus again by newer rules, start a second server on an empty `DATA` folder. As an
 admin, get `/passages/1`, `/passages/2` and so on from the first until one is 404, and post each to
 the second in that order, without its `id` and `is_copy`. Accounts have to be made again. A stored
-passage that's dated before 1400 will be refused, so correct its date or leave it out.
+passage that's dated before 1400 will be refused, so correct its date or leave it out. So will one
+that has no words by today's rules, such as one of only ʼ or stretch marks.
+
+### Which passages need counting again
+
+Names never do, and nor does text that's plain ASCII, except as a copy of a passage that does.
+
+A passage that a release from before 2027-01-09 stored needs it if its text has any of these:
+- İ, or i or I with a dot above (U+0307).
+- ʼ (U+02BC) or ŉ.
+- The Arabic stretch mark (U+0640), or a ligature of it and a vowel.
+- Katakana after a ー or ｰ that doesn't follow katakana, as in "すげーラーメン".
+- Any lone Korean letter, full-width or half-width, even where none was fused, as in "ㅋㅋ".
+
+Until then its counts are of the words that the older rules found, and questions are read by today's.
+So a stored "İyi" is no use of "İyi" or "iyi", a stored "ㅋㅋ" is none of "ㅋㅋ", and a stored "ㅎㅠ" is
+still one of "휴". As new passages arrive, such a term can seem to spread or recede. The passage's number
+of words may be wrong too, and a new copy of it may not be found.
+
+One that was stored before 2027-01-08 needs it if it isn't plain ASCII. It may have phrases across a
+sentence's end, or be wrongly marked as a copy, and a new copy of one in Thai, Lao, Khmer, Burmese or
+Japanese isn't found.
+
+In both cases, `/trending` may leave out a term that only the older rules found in a passage.
+
+### Timing a refusal
 
 To check that a refusal's speed shows nothing on your machine, run this while it's idle. It prints how
 much later a used phrase was refused in each trial, and fails unless most are within 0.05 ms.
@@ -130,11 +155,8 @@ NOTES.md has the rules for words, sentences and copies.
 - A passage can't be corrected or withdrawn, so a mistyped date or source stays in the counts. If one
   that the first release accepted is dated so early that a timeline has over 10,000 periods, give
   that timeline a `from`.
-- The server never counts stored passages again. The rules for sentences, words and copies last
-  changed on 2027-01-08, so a passage that was stored before then and isn't plain ASCII may have
-  phrases across a sentence's end, or be wrongly marked as a copy. A new copy of one in Thai, Lao,
-  Khmer, Burmese or Japanese isn't found. `/trending` may leave out a term that only the older rules
-  found in a passage. The steps under "Running it" count them again.
+- The server never counts stored passages again. "Which passages need counting again" says when that
+  matters.
 - The server makes two `/trending` lists at a time. Others wait their turn, for up to ten minutes.
 - A trend compares all sampled sources, even those that were sampled in only one period. So adding
   sources that always used a term can make it look as if it's spreading.
@@ -261,11 +283,13 @@ Only tested:
 - Finding sentences and words, reading a question, the spelling of tags and of a reply's `term` and
   `forms`, evenness, `top_source_share` and the order of neighbors. Also that the order of the forms
   changes nothing else.
+- That each route takes just its own names in a query.
 - That valid requests are accepted, that each route lets in the right roles, and that guests learn
   nothing from the other routes or from a refusal's wording.
 - That a refusal's wait ends at the same moment whatever its check took, on a simulated clock. Real
   times are only measured by hand, with slow/refusal_time.stet.
-- That passages from before 1400 are refused, and that the first release's data opens with plain tags.
+- That passages from before 1400 are refused, and that earlier releases' data opens with today's
+  spelling of its tags.
 - That an accepted passage survives crashes and disk faults.
 
 ## Size

@@ -1,5 +1,8 @@
 # Reviews
 
+The four bugs below have since been fixed, as has the first review's third point. The owner settled the
+other points as they stand.
+
 ## 2027-01-09, of c9b457f
 
 Two bugs, both seen on the built server. Below, "before" is 2023-05-01, "after" is 2024-05-01, and the
