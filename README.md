@@ -36,7 +36,8 @@ that has no words by today's rules, such as one of only ʼ or stretch marks.
 
 Names never do, and nor does text that's plain ASCII, except as a copy of a passage that does.
 
-A passage that a release from before 2027-01-09 stored needs it if its text has any of these:
+The rules for words last changed on 2027-01-09. A passage that was stored before that change needs it
+if its text has any of these:
 - İ, or i or I with a dot above (U+0307).
 - ʼ (U+02BC) or ŉ.
 - The Arabic stretch mark (U+0640), or a ligature of it and a vowel.
