@@ -5,9 +5,17 @@ import random
 import tasks
 import server/access_test { Customer }
 import server/request_search
-import server/scenarios { Reply, TestClient, anonymous, as_user, day, kill, start, wait }
+import server/scenarios { Reply, TestClient, anonymous, day, kill, start, wait }
 import server/two_worlds
 import ./plain_model { Candidate, Drafts, Name, Phrases, Scope, Totals, Word, january }
+import ./scenes/helpers/asking {
+  ask, column, evidence_for, hundredths_at, is_copy, is_refused_on, naming_routes, term_query,
+  totals_at, trend_in_2024, trending_in_2024, uses_of,
+}
+import ./scenes/helpers/people { log_in, member, set_role, sign_up }
+import ./scenes/helpers/posting {
+  append, append_change, append_each, append_in_turn, in_2023, in_2024, story,
+}
 
 const admin_settings: List<Text> = ["ADMIN_NAME=head", "ADMIN_PASSWORD=head password"]
 
@@ -29,37 +37,6 @@ fn with_old_data(folder: [(Str, [u8])] = first_release, scenario: fn()) {
   paths = folder.map(((name, _)) => "data/{name}")
   files = List.filled_by(paths.size, i => (paths[i][..], folder[i].1))
   scenarios.run(main, settings: admin_settings.map(it => it[..]), files: files, scenario)
-}
-
-fn log_in(name: Str) -> TestClient {
-  as_user(name)
-    .with_login(anonymous().post("/login", "name={name}&password={name}+password", :form))
-}
-
-fn sign_up(name: Str) -> TestClient {
-  as_user(name).with_login(anonymous().post("/join", "name={name}&password={name}+password", :form))
-}
-
-fn set_role(client: TestClient, name: Str, role: Role) -> Reply {
-  client.put("/members/{name}/role", json.object().put("role", role.name).finish())
-}
-
-fn member(name: Str, role: Role) -> TestClient {
-  client = sign_up(name)
-  expect set_role(log_in("head"), name, role).status() == 204
-  client
-}
-
-fn append(
-  client: TestClient,
-  date: Str,
-  source: Str,
-  text: Str,
-  region: Str = "north",
-  genre: Str = "chat",
-) -> Reply {
-  tagged = json.object().put("source", source).put("region", region).put("genre", genre)
-  client.post("/passages", tagged.put("date", date).put("text", text).finish())
 }
 
 test "a passage is saved once for each idempotency key, and survives a crash" with scenarios {
@@ -89,9 +66,7 @@ test "a bad passage is refused, and the reply names the field" with scenarios {
       ("text", append(ann, "2024-01-05", "blog", "a".repeat(20_001))),
     ]
 
-    for (field, reply) in refusals {
-      expect reply.status() == 400 and reply.text_at("field") == field
-    }
+    for (field, reply) in refusals { expect is_refused_on(reply, field) }
 
     wait(1h)  // It's now March 2 in Kiribati.
     expect append(ann, "2027-03-02", "blog", "Hi.").int_at("id") == 1
@@ -103,8 +78,7 @@ test "a passage from before 1400 is refused, so a mistyped year can't spoil the 
   with_server(() => {
     head = log_in("head")
     for date in ["0024-05-01", "1399-12-31"] {
-      reply = append(head, date, "blog", "Such rizz.")
-      expect reply.status() == 400 and reply.text_at("field") == "date"
+      expect is_refused_on(append(head, date, "blog", "Such rizz."), "date")
     }
 
     expect head.get("/counts?term=rizz&from=0001-01-01").int_at("usage.words") == 0
@@ -314,14 +288,9 @@ test "a question that can't be answered is refused, and not answered with 0" wit
     ]
 
     for (field, query) in refusals {
-      reply = anonymous().get("/counts?{query}")
-      expect reply.status() == 400 and reply.text_at("field") == field
+      expect is_refused_on(anonymous().get("/counts?{query}"), field)
     }
   })
-}
-
-fn is_refused_on(reply: Reply, field: Str) -> Bool {
-  reply.status() == 400 and reply.text_at("field") == field
 }
 
 test "a misspelt filter is refused, and not answered with the whole corpus's numbers"
@@ -417,10 +386,6 @@ test "a guest can tell broad use from one source repeating itself" with scenario
       == `{"uses":3,"words":12,"per_million":250000.000,"copied_uses":0,"sources":1,"sampled_sources":3,"evenness":0.3333,"top_source_share":1.0000}`
   })
 }
-
-const story = "The new mayor has real rizz, said the crowd outside the hall on Monday night."
-
-fn is_copy(reply: Reply) -> Bool { reply.json_at("is_copy") == "true" }
 
 test "a reworded copy is discounted, and a short quotation isn't" with scenarios {
   with_server(() => {
@@ -522,8 +487,7 @@ test "a term spreads when more sources take it up, and not when they copy it" wi
     }
 
     reply = head.get("/timeline?term=rizz")
-    expect List.filled_by(4, i => reply.text_at("periods.{i}.trend"))
-      == ["unclear", "repeating", "unclear", "unclear"]
+    expect column(reply, "periods", "trend") == ["unclear", "repeating", "unclear", "unclear"]
 
     spread = head.get("/spread?term=rizz&split=2024-04-05")
     expect spread.text_at("trend") == "spreading"
@@ -556,13 +520,6 @@ fn append_two_years(head: TestClient, quiet: Int, busy: Int) {
   for (year, source, text) in passages { _ = append(head, "{year}-05-01", source, text) }
 }
 
-// The spread at the start of 2024, which the yearly timeline has to agree with.
-fn trend_in_2024(head: TestClient, query: Str) -> Text {
-  trend = head.get("/spread?{query}&split=2024-01-01").text_at("trend")
-  expect head.get("/timeline?{query}&by=year").text_at("periods.1.trend") == trend
-  trend
-}
-
 test "one source's repeating can't make a term spread or recede, but several sources' can"
     with scenarios {
   (quiet, busy, trend) = each((2023, 2024, "spreading"), (2024, 2023, "receding"))
@@ -580,32 +537,6 @@ test "one source's repeating can't make a term spread or recede, but several sou
 
     expect trend_in_2024(head, "term=rizz") == trend
   })
-}
-
-const in_2023 = "2023-05-01"
-const in_2024 = "2024-05-01"
-
-// Each source from s`first` to s`last` posts the text.
-fn append_each(
-  head: TestClient,
-  date: Str,
-  first: Int,
-  last: Int,
-  text: Str,
-  region: Str = "north",
-) {
-  for i in first..=last {
-    expect append(head, date, "s{i}", text, region).status() == 201
-  }
-}
-
-// The spread's trend and strength at the start of 2024, which the yearly timeline has to agree
-// with.
-fn evidence_for(head: TestClient, term: Str) -> Text {
-  query = "term={term.percent_encode()}"
-  shown = head.get("/spread?{query}&split=2024-01-01").json_at("strength")
-  expect column(head.get("/timeline?{query}&by=year"), "periods", "strength") == ["null", shown]
-  "{trend_in_2024(head, query)} {shown}"
 }
 
 test "only a term that's spreading or receding has a strength" with scenarios {
@@ -641,26 +572,6 @@ test "a term that spreads only by its rate has a strength of 0" with scenarios {
     append_each(head, in_2024, 4, 4, "hello there")
     expect evidence_for(head, "rizz") == "spreading 0.00"
   })
-}
-
-// The list at the start of 2024, with each entry as its term, strength and related terms. Each has
-// to be what /spread gives for the term as it's spelled.
-fn trending_in_2024(head: TestClient, query: Str = "") -> Text {
-  reply = head.get("/trending?split=2024-01-01&{query}")
-  terms = column(reply, "terms", "term")
-  expect reply.int_at("total") == terms.size
-  slice = query.split('&').filter(pair => pair.cut('=').0 is not "trend" | "min_strength").join("&")
-  var entries = List<Text>()
-  for i, term in terms {
-    spread = head.get("/spread?split=2024-01-01&{slice}&term={term.percent_encode()}")
-    for field in ["trend", "strength", "before", "after"] {
-      expect reply.json_at("terms.{i}.{field}") == spread.json_at(field)
-    }
-
-    entries.push("{term} {spread.json_at("strength")} {reply.json_at("terms.{i}.related")}")
-  }
-
-  entries.join(", ")
 }
 
 test "the list has the terms that moved, and neither copies nor one source put a term on it"
@@ -831,16 +742,6 @@ test "a listed term can be asked for as it's spelled" with scenarios {
   })
 }
 
-// The routes whose replies have a `term`.
-const naming_routes: List<Text> = ["counts", "timeline", "spread", "regions", "neighbors"]
-
-fn term_query(forms: [Text]) -> Text { forms.map(it => "term={it.percent_encode()}").join("&") }
-
-fn ask(client: TestClient, route: Str, forms: [Text]) -> Reply {
-  split = if route is "spread" | "neighbors" { "split=2024-01-01&" } else { "" }
-  client.get("/{route}?{split}{term_query(forms)}")
-}
-
 test "every route spells a term as the list does, so it can be asked for again" with scenarios {
   typed = each("\u{e19}\u{e49}\u{e33}", "ໝາ", "_'Tis_")
   with_server(() => {
@@ -857,11 +758,6 @@ test "every route spells a term as the list does, so it can be asked for again" 
 }
 
 const rizz_forms: List<Text> = ["rizz", "rizzed", "rizzing"]
-
-// In 2024, s1 has the first text, s2 the second, and so on.
-fn append_in_turn(head: TestClient, texts: [Str]) {
-  for i, text in texts { append_each(head, in_2024, i + 1, i + 1, text) }
-}
 
 fn append_rizz_forms(head: TestClient) {
   append_each(head, in_2023, 1, 4, "hello there")
@@ -987,10 +883,7 @@ test "a repeated form counts once, and values that make no term get 400" with sc
       expect ask(head, route, ["rizz", "RIZZ"]).body == ask(head, route, ["rizz"]).body
       expect ask(head, route, List.filled_by(10, i => "w{i}")).status() == 200
       expect ask(head, route, ["big rizz", "rizz king"]).status() == 200
-      for values in refused {
-        reply = ask(head, route, values)
-        expect reply.status() == 400 and reply.text_at("field") == "term"
-      }
+      for values in refused { expect is_refused_on(ask(head, route, values), "term") }
     }
 
     expect ask(head, "counts", []).text_at("message") == "term: it is needed"
@@ -1025,8 +918,7 @@ test "the list is only for researchers and admins, and a bad value gets 400 on i
     ]
 
     for (field, query) in refusals {
-      reply = rae.get("/trending?split=2024-01-01&{query}")
-      expect reply.status() == 400 and reply.text_at("field") == field
+      expect is_refused_on(rae.get("/trending?split=2024-01-01&{query}"), field)
     }
 
     for query in ["split=0000-01-02", "split=9999-12-31&limit=1000&min_strength=1000000000000.5"] {
@@ -1099,16 +991,6 @@ test "every tag has plain quotes and dashes, whether it's posted, asked for or a
       == `{"id":5,"date":"0024-05-01","source":"\"the\" ''' 'n","region":"------","genre":"sci-fi","is_copy":false,"text":"It’s old – “very” old"}`
     expect head.get("/counts?term=old&region=------&genre=sci-fi").int_at("usage.uses") == 2
   })
-}
-
-// Sixteen sources go from one text in 2023 to the other in 2024.
-fn append_change(head: TestClient, earlier: Str, later: Str) {
-  append_each(head, in_2023, 1, 16, earlier)
-  append_each(head, in_2024, 1, 16, later)
-}
-
-fn uses_of(client: TestClient, term: Str) -> Int {
-  ask(client, "counts", [term]).int_at("usage.uses")
 }
 
 test "another way to type a word doesn't give it a trend" with scenarios {
@@ -1269,7 +1151,7 @@ test "a region takes up a term when a second source there uses it" with scenario
 
     for (date, region, source, text) in passages { _ = append(head, date, source, text, region) }
     reply = head.get("/regions?term=rizz")
-    expect List.filled_by(3, i => reply.text_at("regions.{i}.region")) == ["south", "north", "east"]
+    expect column(reply, "regions", "region") == ["south", "north", "east"]
     expect List.filled_by(3, i => reply.json_at("regions.{i}.rank")) == ["1", "2", "null"]
     expect reply.text_at("regions.0.taken_up") == "2024-04-01"
     expect reply.text_at("regions.0.first_use") == "2024-03-01"
@@ -1291,8 +1173,7 @@ test "a term's neighbors are compared across a date, without those in copies" wi
     _ = append(head, "2024-02-02", "blog", "Good morning, all")
 
     reply = head.get("/neighbors?term=rizz&split=2024-02-01")
-    expect List.filled_by(reply.int_at("neighbors.size"), i => reply.text_at("neighbors.{i}.word"))
-      == ["said", "real", "unspoken"]
+    expect column(reply, "neighbors", "word") == ["said", "real", "unspoken"]
     expect reply.json_at("neighbors.1")
       == `{"word":"real","side":"left","before":{"uses":1,"per_million":66666.667,"share":1.0000},"after":{"uses":1,"per_million":142857.143,"share":0.5000},"change":-0.5000}`
     expect head.get("/neighbors?term=rizz&split=2024-02-01&limit=1").int_at("neighbors.size") == 1
@@ -1357,14 +1238,6 @@ test "every report keeps to the region and genre that it's given" with scenarios
   })
 }
 
-// One field of each item of a list, without any quotes.
-fn column(reply: Reply, list: Str, field: Str) -> List<Text> {
-  List.filled_by(
-    reply.int_at("{list}.size"),
-    i => reply.json_at("{list}.{i}.{field}").replace(`"`, ""),
-  )
-}
-
 // Drafts are dated January 1 to 4, so this takes in all of them or cuts some off at either end.
 data Span { skips_first: Bool, skips_last: Bool }
 
@@ -1407,20 +1280,6 @@ fn query_for(forms: [List<Word>], scope: Scope) -> Text {
   term = term_query(forms.map(form => plain_model.spelling(form)))
   tags = "region={scope.region?.name else ""}&genre={scope.genre?.name else ""}"
   "{term}&from={january(scope.first)}&to={january(scope.last)}&{tags}"
-}
-
-fn totals_at(reply: Reply, usage: Str) -> Totals {
-  Totals {
-    uses: reply.int_at("{usage}.uses"),
-    words: reply.int_at("{usage}.words"),
-    copied_uses: reply.int_at("{usage}.copied_uses"),
-    sources: reply.int_at("{usage}.sources"),
-    sampled_sources: reply.int_at("{usage}.sampled_sources"),
-  }
-}
-
-fn hundredths_at(reply: Reply, field: Str) -> Int? {
-  reply.json_at(field).replace(".", "").to_int()
 }
 
 fn check_counts(head: TestClient, drafts: Drafts, forms: [List<Word>], scope: Scope) {
