@@ -3,23 +3,21 @@
 import json
 import random
 import tasks
-import server/access_test { Customer }
-import server/request_search
-import server/scenarios { Reply, TestClient, anonymous, day, kill, start, wait }
+import server/scenarios { TestClient, anonymous, kill, start, wait }
 import server/two_worlds
 import ./plain_model { Candidate, Drafts, Name, Phrases, Scope, Totals, Word, january }
 import ./scenes/helpers/asking {
   ask, column, evidence_for, hundredths_at, is_copy, is_refused_on, naming_routes, term_query,
   totals_at, trend_in_2024, trending_in_2024, uses_of,
 }
-import ./scenes/helpers/people { log_in, member, set_role, sign_up }
+import ./scenes/helpers/people { log_in, member, sign_up }
 import ./scenes/helpers/posting {
   append, append_change, append_each, append_in_turn, in_2023, in_2024, story,
 }
 
 const admin_settings: List<Text> = ["ADMIN_NAME=head", "ADMIN_PASSWORD=head password"]
 
-fn with_server(scenario: fn()) {
+pub fn with_server(scenario: fn()) {
   scenarios.run(main, settings: admin_settings.map(it => it[..]), scenario)
 }
 
@@ -37,217 +35,6 @@ fn with_old_data(folder: [(Str, [u8])] = first_release, scenario: fn()) {
   paths = folder.map(((name, _)) => "data/{name}")
   files = List.filled_by(paths.size, i => (paths[i][..], folder[i].1))
   scenarios.run(main, settings: admin_settings.map(it => it[..]), files: files, scenario)
-}
-
-test "a passage is saved once for each idempotency key, and survives a crash" with scenarios {
-  with_server(() => {
-    ann = member("ann", :collector)
-    for _ in 0..2 {
-      keyed = ann.with_header("idempotency-key", "k")
-      expect append(keyed, "2024-01-05", "blog", "Such rizz.").int_at("id") == 1
-    }
-
-    kill()
-    start([])
-    expect append(ann, "2024-01-06", "blog", "No cap.").int_at("id") == 2
-  })
-}
-
-test "a bad passage is refused, and the reply names the field" with scenarios {
-  with_server(() => {
-    ann = member("ann", :collector)
-    refusals = [
-      ("date", append(ann, "2024-02-30", "blog", "Hi.")),
-      ("date", append(ann, "2027-03-02", "blog", "Hi.")),
-      ("source", append(ann, "2024-01-05", " ", "Hi.")),
-      ("region", append(ann, "2024-01-05", "blog", "Hi.", region: "r".repeat(201))),
-      ("text", append(ann, "2024-01-05", "blog", "")),
-      ("text", append(ann, "2024-01-05", "blog", "?!")),
-      ("text", append(ann, "2024-01-05", "blog", "a".repeat(20_001))),
-    ]
-
-    for (field, reply) in refusals { expect is_refused_on(reply, field) }
-
-    wait(1h)  // It's now March 2 in Kiribati.
-    expect append(ann, "2027-03-02", "blog", "Hi.").int_at("id") == 1
-  })
-}
-
-test "a passage from before 1400 is refused, so a mistyped year can't spoil the timeline"
-    with scenarios {
-  with_server(() => {
-    head = log_in("head")
-    for date in ["0024-05-01", "1399-12-31"] {
-      expect is_refused_on(append(head, date, "blog", "Such rizz."), "date")
-    }
-
-    expect head.get("/counts?term=rizz&from=0001-01-01").int_at("usage.words") == 0
-    expect append(head, "1400-01-01", "blog", "Such rizz.").int_at("id") == 1
-    expect append(head, "2024-05-01", "blog", "Such rizz.").int_at("id") == 2
-    expect head.get("/timeline?term=rizz").int_at("periods.size") == 7493
-  })
-}
-
-test "whichever years collectors type, the default timeline has room for those that are accepted"
-    with scenarios {
-  with_server(() => {
-    head = log_in("head")
-    var accepted = 0
-    for year in 0..=9999 by 101 {
-      reply = append(head, "{year.zero_pad(4)}-05-01", "blog", "Rizz")
-      expect reply.status() == if 1400 <= year <= 2026 { 201 } else { 400 }
-      if reply.status() == 201 { accepted += 1 }
-    }
-
-    expect head.get("/timeline?term=rizz").int_at("total.uses") == accepted
-  })
-}
-
-test "whatever fails, an acknowledged passage is kept and a retry doesn't save it twice"
-    with scenarios {
-  with_server(() => {
-    ann = member("ann", :collector)
-    replies = simulate(() => tasks.map_index(3, i => append_keyed(ann, i)))
-
-    // A client that got no reply can't tell if its passage was saved, so it tries again.
-    for i, reply in replies {
-      retry = append_keyed(ann, i)
-      expect retry.status() == 201
-      if reply.end is :status(201) { expect retry.int_at("id") == reply.int_at("id") }
-    }
-
-    expect append_keyed(ann, 3).int_at("id") == 4
-    expect anonymous().get("/counts?term=rizz").int_at("usage.uses") == 4
-  })
-}
-
-fn append_keyed(client: TestClient, i: Int) -> Reply {
-  append(client.with_header("idempotency-key", "key-{i}"), "2024-01-05", "blog {i}", "Such rizz.")
-}
-
-test "an old session needs the password to delete the account" with scenarios {
-  with_server(() => {
-    ann = sign_up("ann")
-    wait(day)
-    expect ann.delete("/me").status() == 403
-    expect ann.call("DELETE", "/me", `{"password":"ann password"}`).status() == 204
-  })
-}
-
-test "each role can do its own work, and no other" with scenarios {
-  with_server(() => {
-    head = log_in("head")
-    _ = append(head, "2024-01-05", " The  Blog", "Such rizz.")
-    expect head.get("/passages/1").body
-      == `{"id":1,"date":"2024-01-05","source":"the blog","region":"north","genre":"chat","is_copy":false,"text":"Such rizz."}`
-    expect head.get("/passages/2").status() == 404
-    expect set_role(head, "nobody", :collector).status() == 404
-
-    statuses = [
-      (anonymous(), [401, 401, 401]),
-      (sign_up("gus"), [403, 403, 403]),
-      (member("ann", :collector), [201, 403, 403]),
-      (member("rae", :researcher), [403, 200, 403]),
-      (head, [201, 200, 204]),
-    ]
-
-    for (client, expected) in statuses {
-      expect append(client, "2024-01-05", "blog", "Hi.").status() == expected[0]
-      expect client.get("/passages/1").status() == expected[1]
-      expect set_role(client, "gus", :guest).status() == expected[2]
-    }
-  })
-}
-
-test "a researcher who is made a guest loses the text at once" with scenarios {
-  with_server(() => {
-    (head, rae) = (log_in("head"), member("rae", :researcher))
-    _ = append(head, "2024-01-05", "blog", "Such rizz.")
-    expect rae.get("/passages/1").status() == 200
-    _ = set_role(head, "rae", :guest)
-    expect rae.get("/passages/1").status() == 403
-  })
-}
-
-test "an admin who is made a guest loses the text and the say over roles at once" with scenarios {
-  with_server(() => {
-    (head, ann) = (log_in("head"), member("ann", :admin))
-    _ = append(head, "2024-01-05", "blog", "Such rizz.")
-    expect ann.get("/passages/1").status() == 200
-    expect set_role(head, "ann", :guest).status() == 204
-    expect ann.get("/passages/1").status() == 403
-    expect set_role(ann, "head", :guest).status() == 403
-    expect set_role(head, "head", :guest).status() == 403
-  })
-}
-
-// It changes nothing, since there's nobody of that name.
-fn is_admin(client: TestClient) -> Bool { set_role(client, "nobody", :guest).status() == 404 }
-
-test "an admin gives anyone else any role, and nobody else gives any" with scenarios {
-  with_server(() => {
-    (head, ann, bo) = (log_in("head"), sign_up("ann"), sign_up("bo"))
-    _ = append(head, "2024-01-05", "blog", "Such rizz.")
-    for own in Role.all {
-      expect set_role(head, "ann", own).status() == 204
-      for new in Role.all {
-        expect set_role(ann, "ann", new).status() == 403
-        for was in Role.all {
-          expect set_role(head, "bo", was).status() == 204
-          expect set_role(ann, "bo", new).status() == if own is :admin { 204 } else { 403 }
-
-          now = if own is :admin { new } else { was }
-          expect is_admin(bo) == (now is :admin)
-          expect (bo.get("/passages/1").status() == 200) == (now is :researcher | :admin)
-        }
-      }
-    }
-  })
-}
-
-test "a restart doesn't give the first admin their role back" with scenarios {
-  with_server(() => {
-    ann = member("ann", :admin)
-    expect set_role(ann, "head", :guest).status() == 204
-    kill()
-    start([])
-    expect is_admin(ann) and not is_admin(log_in("head"))
-  })
-}
-
-test "admins who each demote the next at once leave an admin" with scenarios {
-  names = ["head", "ann", "bo"].first_items(each(2, 3))
-  with_server(() => {
-    admins = names.map(name => if name == "head" { log_in(name) } else { member(name, :admin) })
-    replies = simulate(only: [], () => {
-      tasks.map_index(names.size, i => set_role(admins[i], names[(i + 1) % names.size], :guest))
-    })
-
-    expect replies.all(reply => reply.status() is 204 | 403)
-    expect 1 <= replies.count(reply => reply.status() == 204) < names.size
-    for i, reply in replies {
-      expect is_admin(admins[(i + 1) % names.size]) == (reply.status() == 403)
-    }
-  })
-}
-
-test "a collector who loses the role as they send a passage is either accepted or refused"
-    with scenarios {
-  with_server(() => {
-    (head, ann) = (log_in("head"), member("ann", :collector))
-    replies = simulate(only: [], () => {
-      tasks.map_index(3, i => if i == 0 {
-        set_role(head, "ann", :guest)
-      } else {
-        append(ann, "2024-01-05", "blog", "Such rizz.")
-      })
-    })
-
-    expect replies[0].status() == 204
-    expect replies[1..].all(reply => reply.status() is 201 | 403)
-    expect head.get("/counts?term=rizz").int_at("usage.uses")
-      == replies.count(reply => reply.status() == 201)
-  })
 }
 
 test "a count has a term's uses, relative to the text of the slice" with scenarios {
@@ -384,62 +171,6 @@ test "a guest can tell broad use from one source repeating itself" with scenario
       == `{"uses":3,"words":12,"per_million":250000.000,"copied_uses":0,"sources":3,"sampled_sources":3,"evenness":1.0000,"top_source_share":0.3333}`
     expect anonymous().get("/counts?term=yeet").json_at("usage")
       == `{"uses":3,"words":12,"per_million":250000.000,"copied_uses":0,"sources":1,"sampled_sources":3,"evenness":0.3333,"top_source_share":1.0000}`
-  })
-}
-
-test "a reworded copy is discounted, and a short quotation isn't" with scenarios {
-  with_server(() => {
-    ann = member("ann", :collector)
-    reworded = "RT: " + story.replace("Monday", "Tuesday").replace(",", ".")
-    quoting = "The new mayor has real rizz? I can't say that I ever noticed any."
-    expect not is_copy(append(ann, "2024-01-05", "wire", story))
-    expect is_copy(append(ann, "2024-01-06", "paper", reworded, region: "south"))
-    expect not is_copy(append(ann, "2024-01-07", "blog", quoting))
-
-    counts = anonymous().get("/counts?term=rizz")
-    expect (counts.int_at("usage.uses"), counts.int_at("usage.copied_uses")) == (2, 1)
-    expect counts.int_at("usage.words") == 15 + 14
-
-    // It's a copy even in a slice that leaves out the original.
-    expect anonymous().get("/counts?term=rizz&region=south").int_at("usage.uses") == 0
-  })
-}
-
-test "two Thai passages that name the same university are both originals" with scenarios {
-  with_server(() => {
-    ann = member("ann", :collector)
-    closed = "มหาวิทยาลัยเชียงใหม่ปิดวันจันทร์"   // Chiang Mai University is closed on Monday.
-    studying = "ฉันเรียนที่มหาวิทยาลัยเชียงใหม่"  // I study at Chiang Mai University.
-    expect not is_copy(append(ann, "2024-01-05", "paper", closed))
-    expect not is_copy(append(ann, "2024-01-06", "blog", studying))
-    expect is_copy(append(ann, "2024-01-07", "feed", closed))
-  })
-}
-
-test "an original that arrives late takes the place of its copy" with scenarios {
-  with_server(() => {
-    head = log_in("head")
-    expect not is_copy(append(head, "2024-06-01", "paper", story))
-    kill()
-    start([])
-    expect not is_copy(append(head, "2024-01-05", "wire", story))
-    expect is_copy(head.get("/passages/1"))
-    expect head.get("/counts?term=rizz&to=2024-01-31").int_at("usage.uses") == 1
-    expect head.get("/counts?term=rizz&from=2024-02-01").int_at("usage.uses") == 0
-  })
-}
-
-test "when collectors send the same story at once, only the oldest counts" with scenarios {
-  with_server(() => {
-    collectors = [member("ann", :collector), member("bo", :collector), log_in("head")]
-    dates = ["2024-01-06", "2024-01-05", "2024-01-05"]
-    _ = simulate(only: [], () => {
-      tasks.map_index(3, i => append(collectors[i], dates[i], "paper {i}", story))
-    })
-
-    counts = anonymous().get("/counts?term=rizz")
-    expect (counts.int_at("usage.uses"), counts.int_at("usage.copied_uses")) == (1, 2)
-    expect anonymous().get("/counts?term=rizz&to=2024-01-05").int_at("usage.uses") == 1
   })
 }
 
@@ -1511,34 +1242,4 @@ test "someone whose token is no good counts as a guest" with scenarios {
       expect client.get("/counts?term=no+cap").status() == 403
     }
   })
-}
-
-// The next two tests find each route by themselves, including any that's added later.
-fn set_up_department(name: Str) -> Customer {
-  (researcher, collector) = (member("{name}-r", :researcher), member("{name}-c", :collector))
-  guest = sign_up("{name}-g")
-  _ = append(collector, "2024-01-05", "{name} blog", "Such rizz, said {name}.", region: name)
-  _ = append(collector, "2024-02-05", "{name} paper", "More rizz from {name}.", region: name)
-  _ = researcher.get("/passages?term=rizz&after=1")
-  _ = researcher.get("/neighbors?term=rizz&split=2024-02-01")
-  _ = researcher.get("/trending?split=2024-02-01")
-  Customer {
-    people: [researcher, collector, guest],
-    staff: [log_in("head")],
-    staff_only: ["/members/*"],
-    refused: [
-      (researcher, "POST /passages"),
-      (collector, "GET /* except /counts /healthz"),
-      (guest, "/* except /counts /healthz /join /login /logout /me"),
-    ],
-  }
-}
-
-test "no route lets in a role that it shouldn't" with scenarios {
-  set_time_limit(5m)
-  access_test.run(with_server, set_up_department, [:shared("/*")])
-}
-
-test "no sequence of requests breaks a rule" (seed: request_search.Seed) with scenarios {
-  request_search.run(with_server, seed, set_up_department)
 }
