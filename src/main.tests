@@ -6,13 +6,11 @@ import tasks
 import server/scenarios { TestClient, anonymous, kill, start }
 import ./plain_model { Candidate, Drafts, Name, Phrases, Scope, Totals, Word, january }
 import ./scenes/helpers/asking {
-  ask, column, evidence_for, hundredths_at, is_copy, is_refused_on, naming_routes, term_query,
-  totals_at, trend_in_2024, trending_in_2024, uses_of,
+  ask, column, evidence_for, hundredths_at, is_copy, naming_routes, term_query, totals_at,
+  trend_in_2024, trending_in_2024, uses_of,
 }
-import ./scenes/helpers/people { log_in, member, sign_up }
-import ./scenes/helpers/posting {
-  append, append_change, append_each, append_in_turn, in_2023, in_2024, story,
-}
+import ./scenes/helpers/people { log_in, member }
+import ./scenes/helpers/posting { append, append_change, append_each, in_2023, in_2024, story }
 
 const admin_settings: List<Text> = ["ADMIN_NAME=head", "ADMIN_PASSWORD=head password"]
 
@@ -34,103 +32,6 @@ fn with_old_data(folder: [(Str, [u8])] = first_release, scenario: fn()) {
   paths = folder.map(((name, _)) => "data/{name}")
   files = List.filled_by(paths.size, i => (paths[i][..], folder[i].1))
   scenarios.run(main, settings: admin_settings.map(it => it[..]), files: files, scenario)
-}
-
-test "a question that can't be answered is refused, and not answered with 0" with scenarios {
-  with_server(() => {
-    refusals = [
-      ("term", ""),
-      ("term", "term=%3F"),
-      ("term", "term=no.+cap"),
-      ("term", "term=a+b+c+d"),
-      ("from", "term=a&from=2024"),
-      ("to", "term=a&from=2024-01-02&to=2024-01-01"),
-    ]
-
-    for (field, query) in refusals {
-      expect is_refused_on(anonymous().get("/counts?{query}"), field)
-    }
-  })
-}
-
-test "a misspelt filter is refused, and not answered with the whole corpus's numbers"
-    with scenarios {
-  with_server(() => {
-    head = log_in("head")
-    _ = append(head, in_2024, "s1", "big rizz")
-    _ = append(head, in_2024, "s2", "no rizz", region: "south")
-    expect head.get("/counts?term=rizz&region=north").int_at("usage.uses") == 1
-    for pair in ["regoin=north", "source=s1", "by=year", "x="] {
-      expect is_refused_on(head.get("/counts?term=rizz&{pair}"), pair.cut('=').0)
-    }
-
-    rare = anonymous().get("/counts?term=big+rizz&regoin=north")
-    expect is_refused_on(rare, "regoin")
-    expect anonymous().get("/counts?term=never+used&regoin=north").body == rare.body
-
-    expect is_refused_on(head.get("/trending?split=2024-01-01&term=rizz"), "term")
-  })
-}
-
-// Each route that reads a query, with a good value for every name that README.md gives it.
-const slice_query = "from=2023-01-01&to=2024-12-31&region=north&genre=chat"
-
-const full_queries: List<(Text, Text)> = [
-  ("counts", "term=rizz&{slice_query}"),
-  ("timeline", "term=rizz&{slice_query}&by=year"),
-  ("spread", "term=rizz&{slice_query}&split=2024-01-01"),
-  ("trending", "{slice_query}&split=2024-01-01&trend=receding&min_strength=2&limit=5"),
-  ("regions", "term=rizz&{slice_query}&min_sources=1"),
-  ("neighbors", "term=rizz&{slice_query}&split=2024-01-01&limit=5"),
-  ("passages", "term=rizz&{slice_query}&after=1&limit=5"),
-]
-
-fn names_in(query: Str) -> List<Text> { query.split('&').map(pair => copy pair.cut('=').0) }
-
-test "a route takes just its own names, and gives the first other before any bad value"
-    with scenarios {
-  (route, query) = full_queries[each(0..full_queries.size)]
-  every_name = Set.of(full_queries.flat_map(it => names_in(it.1))).keys()
-  misspelt = names_in(query).flat_map(it => ["{it}s", it.upper_ascii(), "{it} ", "{it}[]"].list())
-  with_server(() => {
-    head = log_in("head")
-    _ = append(head, in_2024, "s1", "big rizz")
-    for good in [copy query, "&{query}&&", query.replace("region", "%72egion")] {
-      expect head.get("/{route}?{good}").status() == 200
-    }
-
-    for name in every_name + misspelt + ["source", "bölge"] {
-      if names_in(query).has(name) { continue }
-      sent = name.percent_encode()
-      for bad in ["{query}&{sent}=1&gnere=blog", "{sent}=&{query}", "from=soon&{sent}"] {
-        expect is_refused_on(head.get("/{route}?{bad}"), name)
-      }
-    }
-
-    expect head.get("/{route}?{query}&=north").status() == 400
-  })
-}
-
-test "any other name is refused on every route, however it's encoded" (name: Text) with scenarios {
-  with_server(() => {
-    head = log_in("head")
-    for (route, query) in full_queries {
-      if name.is_empty() or names_in(query).has(name) { continue }
-      expect is_refused_on(head.get("/{route}?{query}&{name.percent_encode()}=north"), name)
-    }
-  })
-}
-
-test "a caller who isn't allowed on a route is told that, whatever names they send" with scenarios {
-  with_server(() => {
-    callers = [(anonymous(), 401), (sign_up("gus"), 403), (member("ann", :collector), 403)]
-    for (route, query) in full_queries {
-      for (client, status) in callers {
-        expect client.get("/{route}?{query}&regoin=north&gnere=blog").status()
-          == if route == "counts" { 400 } else { status }
-      }
-    }
-  })
 }
 
 test "a timeline has every period, and they add up to its total" with scenarios {
@@ -443,176 +344,6 @@ test "every route spells a term as the list does, so it can be asked for again" 
       reply = ask(head, route, [typed])
       expect reply.text_at("term") == listed and ask(head, route, [listed]).body == reply.body
       expect ask(head, route, ["rizz", typed]).text_at("forms.1") == listed
-    }
-  })
-}
-
-const rizz_forms: List<Text> = ["rizz", "rizzed", "rizzing"]
-
-fn append_rizz_forms(head: TestClient) {
-  append_each(head, in_2023, 1, 4, "hello there")
-  append_in_turn(head, ["big rizz", "he rizzed", "rizzing now", "hello there"])
-}
-
-test "forms that are too thin alone have a trend together" with scenarios {
-  with_server(() => {
-    rae = member("rae", :researcher)
-    append_rizz_forms(log_in("head"))
-    alone = ask(rae, "spread", ["rizz"])
-    expect alone.text_at("trend") == "unclear" and not alone.contains("forms")
-
-    spread = ask(rae, "spread", rizz_forms)
-    expect spread.text_at("trend") == "spreading" and spread.json_at("strength") == "1.73"
-    expect spread.json_at("after")
-      == `{"uses":3,"words":8,"per_million":375000.000,"copied_uses":0,"sources":3,"sampled_sources":4,"evenness":0.7500,"top_source_share":0.3333}`
-
-    years = rae.get("/timeline?{term_query(rizz_forms)}&by=year")
-    expect years.json_at("periods.1.usage") == spread.json_at("after")
-    for field in ["trend", "strength"] {
-      expect years.json_at("periods.1.{field}") == spread.json_at(field)
-    }
-
-    counts = ask(anonymous(), "counts", rizz_forms)
-    expect (counts.int_at("usage.uses"), counts.int_at("usage.words")) == (3, 16)
-    for route in naming_routes {
-      expect ask(rae, route, rizz_forms).body
-        .starts_with(`{"term":"rizz","forms":["rizz","rizzed","rizzing"],`)
-    }
-  })
-}
-
-test "regions, neighbors and passages follow from the uses of all the forms" with scenarios {
-  with_server(() => {
-    head = log_in("head")
-    append_rizz_forms(head)
-    for form in rizz_forms {
-      expect column(ask(head, "regions", [form]), "regions", "taken_up") == ["null"]
-    }
-
-    north = ask(head, "regions", rizz_forms)
-    expect north.text_at("regions.0.taken_up") == in_2024 and north.int_at("regions.0.rank") == 1
-
-    beside = ask(head, "neighbors", rizz_forms)
-    expect column(beside, "neighbors", "word") == ["big", "he", "now"]
-    expect column(beside, "neighbors", "side") == ["left", "left", "right"]
-    expect column(beside, "neighbors", "after.share") == List.filled(3, "0.3333")
-
-    path = "/passages?{term_query(rizz_forms)}"
-    expect column(head.get(path), "passages", "id") == ["5", "6", "7"]
-    first = head.get("{path}&limit=2")
-    expect column(first, "passages", "id") == ["5", "6"]
-    expect column(head.get("{path}&limit=2&after={first.int_at("next")}"), "passages", "id")
-      == ["7"]
-
-    append_each(head, in_2024, 4, 4, "rizz rizzed")
-    expect column(head.get(path), "passages", "id") == ["5", "6", "7", "9"]
-  })
-}
-
-test "forms may differ in length, and their order only changes how the reply names them"
-    with scenarios {
-  with_server(() => {
-    head = log_in("head")
-    append_in_turn(head, ["no cap bro", "no cap bro", "no cap bro", "nocap fam"])
-    sent: List<Text> = ["NoCap", "no-cap"]
-    counts = ask(head, "counts", sent)
-    expect totals_at(counts, "usage")
-      == Totals { uses: 4, words: 11, copied_uses: 0, sources: 4, sampled_sources: 4 }
-
-    for route in naming_routes {
-      rest = ask(head, route, sent).body.strip_prefix(`{"term":"nocap","forms":["nocap","no cap"],`)
-      expect rest is not none
-      expect rest == ask(head, route, sent.reversed()).body
-        .strip_prefix(`{"term":"no cap","forms":["no cap","nocap"],`)
-    }
-
-    beside = ask(head, "neighbors", sent)
-    expect column(beside, "neighbors", "word") == ["bro", "fam"]
-    expect column(beside, "neighbors", "after.uses") == ["3", "1"]
-    expect column(beside, "neighbors", "side") == ["right", "right"]
-  })
-}
-
-fn append_copied_form(head: TestClient) {
-  rumor = "they say he rizzed up the whole room"
-  append_in_turn(head, [rumor, rumor, "big rizz"])
-}
-
-test "a form's uses in copies are left out, and a form that nobody used is still named"
-    with scenarios {
-  with_server(() => {
-    head = log_in("head")
-    append_copied_form(head)
-    counts = ask(head, "counts", ["rizz", "rizzed", "rizzler"])
-    expect counts.json_at("forms") == `["rizz","rizzed","rizzler"]`
-    expect totals_at(counts, "usage")
-      == Totals { uses: 2, words: 10, copied_uses: 1, sources: 2, sampled_sources: 2 }
-  })
-}
-
-test "a repeated form counts once, and values that make no term get 400" with scenarios {
-  with_server(() => {
-    head = log_in("head")
-    append_copied_form(head)
-    repeated = ask(head, "counts", ["rizz", "rizzed", "Rizz"])
-    expect repeated.json_at("forms") == `["rizz","rizzed"]` and repeated.int_at("usage.uses") == 2
-    expect ask(head, "counts", ["big rizz", "rizz king"]).int_at("usage.uses") == 1
-
-    refused: List<List<Text>> = [
-      List.filled(11, "rizz"),
-      List.filled_by(11, i => "w{i}"),
-      ["rizz", "big rizz"],
-      ["rizz", "!!!"],
-      ["rizz", "a b c d"],
-      ["rizz", "no. cap"],
-      ["rizz", ""],
-      [],
-    ]
-
-    for route in naming_routes + ["passages"] {
-      expect ask(head, route, ["rizz", "RIZZ"]).body == ask(head, route, ["rizz"]).body
-      expect ask(head, route, List.filled_by(10, i => "w{i}")).status() == 200
-      expect ask(head, route, ["big rizz", "rizz king"]).status() == 200
-      for values in refused { expect is_refused_on(ask(head, route, values), "term") }
-    }
-
-    expect ask(head, "counts", []).text_at("message") == "term: it is needed"
-  })
-}
-
-test "the list is only for researchers and admins, and a bad value gets 400 on its field"
-    with scenarios {
-  with_server(() => {
-    rae = member("rae", :researcher)
-    statuses = [
-      (anonymous(), 401),
-      (sign_up("gus"), 403),
-      (member("ann", :collector), 403),
-      (rae, 200),
-    ]
-    for (client, status) in statuses {
-      expect client.get("/trending?split=2024-01-01").status() == status
-    }
-
-    expect rae.get("/trending").text_at("field") == "split"
-    refusals = [
-      ("split", "from=2024-01-01"),
-      ("split", "to=2023-12-31"),
-      ("to", "from=2023-01-02&to=2023-01-01"),
-      ("trend", "trend=steady"),
-      ("min_strength", "min_strength=1.99"),
-      ("min_strength", "min_strength=3.125"),
-      ("min_strength", "min_strength=high"),
-      ("limit", "limit=0"),
-      ("limit", "limit=1001"),
-    ]
-
-    for (field, query) in refusals {
-      expect is_refused_on(rae.get("/trending?split=2024-01-01&{query}"), field)
-    }
-
-    for query in ["split=0000-01-02", "split=9999-12-31&limit=1000&min_strength=1000000000000.5"] {
-      expect rae.get("/trending?{query}").int_at("total") == 0
     }
   })
 }

@@ -42,6 +42,21 @@ test "each role can do its own work, and no other" with scenarios {
   })
 }
 
+test "the trending list is only for researchers and admins" with scenarios {
+  with_server(() => {
+    statuses = [
+      (anonymous(), 401),
+      (sign_up("gus"), 403),
+      (member("ann", :collector), 403),
+      (member("rae", :researcher), 200),
+    ]
+
+    for (client, status) in statuses {
+      expect client.get("/trending?split=2024-01-01").status() == status
+    }
+  })
+}
+
 test "a researcher who is made a guest loses the text at once" with scenarios {
   with_server(() => {
     (head, rae) = (log_in("head"), member("rae", :researcher))
