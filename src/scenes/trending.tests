@@ -3,7 +3,7 @@ import json
 import random
 import tasks
 import server/scenarios { TestClient, kill, start }
-import ../main { with_server, before_trending, with_old_data }
+import ../main { with_server, with_old_data, before_trending }
 import ../plain_model { Candidate, Totals, Word }
 import ./helpers/asking { hundredths_at, totals_at, trending_in_2024 }
 import ./helpers/people { log_in, member }
