@@ -14,7 +14,7 @@ fn tally_of(term: Str, text: Str) -> Tally {
   tally
 }
 
-test "the largest changes come first" {
+test "the neighbors whose share changed most come first" {
   expect changes(
     "sick",
     "Feel sick. Feel sick today.",

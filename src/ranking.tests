@@ -35,7 +35,7 @@ test "an entry shows 20 related terms, and the rest get no entries of their own"
     == [List.filled_by(21, i => if i == 0 { "rizz" } else { "rizz {i - 1}" })]
 }
 
-test "the entries are the model's" (seed: u64) {
+test "the trending list's entries are the model's" (seed: u64) {
   var rng = random.new(seed), spellings = Set<Text>()
   vocabulary = ["a", "b", "ab", "c", "é"]
   for _ in 0..rng.below(200) {

@@ -30,7 +30,7 @@ test "in a name, every way to type i is the same, with any accent and whatever i
   }
 }
 
-test "other letters keep their dots, and ı isn't i" {
+test "in a name, letters other than i keep their dots, and ı isn't i" {
   name = each("ż", "ı", "ı\u{307}", "í\u{307}", "iż")
   expect key(name) == name
 }

@@ -24,24 +24,24 @@ test "more sources make a term spread, even if it's used less often" {
   expect trend_of(sampled([1, 1, 0]), sampled([50, 0, 0])) == :receding
 }
 
-test "one source repeating itself doesn't" {
+test "one source repeating itself doesn't make a term spread" {
   expect trend_of(sampled([1, 0, 0]), sampled([50, 0, 0])) == :repeating
   expect trend_of(sampled([0, 0, 0]), sampled([50, 0, 0])) == :unclear
   expect trend_of(sampled([1, 0, 0]), sampled([1, 0, 0])) == :steady
 }
 
-test "nor do sources that copy it" {
+test "sources that only copy a term don't make it spread" {
   expect trend_of(sampled([1, 0]), sampled([1, 0, 1, 1, 1], copies: 3)) == :steady
 }
 
-test "nor does collecting from more sources" {
+test "collecting from more sources doesn't make a term spread" {
   expect trend_of(sampled([1, 0]), sampled([1, 0, 1, 0])) == :unclear
   expect trend_of(sampled([1, 0, 1, 0]), sampled([1, 0])) == :unclear
   expect trend_of(sampled([]), sampled([1, 1])) == :unclear
   expect trend_of(sampled([1, 1]), sampled([])) == :unclear
 }
 
-test "nor does collecting more text from the same sources" {
+test "collecting more text from the same sources doesn't make a term spread" {
   (little, much) = (sampled([1, 0, 0]), sampled([1, 1, 1], words: 300))
   expect trend_of(little, much) == :unclear and trend_of(much, little) == :unclear
   expect trend_of(little, sampled([2, 2, 2], words: 300)) == :spreading

@@ -182,7 +182,7 @@ test "any phrase of awkward characters can be typed back" (seed: u64) {
   for _ in 0..60 { expect can_all_be_retyped(drawn_from(awkward, 8, edit rng)) }
 }
 
-test "so can any other phrase" (text: Text) { expect can_all_be_retyped(text) }
+test "any phrase of any text can be typed back" (text: Text) { expect can_all_be_retyped(text) }
 
 // The ways in each list are one thing to a reader, so no count may tell them apart.
 const alike: List<List<Text>> = [

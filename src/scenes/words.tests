@@ -89,7 +89,8 @@ test "Korean chat letters aren't counted or listed as a syllable" with scenarios
   })
 }
 
-test "they're spelled as they were written, and a decomposed syllable is still one" with scenarios {
+test "Korean chat letters are spelled as written, and a decomposed syllable is still one"
+    with scenarios {
   with_server(() => {
     head = log_in("head")
     laughing = "\u{314b}\u{314b}\u{3160}\u{3160}"
