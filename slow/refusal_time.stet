@@ -1,45 +1,20 @@
 // Times a guest's refusals on the built server, for a phrase that one source uses and for one that
 // nobody does. It needs an idle machine, so the gate doesn't run it. README.md says how to.
 import exec
-import json { Json }
 import net
 import random
 import settings
-import web
-
-data Login is Json { name: Text, password: Text }
-data Session is Json { token: Text }
-data Draft is Json { date: Text, source: Text, region: Text, genre: Text, text: Text }
-data Receipt is Json { id: Int }
+import ../test/built_server { Draft }
 
 const trials = 9
 const tolerance = 50us
 
-// Starts the server, and waits until it says that it's ready.
-fn start() -> exec.Child {
-  program = settings.program("PROGRAM") else panic("PROGRAM isn't set")
-  options = exec.Start {
-    output: :pipe,
-    overrides: exec.any_environment(),
-    settings: [
-      exec.EnvVar { name: "ADMIN_NAME", value: "head" },
-      exec.EnvVar { name: "ADMIN_PASSWORD", value: "a long password" },
-    ],
-  }
-
-  :started(server) = exec.start(program, options) else panic("the server didn't start")
-  if Exec.stream(server, :output)?.next() is none { panic("the server didn't start") }
-  server
-}
-
-fn post_corpus(url: Url) {
-  var api = web.Client { site: web.site(url) }
-  login = Login { name: "head", password: "a long password" }
-  api.auth = web.bearer_from_secret(api.post_json<Session>("/login", json.encode(login)).token, url)
+fn post_corpus() {
+  api = built_server.as_admin()
   for i in 0..5000 {
     (source, text) = if i < 500 { ("a", "secret phrase") } else { ("s{i % 45}", "hello there") }
     draft = Draft { date: "2024-05-01", source, region: "north", genre: "chat", text }
-    _ = api.post_json<Receipt>("/passages", json.encode(draft))
+    built_server.append(api, draft)
   }
 }
 
@@ -75,14 +50,14 @@ fn gap_in_trial(port: net.Port, hangs_up: Bool, edit rng: random.Rng) -> Duratio
 
 fn main() -> u8 {
   port = settings.port("PORT") else panic("PORT isn't set")
-  var server = start(), rng = random.new(1), status: u8 = 0
-  post_corpus(settings.url("URL") else panic("URL isn't set"))
+  var server = built_server.start(shows_log: false), rng = random.new(1), status: u8 = 0
+  post_corpus()
   for hangs_up in [false, true] {
     var gaps = List<Duration>()
     for _ in 0..trials {
       // A restart gives the guest a new allowance.
       _ = exec.stop(server, :term, 10s)
-      server = start()
+      server = built_server.start(shows_log: false)
       gaps.push(gap_in_trial(port, hangs_up, edit rng))
     }
 

@@ -1,39 +1,14 @@
 // Checks the built server for what a simulation can't show: real sockets and files, and the
 // largest passages and reports.
-// It runs in an empty folder, with the program's path in PROGRAM, a free port in PORT, and its
-// address in URL.
 import exec
-import json { Json }
+import json
 import random
-import settings
 import unix
 import web
-
-data Login is Json { name: Text, password: Text }
-data Session is Json { token: Text }
-data Draft is Json { date: Text, source: Text, region: Text, genre: Text, text: Text }
-data Receipt is Json { id: Int }
+import ./built_server { Draft }
 
 const passage_count = 12
 const words_each = 10_000
-
-// Starts the server, and waits until it says that it's ready.
-fn start() -> exec.Child {
-  program = settings.program("PROGRAM") else panic("PROGRAM isn't set")
-  options = exec.Start {
-    output: :pipe,
-    error: :inherit,
-    overrides: exec.any_environment(),
-    settings: [
-      exec.EnvVar { name: "ADMIN_NAME", value: "head" },
-      exec.EnvVar { name: "ADMIN_PASSWORD", value: "a long password" },
-    ],
-  }
-
-  :started(server) = exec.start(program, options) else panic("the server didn't start")
-  if Exec.stream(server, :output)?.next() is none { panic("the server didn't start") }
-  server
-}
 
 // The most words that fit in a passage, with few repeated phrases. "z" is the first, and no other.
 fn densest_text(seed: Int) -> Text {
@@ -76,12 +51,8 @@ fn with_digits(path: Url) -> Url {
 }
 
 fn main() {
-  url = settings.url("URL") else panic("URL isn't set")
-  var api = web.Client { site: web.site(url) }, server = start()
-  guest = web.Client { site: web.site(url) }
-  login = Login { name: "head", password: "a long password" }
-  token = api.post_json<Session>("/login", json.encode(login)).token
-  api.auth = web.bearer_from_secret(copy token, url)
+  var server = built_server.start(shows_log: true)
+  (api, guest) = (built_server.as_admin(), built_server.as_guest())
 
   // Each text is sent twice, and the second is the older, so it takes over all of the first's runs.
   for i in 0..passage_count {
@@ -94,13 +65,13 @@ fn main() {
         text: densest_text(i),
       }
 
-      _ = api.post_json<Receipt>("/passages", json.encode(draft))
+      built_server.append(api, draft)
     }
   }
 
   // The passages are really on the disk.
   _ = exec.stop(server, :kill, 0s)
-  server = start()
+  server = built_server.start(shows_log: true)
   check_number(api, "/counts?term=z", ["usage", "words"], passage_count * words_each)
   check_number(api, "/counts?term=z", ["usage", "copied_uses"], passage_count)
   check_number(guest, "/counts?term=a+b", ["usage", "sampled_sources"], passage_count)
@@ -122,7 +93,7 @@ fn main() {
       text: "{"αβγδεζηθικλμ".char_list()[i]} ".repeat(6666),
     }
 
-    _ = api.post_json<Receipt>("/passages", json.encode(draft))
+    built_server.append(api, draft)
   }
 
   check_size(api, "/trending?split=2024-01-01&min_strength=2&limit=1000", "terms", 1000)
