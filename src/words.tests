@@ -18,6 +18,7 @@ expect shown("«\u{202f}Wesh\u{202f}!\u{202f}» Quoi") == "wesh | quoi"
 expect shown("内卷。躺平！") == "内 卷 | 躺 平"
 expect shown("यह है। वह") == "यह है | वह"
 expect shown("'Rock'n'roll' dogs' 1,000.5 a,b Ann:rizz") == "rock'n'roll dogs 1,000.5 a b ann rizz"
+expect shown("a1·b a·1 ·a· 内·卷 ア·ア") == "a1·b a 1 a 内 卷 ア ア"
 expect shown("これはスーパーOK") == "こ れ は スーパー ok"
 expect shown("so❤\u{fe0f}good\u{200b}now") == "so good now"
 

@@ -2,9 +2,9 @@
 import tasks
 import server/scenarios { Reply, TestClient, anonymous, kill, start, wait }
 import ../main { with_server }
-import ./helpers/asking { is_refused_on }
+import ./helpers/asking { is_refused_on, uses_of }
 import ./helpers/people { log_in, member }
-import ./helpers/posting { append }
+import ./helpers/posting { append, in_2024 }
 
 test "a passage is saved once for each idempotency key, and survives a crash" with scenarios {
   with_server(() => {
@@ -17,6 +17,20 @@ test "a passage is saved once for each idempotency key, and survives a crash" wi
     kill()
     start([])
     expect append(ann, "2024-01-06", "blog", "No cap.").int_at("id") == 2
+  })
+}
+
+test "an idempotency key can't be used again for another passage" with scenarios {
+  with_server(() => {
+    keyed = member("ann", :collector).with_header("idempotency-key", "k1")
+    for _ in 0..2 {
+      receipt = append(keyed, in_2024, "a", "big rizz")
+      expect (receipt.status(), receipt.int_at("id")) == (201, 1)
+    }
+
+    reused = append(keyed, in_2024, "a", "no rizz")
+    expect reused.status() == 409 and reused.text_at("error") == "key_reused"
+    expect uses_of(log_in("head"), "rizz") == 1
   })
 }
 

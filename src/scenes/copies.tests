@@ -2,9 +2,10 @@
 import tasks
 import server/scenarios { anonymous, kill, start }
 import ../main { with_server }
-import ./helpers/asking { is_copy }
+import ../plain_model { Totals }
+import ./helpers/asking { is_copy, totals_at }
 import ./helpers/people { log_in, member }
-import ./helpers/posting { append, story }
+import ./helpers/posting { append, in_2024, story }
 
 test "a reworded copy is discounted, and a short quotation isn't" with scenarios {
   with_server(() => {
@@ -59,5 +60,19 @@ test "when collectors send the same story at once, only the oldest counts" with 
     counts = anonymous().get("/counts?term=rizz")
     expect (counts.int_at("usage.uses"), counts.int_at("usage.copied_uses")) == (1, 2)
     expect anonymous().get("/counts?term=rizz&to=2024-01-05").int_at("usage.uses") == 1
+  })
+}
+
+test "a shared footer makes short new passages copies" with scenarios {
+  with_server(() => {
+    head = log_in("head")
+    footer = "Sent from my phone, so please excuse any typos and the short reply"
+    for (source, text) in [("a", "He has rizz"), ("b", "Such big rizz"), ("c", "No rizz today")] {
+      receipt = append(head, in_2024, source, "{text}\n{footer}")
+      expect receipt.int_at("words") == 16 and is_copy(receipt) == (source != "a")
+    }
+
+    expect totals_at(head.get("/counts?term=rizz"), "usage")
+      == Totals { uses: 1, words: 16, copied_uses: 2, sources: 1, sampled_sources: 1 }
   })
 }

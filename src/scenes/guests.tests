@@ -2,7 +2,7 @@
 import server/scenarios { anonymous, wait }
 import server/two_worlds
 import ../main { with_server }
-import ./helpers/asking { ask }
+import ./helpers/asking { ask, uses_of }
 import ./helpers/people { log_in, member, sign_up }
 import ./helpers/posting { append, append_each, append_in_turn, in_2024 }
 
@@ -84,6 +84,19 @@ test "a guest can count a phrase in any slice once three sources use it outside 
     // It turns out that b wrote a's passage first, which leaves two sources.
     _ = append(ann, "2024-01-01", "b", "no cap he has rizz")
     expect anonymous().get("/counts?term=no+cap").status() == 403
+  })
+}
+
+test "a collector can open a rare phrase to every guest" with scenarios {
+  with_server(() => {
+    ann = member("ann", :collector)
+    _ = append(log_in("head"), in_2024, "a", "Mara left her husband")
+    for source in ["x", "y"] {
+      expect anonymous().get("/counts?term=mara+left").status() == 403
+      _ = append(ann, in_2024, source, "Mara left")
+    }
+
+    expect uses_of(anonymous(), "mara left") == 3
   })
 }
 

@@ -135,3 +135,23 @@ test "a source that an earlier release stored with the dot of İ is one source" 
     expect head.get("/passages/4").text_at("source") == "ipek"
   })
 }
+
+test "other quotes and full-width letters make another source" with scenarios {
+  with_server(() => {
+    head = log_in("head")
+    sources = [
+      ("„Die Zeit“", `„die zeit"`),
+      (`"Die Zeit"`, `"die zeit"`),
+      ("“Die Zeit”", `"die zeit"`),
+      ("«Die Zeit»", "«die zeit»"),
+      ("ＮＨＫ", "ｎｈｋ"),
+      ("NHK", "nhk"),
+    ]
+
+    for (typed, _) in sources { _ = append(head, in_2024, typed, "so mid") }
+    counts = totals_at(head.get("/counts?term=mid"), "usage")
+    expect (counts.uses, counts.sources) == (6, 5)
+    page = head.get("/passages?term=mid")
+    for i, (_, shown) in sources { expect page.text_at("passages.{i}.source") == shown }
+  })
+}

@@ -72,6 +72,19 @@ test "a bad value for the trending list gets 400 on its field" with scenarios {
   })
 }
 
+test "a limit on passages or neighbors is 1 to 1,000" with scenarios {
+  with_server(() => {
+    head = log_in("head")
+    _ = append(head, in_2024, "a", "big rizz")
+    for path in ["/passages?term=rizz", "/neighbors?term=rizz&split=2024-01-01"] {
+      expect head.get("{path}&limit=1000").status() == 200
+      for limit in [0, 1001] {
+        expect is_refused_on(head.get("{path}&limit={limit}"), "limit")
+      }
+    }
+  })
+}
+
 test "a misspelt filter is refused, and not answered with the whole corpus's numbers"
     with scenarios {
   with_server(() => {
@@ -150,5 +163,14 @@ test "a caller who isn't allowed on a route is told that, whatever names they se
           == if route == "counts" { 400 } else { status }
       }
     }
+  })
+}
+
+test "a route that reads no query ignores the one that it's sent" with scenarios {
+  with_server(() => {
+    head = log_in("head")
+    _ = append(head, in_2024, "a", "big rizz")
+    reply = head.get("/passages/1?regoin=north")
+    expect reply.status() == 200 and reply.body == head.get("/passages/1").body
   })
 }

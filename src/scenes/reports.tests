@@ -1,9 +1,10 @@
 // What a timeline, the regions, the neighbors and the list of passages have.
+import json
 import server/scenarios { anonymous }
 import ../main { with_server }
-import ./helpers/asking { column }
+import ./helpers/asking { column, is_refused_on }
 import ./helpers/people { log_in }
-import ./helpers/posting { append, story }
+import ./helpers/posting { append, in_2024, story }
 
 test "a timeline has every period, and they add up to its total" with scenarios {
   with_server(() => {
@@ -32,6 +33,18 @@ test "a timeline has every period, and they add up to its total" with scenarios 
     expect head.get("/timeline?term=rizz&by=week&to=2024-01-22").int_at("periods.size") == 2
     expect head.get("/timeline?term=rizz&from=2025-01-01").int_at("periods.size") == 0
     expect head.get("/timeline?term=rizz&by=day&from=1900-01-01").status() == 400
+  })
+}
+
+test "a timeline has at most 10,000 periods" with scenarios {
+  with_server(() => {
+    head = log_in("head")
+    _ = append(head, in_2024, "a", "big rizz")
+    path = "/timeline?term=rizz&by=day&from=2000-01-01"
+    reply = json.parse(head.get("{path}&to=2027-05-18").body)
+    uses = reply.at("periods").items().map(period => period.at("usage").at("uses").int())
+    expect (uses.size, uses.sum()) == (10_000, 1)
+    expect is_refused_on(head.get("{path}&to=2027-05-19"), "by")
   })
 }
 

@@ -5,8 +5,9 @@ import server/request_search
 import server/scenarios { TestClient, anonymous, day, kill, start, wait }
 import ../main { with_server }
 import ../roles { Role }
+import ./helpers/asking { uses_of }
 import ./helpers/people { log_in, member, set_role, sign_up }
-import ./helpers/posting { append }
+import ./helpers/posting { append, in_2024 }
 
 test "an old session needs the password to delete the account" with scenarios {
   with_server(() => {
@@ -14,6 +15,22 @@ test "an old session needs the password to delete the account" with scenarios {
     wait(day)
     expect ann.delete("/me").status() == 403
     expect ann.call("DELETE", "/me", `{"password":"ann password"}`).status() == 204
+  })
+}
+
+test "a deleted collector's passages stay, and their name gives nobody their role" with scenarios {
+  with_server(() => {
+    (head, ann) = (log_in("head"), member("ann", :collector))
+    expect append(ann, in_2024, "a", "big rizz").status() == 201
+    expect ann.delete("/me").status() == 204
+    expect append(ann, in_2024, "a", "no rizz").status() == 401
+
+    kill()
+    start([])
+    expect head.get("/passages/1").text_at("text") == "big rizz" and uses_of(head, "rizz") == 1
+    namesake = sign_up("ann")
+    expect append(namesake, in_2024, "a", "no rizz").status() == 403
+    expect namesake.get("/passages/1").status() == 403
   })
 }
 

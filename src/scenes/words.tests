@@ -2,7 +2,8 @@
 import server/scenarios
 import ../main { with_server }
 import ./helpers/asking {
-  ask, column, evidence_for, is_copy, naming_routes, totals_at, trending_in_2024, uses_of,
+  ask, column, evidence_for, is_copy, is_refused_on, naming_routes, totals_at, trending_in_2024,
+  uses_of,
 }
 import ./helpers/people { log_in }
 import ./helpers/posting { append, append_change, append_each, in_2023, in_2024 }
@@ -129,5 +130,24 @@ test "every route spells a term as the list does, so it can be asked for again" 
       expect reply.text_at("term") == listed and ask(head, route, [listed]).body == reply.body
       expect ask(head, route, ["rizz", typed]).text_at("forms.1") == listed
     }
+  })
+}
+
+test "an apostrophe or a middle dot between two letters doesn't part them" with scenarios {
+  with_server(() => {
+    head = log_in("head")
+    text = "l'incel rizz's col\u{b7}lecció 사과\u{b7}배"
+    expect append(head, in_2024, "a", text).int_at("words") == 4
+    for word in text.split(' ') { expect uses_of(head, word) == 1 }
+    for piece in ["incel", "rizz", "lecció", "사과"] { expect uses_of(head, piece) == 0 }
+  })
+}
+
+test "a term in Chinese has at most three characters" with scenarios {
+  with_server(() => {
+    head = log_in("head")
+    expect append(head, in_2024, "b", "遥遥领先").int_at("words") == 4
+    expect uses_of(head, "遥遥领") == 1
+    expect is_refused_on(ask(head, "counts", ["遥遥领先"]), "term")
   })
 }
