@@ -3,6 +3,8 @@
 //
 // The stored counts were made by these rules. If the rules change, the passages have to be counted
 // again.
+part words/sentence_ends, words/spelling
+
 import unicode
 import ./dotted_i
 
@@ -11,20 +13,7 @@ pub type Sentence = List<Text>
 
 // Sentences that have no words are left out.
 pub fn split(typed: Str) -> List<Sentence> {
-  text = without_false_letters(typed)
-  var sentences = List<Sentence>(), start = 0, previous = ' '
-  for (at, c) in unicode.char_indices(text) {
-    end = at + c.utf8_size()
-    if (is_end_mark(c) and not is_decimal_point(text, at))
-        or (c.is_space() and is_end_space(previous, text[end..])) {
-      sentences.append(split_at_stand_ins(text[start..at]))
-      start = end
-    }
-
-    previous = c
-  }
-
-  sentences.append(split_at_stand_ins(text[start..]))
+  var sentences = written_sentences(without_false_letters(typed)).map(it => words_in(it))
   sentences.retain(sentence => not sentence.is_empty())
   sentences
 }
@@ -38,129 +27,8 @@ fn without_false_letters(text: Str) -> Text {
   text.replace("{tatweel}", "").replace("ŉ", "ʼn").replace("ʼ", "’")
 }
 
-// Writes words as one phrase, with no space where that would end the sentence.
-pub fn join(phrase: [Text]) -> Text {
-  var text = ""
-  for word in phrase {
-    if text.chars.last() is some(before) and not is_end_space(before, word) { text.push(' ') }
-    text.add(word)
-  }
-
-  text
-}
-
-// Writes words so that `split` reads them back as the same ones, which it doesn't always do with
-// what `join` writes. No words of `split`'s are known for which this is none.
-pub fn join_exactly(phrase: [Text]) -> Text? {
-  claim if result is some(text) { reads_as(text, phrase) }
-
-  plain = join(phrase)
-  if reads_as(plain, phrase) { return plain }
-  typed = phrase.filter_map(word => ways_to_type(word).filter(it => reads_as(it, [word])).first())
-  [join(typed), typed.join("-")].first_where(it => reads_as(it, phrase))
-}
-
-pub fn reads_as(text: Str, phrase: [Text]) -> Bool { split(text) is [only] and only == phrase }
-
-// Each of these begins a word, and folds to something that would be read as two, or as a mark on
-// the word before.
-const compound_letters: List<Text> = ["ำ", "ຳ", "ໜ", "ໝ", "ゟ", "ﾞ", "ﾟ"]
-
-// It counts as a letter in finding words, and folding then drops it.
-const invisible_letter = '\u{3164}'
-
-// What may have been folded into this word, plainest first.
-fn ways_to_type(word: Str) -> List<Text> {
-  var ways = List<Text>()
-
-  // The Greek iota subscript is a mark in a word of any script, but it folds to a letter.
-  for way in [copy word, unicode.nfd(word).replace("ι", "\u{345}\u{200d}")] {
-    ways.push(way)
-    for letter in compound_letters {
-      (before, after) = way.cut_text(fold(letter))
-      if after is some(rest) { ways.push("{letter}{before}{rest}") }
-    }
-  }
-
-  // A mark or an apostrophe is only in a word if it has letters around it, as in _'tis_.
-  var padded = "_"
-  for c in word.chars {
-    if c == '\u{20e3}' { padded.push_char(invisible_letter) }  // or the digit before is an emoji
-    padded.push_char(c)
-    if joins(' ', c, invisible_letter) { padded.push_char(invisible_letter) }
-  }
-
-  ways + ["_{word}", padded]
-}
-
-// The first and last code point of each range.
-const terminals: List<Int> =
-  unicode.property_ranges("Sentence_Terminal") else panic("Unicode has that property")
-
-// Unicode's own sentence rules read on past a full stop if a lowercase letter follows. New words
-// turn up in just such informal writing, so here every mark ends a sentence, even in "Dr. Who".
-// Missing a phrase does less harm than making one up.
-fn is_end_mark(c: Char) -> Bool {
-  match c {
-    '.' | '!' | '?' => true
-    '\n'..='\r' | '\u{85}' | '\u{2028}' | '\u{2029}' => true              // line breaks
-    '…' | '⋯' | '⋮' | '⋰' | '⋱' | '‥' | '︙' | '︰' | '\u{1801}' => true  // ellipses
-    '❓' | '❔' | '❕' | '❗' | '❢' | '❣' | '🙹'..='🙻' => true
-    else => Int(c) > 127 and (is_unlisted_terminal(c) or is_in(terminals, c))
-  }
-}
-
 fn is_in(ranges: [Int], c: Char) -> Bool {
   ranges.chunks(2).any(range => range[0] <= Int(c) <= range[1])
-}
-
-// Marks that `terminals` lacks, though they end a sentence, or a verse or a section.
-fn is_unlisted_terminal(c: Char) -> Bool {
-  match Int(c) {
-    0x37e | 0x2cfe => true  // the Greek question mark and the Coptic full stop
-    0x109f | 0xaa77 | 0x16e9a => true  // Shan, Aiton and Medefaidrin exclamation marks
-    0xf08 | 0xf0d..=0xf12 | 0x11c71 => true  // shads, as in Tibetan
-    0x5c3 | 0x6dd | 0x8e2 => true  // the end of a Hebrew or an Arabic verse
-    0xe5a | 0xe5b | 0x17da | 0xaadf | 0x1805 => true  // Thai, Khmer, Tai Viet and Mongolian
-    0x10fb | 0x1360 | 0x1a1f | 0xa95f | 0x11140 | 0x11175 | 0x11fff => true  // section marks
-    0x85e | 0x10857 | 0x10af0..=0x10af5 | 0x10b3a..=0x10b3f | 0x10b99..=0x10b9c => true  // ancient
-    0x11049..=0x1104d | 0x11aa1 | 0x11aa2 => true  // Brahmi and Soyombo
-    else => false
-  }
-}
-
-// Thai and Lao have no space between words, and put one between sentences.
-fn is_end_space(before: Char, rest: Str) -> Bool {
-  is_thai_or_lao(before) or (rest.chars.first() is some(after) and is_thai_or_lao(after))
-}
-
-fn is_thai_or_lao(c: Char) -> Bool { unicode.script(c) is :thai | :lao }
-
-// Marks that are only a pause in English, but that people type to end a sentence in these scripts.
-const stand_ins: List<(Text, List<unicode.Script>)> = [
-  (";", [:greek]),
-  (":", [:armenian]),
-  ("|", [:devanagari, :bengali, :gurmukhi, :oriya]),
-  ("::", [:ethiopic]),
-  ("፡፡", [:ethiopic]),
-]
-
-// The text has no end mark. Any letter in it tells its script, since the word next to a stand-in
-// may be a borrowed one.
-fn split_at_stand_ins(text: Str) -> List<Sentence> {
-  if text.is_ascii() { return [words_in(text)] }
-  var marked: Text = text
-  for (mark, scripts) in stand_ins {
-    if text.contains(mark) and text.chars.any(c => scripts.has(unicode.script(c))) {
-      marked = marked.replace(mark, "\n")
-    }
-  }
-
-  marked.split('\n').map(sentence => words_in(sentence))
-}
-
-fn is_decimal_point(text: Str, at: Int) -> Bool {
-  text[at] == '.' and text.get(at - 1) is some('0'..='9') and text.get(at + 1) is some('0'..='9')
 }
 
 fn words_in(sentence: Str) -> Sentence {
