@@ -262,7 +262,7 @@ with admins who demote each other at once. It isn't proved.
 
 Where the proofs stop:
 - They take sentences and words as `words.split` finds them, and which of those are only a third of
-  a word in a run as `words.is_lone_letter` does. They take two sources to be independent whenever
+  a word in a run as `words.is_fragment` does. They take two sources to be independent whenever
   their stored names differ.
 - Phrases and runs are stored by a 128-bit hash. Two that shared one would be counted as the same,
   and the claims about uses leave that case out.

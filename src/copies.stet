@@ -36,7 +36,7 @@ fn run_start(text: [Text]) -> Int? {
     invariant length == length_of(text[start..]) and length < run_length
 
     // It takes about three of the letters that are counted singly to make a real word.
-    length += if words.is_lone_letter(text[start]) { 1 } else { 3 }
+    length += if words.is_fragment(text[start]) { 1 } else { 3 }
     if length >= run_length { return start }
   }
 
@@ -50,7 +50,7 @@ fn all_words(sentences: [Sentence]) -> List<Text> {
 }
 
 spec fn length_of(text: [Text]) -> Int {
-  text.sum(word => if words.is_lone_letter(word) { 1 } else { 3 })
+  text.sum(word => if words.is_fragment(word) { 1 } else { 3 })
 }
 
 // It's five words long, and wouldn't be without its first.

@@ -19,7 +19,6 @@ fn written_sentences(text: Str) -> List<Text> {
   found
 }
 
-// The first and last code point of each range.
 const terminals: List<Int> =
   unicode.property_ranges("Sentence_Terminal") else panic("Unicode has that property")
 

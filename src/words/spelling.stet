@@ -40,7 +40,7 @@ fn ways_to_type(word: Str) -> List<Text> {
   for way in [copy word, unicode.nfd(word).replace("ι", "\u{345}\u{200d}")] {
     ways.push(way)
     for letter in compound_letters {
-      (before, after) = way.cut_text(fold(letter))
+      (before, after) = way.cut_text(fold_word(letter))
       if after is some(rest) { ways.push("{letter}{before}{rest}") }
     }
   }
