@@ -37,7 +37,12 @@ fn count(
 ) -> Counts {
   (term, slice) = question.read()
   level = visitor.caller?.role else Role.guest.level
-  is_allowed = hold.passes_or_waits(refusal_time(term), () => {
+  refusal_time = hold.refusal_time(
+    phrases: term.forms.count(form => form.words.size > 1),
+    passages: database.state().corpus.samples.size(),
+  )
+
+  is_allowed = hold.passes_or_waits(refusal_time, () => {
     database.read(request, state => may_count(level, state.corpus, term))
   })
 
@@ -54,18 +59,6 @@ fn rare_phrase() -> error.Error {
     code: "rare_phrase",
   )
 }
-
-// Finding that a phrase is rare takes longer the more passages have it. So a refusal waits as if
-// they all had each of the term's phrases, or its speed would show a guest that nobody used one.
-fn refusal_time(term: Term) -> Duration {
-  check_time =
-    check_time_per_phrase + check_time_per_passage * database.state().corpus.samples.size()
-  check_time * term.forms.count(form => form.words.size > 1)
-}
-
-// These are at least twice what was measured.
-const check_time_per_phrase = 1ms
-const check_time_per_passage = 1us
 
 // Returns none if the caller may not count the term. A count confirms a guess at a phrase, so with
 // rare ones a guest could piece a passage together. The proofs cover this function, so all of the

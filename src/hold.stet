@@ -4,6 +4,17 @@ import tasks
 // The server's own limit on a request, which `uncanceled` would otherwise lift.
 const time_limit = 30s
 
+// These are at least twice what was measured. That leaves room for the last tenth of the hold, by
+// which `passes_or_waits` needs the check to be done.
+const check_time_per_phrase = 1ms
+const check_time_per_passage = 1us
+
+// Finding that a phrase is rare takes longer the more passages have it. So a refusal is held as if
+// they all had each phrase, or its speed would show a guest that nobody used one.
+pub fn refusal_time(phrases: Int, passages: Int) -> Duration {
+  (check_time_per_phrase + check_time_per_passage * passages) * phrases
+}
+
 // Returns whether `check` passes. If it doesn't, the call takes `hold` in all, however much of that
 // the check took.
 pub fn passes_or_waits<E>(hold: Duration, check: fn() -> Bool fails E) -> Bool {

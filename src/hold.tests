@@ -17,6 +17,10 @@ FineTime is Timer {
   fn block_core(edit self, time: Duration) { @passed += time }
 }
 
+expect refusal_time(phrases: 0, passages: 400_000) == 0s
+expect refusal_time(phrases: 1, passages: 0) == 1ms
+expect refusal_time(phrases: 10, passages: 400_000) == 4010ms
+
 type HoldMicros = Int where 1000 <= it <= 4_000_000
 type Thousandths = Int where 0 <= it <= 800
 
