@@ -286,10 +286,10 @@ pub fn Corpus.observe(self, term: Term, slice: Slice) -> List<Observation> {
   observations
 }
 
-// Whether three or more sources use the form outside copies, in the whole corpus. It only reads the
+// Whether under three sources use the form outside copies, in the whole corpus. It only reads the
 // form's own passages, and stops at the third source.
-pub fn Corpus.is_common(self, form: Form) -> Bool {
-  claim result == @has_three_users(phrases.fingerprint(form.words))
+pub fn Corpus.is_rare(self, form: Form) -> Bool {
+  claim result == @is_rare_by_definition(phrases.fingerprint(form.words))
 
   phrase = phrases.fingerprint(form.words)
   proof use_keys_go_by_date(phrase, all_time.from)
@@ -317,11 +317,11 @@ pub fn Corpus.is_common(self, form: Form) -> Bool {
 
     if users.size == 3 {
       prove @are_three_users(phrase, users.keys()[0], users.keys()[1], users.keys()[2])
-      return true
+      return false
     }
   }
 
-  false
+  true
 }
 
 // How many times each passage of the period uses any of the forms.

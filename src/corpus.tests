@@ -55,11 +55,11 @@ test "a slice has the same counts as in the model" (
     == (expected.sources, expected.sampled_sources)
 }
 
-test "the same terms are common as in the model" (drafts: Drafts, phrase: Phrase) {
+test "the same forms are rare as in the model" (drafts: Drafts, phrase: Phrase) {
   users =
     plain_model.totals(drafts, [phrase], Scope { first: 1, last: 4, region: none, genre: none })
-  term = Form { words: phrase.map(word => "{word}") }
-  expect corpus_of(drafts).is_common(term) == (users.sources >= 3)
+  form = Form { words: phrase.map(word => "{word}") }
+  expect corpus_of(drafts).is_rare(form) == (users.sources < 3)
 }
 
 // The proofs start from a list of observations. This starts from the tables, as requests do.

@@ -228,8 +228,9 @@ spec fn Corpus.is_used_by(self, phrase: Fingerprint, source: Text) -> Bool {
   any at: Position { @user_at(phrase, at) == source }
 }
 
-pub spec fn Corpus.has_three_users(self, phrase: Fingerprint) -> Bool {
-  any a: Text {
+// No three sources use it outside copies.
+pub spec fn Corpus.is_rare_by_definition(self, phrase: Fingerprint) -> Bool {
+  not any a: Text {
     any b: Text {
       any c: Text { @are_three_users(phrase, a, b, c) }
     }

@@ -1,6 +1,5 @@
 // The route that guests can use. It only counts a term that the caller names, and never lists
 // words, passages or sources.
-import error
 import format { Flat }
 import json { Json }
 import server/http { IfSignedIn, Request }
@@ -10,6 +9,7 @@ import ./corpus { Corpus, Slice }
 import ./hold
 import ./phrases { Form }
 import ./questions { Only, Question }
+import ./rare_phrases
 import ./roles { Role }
 import ./state { database }
 import ./terms { Spelling, Term }
@@ -38,62 +38,28 @@ fn count(
   (term, slice) = question.read()
   level = visitor.caller?.role else Role.guest.level
   refusal_time = hold.refusal_time(
-    phrases: term.forms.count(form => form.words.size > 1),
+    phrases: rare_phrases.most_checks(term),
     passages: database.state().corpus.samples.size(),
   )
 
   is_allowed = hold.passes_or_waits(refusal_time, () => {
-    database.read(request, state => may_count(level, state.corpus, term))
+    database.read(request, state => rare_phrases.may_count(level, state.corpus, term))
   })
 
-  if not is_allowed { fail rare_phrase() }
+  if not is_allowed { fail rare_phrases.refusal() }
 
   // This checks again, since a passage may have become a copy meanwhile.
   database.read(request, state => counts_for(level, state.corpus, term, slice))
-    else fail rare_phrase()
+    else fail rare_phrases.refusal()
 }
 
-fn rare_phrase() -> error.Error {
-  error.forbidden(
-    "a guest can count a phrase only if at least 3 sources use it outside copies",
-    code: "rare_phrase",
-  )
-}
-
-// Returns none if the caller may not count the term. A count confirms a guess at a phrase, so with
-// rare ones a guest could piece a passage together. The proofs cover this function, so all of the
+// Returns none if the caller may not count the term. The proofs cover this function, so all of the
 // reply belongs here.
 fn counts_for(level: Int, corpus: Corpus, term: Term, slice: Slice) -> Counts? {
-  // This doesn't depend on the slice, so a guest who gets one period's count gets them all.
-  claim (result is not none)
-    == (level == Role.researcher.level or level == Role.admin.level or every form in term.forms {
-      form.words.size == 1 or corpus.has_three_users(phrases.fingerprint(form.words))
-    })
+  claim (result is none) == rare_phrases.is_withheld(level, corpus, term)
 
-  if not may_count(level, corpus, term) { return none }
+  if not rare_phrases.may_count(level, corpus, term) { return none }
   Counts { term: Flat(term.spelling()), usage: usage.measure(corpus.observe(term, slice)) }
-}
-
-fn may_count(level: Int, corpus: Corpus, term: Term) -> Bool {
-  claim result
-    == (level == Role.researcher.level or level == Role.admin.level or every form in term.forms {
-      form.words.size == 1 or corpus.has_three_users(phrases.fingerprint(form.words))
-    })
-
-  roles.may_research(level) or is_open_to_guests(corpus, term)
-}
-
-// Each form has to pass alone. Otherwise the total, less the others' counts, would be its own.
-fn is_open_to_guests(corpus: Corpus, term: Term) -> Bool {
-  claim result == every form in term.forms {
-    form.words.size == 1 or corpus.has_three_users(phrases.fingerprint(form.words))
-  }
-
-  for form in term.forms {
-    if form.words.size > 1 and not corpus.is_common(form) { return false }
-  }
-
-  true
 }
 
 // A guest learns nothing of the text but the counts of the forms that they name. Two corpora may
@@ -108,10 +74,10 @@ pub fn tells_only_counts(level: Int, a: Corpus, b: Corpus, term: Term, slice: Sl
 
   proof corpus.alike_are_observed_alike(a, b, term.fingerprints(), slice)
   prove every form in term.forms {
-    a.has_three_users(phrases.fingerprint(form.words))
-      == b.has_three_users(phrases.fingerprint(form.words))
+    a.is_rare_by_definition(phrases.fingerprint(form.words))
+      == b.is_rare_by_definition(phrases.fingerprint(form.words))
   } by {
-    corpus.alike_have_the_same_users(a, b, phrases.fingerprint(form.words))
+    corpus.alike_are_as_rare(a, b, phrases.fingerprint(form.words))
   }
 
   (from_a, from_b) = (counts_for(level, a, term, slice), counts_for(level, b, term, slice))
@@ -124,8 +90,8 @@ pub fn tells_only_counts(level: Int, a: Corpus, b: Corpus, term: Term, slice: Sl
 pub fn hides_rare_phrase(a: Corpus, b: Corpus, term: Term, rare: Form, slice: Slice) -> Bool
     fails nothing {
   proved require term.forms.has(rare) and rare.words.size > 1
-  proved require not a.has_three_users(phrases.fingerprint(rare.words))
-  proved require not b.has_three_users(phrases.fingerprint(rare.words))
+  proved require a.is_rare_by_definition(phrases.fingerprint(rare.words))
+  proved require b.is_rare_by_definition(phrases.fingerprint(rare.words))
   claim result
 
   counts_for(Role.guest.level, a, term, slice) == counts_for(Role.guest.level, b, term, slice)

@@ -180,7 +180,7 @@ pub proof fn alike_are_observed_alike(a: Corpus, b: Corpus, forms: [Fingerprint]
   }
 }
 
-pub proof fn alike_have_the_same_users(a: Corpus, b: Corpus, phrase: Fingerprint) {
+pub proof fn alike_are_as_rare(a: Corpus, b: Corpus, phrase: Fingerprint) {
   require are_alike_for(a, b, phrase)
-  claim a.has_three_users(phrase) == b.has_three_users(phrase)
+  claim a.is_rare_by_definition(phrase) == b.is_rare_by_definition(phrase)
 }
