@@ -1,5 +1,7 @@
 // The route that guests can use. It only counts a term that the caller names, and never lists
 // words, passages or sources.
+part counts_claims
+
 import format { Flat }
 import json { Json }
 import server/http { IfSignedIn, Request }
@@ -60,39 +62,4 @@ fn counts_for(level: Int, corpus: Corpus, term: Term, slice: Slice) -> Counts? {
 
   if not rare_phrases.may_count(level, corpus, term) { return none }
   Counts { term: Flat(term.spelling()), usage: usage.measure(corpus.observe(term, slice)) }
-}
-
-// A guest learns nothing of the text but the counts of the forms that they name. Two corpora may
-// differ in their text and in every other phrase's counts, and the reply or refusal is the same.
-pub fn tells_only_counts(level: Int, a: Corpus, b: Corpus, term: Term, slice: Slice) -> Bool
-    fails nothing {
-  proved require every form in term.forms {
-    corpus.are_alike_for(a, b, phrases.fingerprint(form.words))
-  }
-
-  claim result
-
-  proof corpus.alike_are_observed_alike(a, b, term.fingerprints(), slice)
-  prove every form in term.forms {
-    a.is_rare_by_definition(phrases.fingerprint(form.words))
-      == b.is_rare_by_definition(phrases.fingerprint(form.words))
-  } by {
-    corpus.alike_are_as_rare(a, b, phrases.fingerprint(form.words))
-  }
-
-  (from_a, from_b) = (counts_for(level, a, term, slice), counts_for(level, b, term, slice))
-  prove (from_a is none) == (from_b is none)
-  from_a == from_b
-}
-
-// Whatever other forms come with it, a guest can't tell whether or how a rare phrase is used. The
-// two corpora may differ in anything, so long as under three sources use the phrase in each.
-pub fn hides_rare_phrase(a: Corpus, b: Corpus, term: Term, rare: Form, slice: Slice) -> Bool
-    fails nothing {
-  proved require term.forms.has(rare) and rare.words.size > 1
-  proved require a.is_rare_by_definition(phrases.fingerprint(rare.words))
-  proved require b.is_rare_by_definition(phrases.fingerprint(rare.words))
-  claim result
-
-  counts_for(Role.guest.level, a, term, slice) == counts_for(Role.guest.level, b, term, slice)
 }

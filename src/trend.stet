@@ -1,4 +1,6 @@
 // Says whether a term is spreading, from its usage in two periods.
+part trend_claims
+
 import ./usage { Measured, Observation, Part, Usage }
 
 pub type Trend =
@@ -29,17 +31,6 @@ pub fn between(earlier: Measured, later: Measured) -> Trend {
 
   if later.usage.sources >= 2 and is_broader(later, earlier) { return :spreading }
   if is_broader(earlier, later) { :receding } else { :unclear }
-}
-
-// As the table in README.md has it.
-spec fn has_grown(from: Measured, to: Measured) -> Bool {
-  (before, after) = (from.usage, to.usage)
-  after.sources > before.sources
-    and after.sources * before.sampled_sources > before.sources * after.sampled_sources
-    and (after.sources * before.words > before.sources * after.words
-      or (after.uses * before.words > before.uses * after.words and every source: Text {
-        usage.is_more_frequent_without(to.passages, from.passages, source)
-      }))
 }
 
 // Collecting more finds more users of any word. So they have to gain on the sampled sources too,
@@ -84,35 +75,6 @@ fn rate_without(whole: Usage, left_out: Part?) -> (Int, Int) {
 }
 
 fn is_more_frequent(a: Usage, b: Usage) -> Bool { exceeds((a.uses, a.words), (b.uses, b.words)) }
-
-// A term isn't spreading if only its old users and copies have it, however often they do.
-pub fn spreading_takes_a_new_source(earlier: [Observation], later: [Observation]) -> Bool {
-  proved require every it in later {
-    it.is_copy or it.uses == 0 or usage.is_used_by(earlier, it.source)
-  }
-
-  claim result
-
-  (before, after) = (Measured(earlier), Measured(later))
-  (old_users, users) = (usage.independent_sources(earlier), usage.independent_sources(later))
-
-  // Each user is an old one, so there can't be more of them.
-  proof pigeonhole(users.keys(), source => source, old_users.keys())
-  users.size <= old_users.size and between(before, after) is not :spreading
-}
-
-// If every source that was sampled used the term already, it has nowhere to spread, however many
-// new sources are found to use it too.
-pub fn spreading_takes_more_than_sampling(earlier: [Observation], later: [Observation]) -> Bool {
-  proved require every it in earlier { it.is_copy or usage.is_used_by(earlier, it.source) }
-
-  claim result
-
-  (before, after) = (Measured(earlier), Measured(later))
-  (sampled, users) = (usage.parts_by_source(earlier), usage.independent_sources(earlier))
-  proof pigeonhole(sampled.keys(), source => source, users.keys())
-  sampled.size == users.size and between(before, after) is not :spreading
-}
 
 // Compares two fractions exactly. Each is a numerator and a denominator.
 pub fn exceeds(a: (Int, Int), b: (Int, Int)) -> Bool { i128(a.0) * b.1 > i128(b.0) * a.1 }
