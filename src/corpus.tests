@@ -62,7 +62,6 @@ test "the same forms are rare as in the model" (drafts: Drafts, phrase: Phrase) 
   expect corpus_of(drafts).is_rare(form) == (users.sources < 3)
 }
 
-// The proofs start from a list of observations. This starts from the tables, as requests do.
 test "adjoining slices add up, and each is what the timeline shows" (
   drafts: Drafts,
   sent: Phrases,

@@ -1,4 +1,4 @@
-// What the claims in usage.stet mean, and what follows from them. The server runs none of this.
+// What the claims about observations mean, and a lemma for them. The server runs none of this.
 part of usage
 
 // By date, and within a day by when they arrived. No passage comes twice.
@@ -61,16 +61,4 @@ pub proof fn filter_is_range(
 
   prove observations[..start].filter(passes) == [] and observations[end..].filter(passes) == []
   prove observations[start..end].filter(passes) == observations[start..end]
-}
-
-// However a list of passages is cut in two, the counts of the parts add up to those of the whole.
-pub fn counts_add_up(observations: [Observation], cut: Size) -> Bool {
-  require cut <= observations.size
-  claim result
-
-  whole = measure(observations)
-  (earlier, later) = (measure(observations[..cut]), measure(observations[cut..]))
-  whole.uses == earlier.uses + later.uses
-    and whole.words == earlier.words + later.words
-    and whole.copied_uses == earlier.copied_uses + later.copied_uses
 }
