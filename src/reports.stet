@@ -13,13 +13,12 @@ import ./neighbors { Neighbor, Tally }
 import ./periods { Period, Unit, max_periods }
 import ./questions { Extent, ListSize, Only, Question, bad_field }
 import ./regions { Adoption }
+import ./spread { Spread }
 import ./state { database }
-import ./strength { Strength }
 import ./terms { Spelling, Term }
 import ./timeline { Point }
-import ./trend { Trend }
 import ./trending { Criteria, Trending }
-import ./usage { Measured, Observation, Usage }
+import ./usage { Observation, Usage }
 import ./words
 
 pub fn add_routes(edit router: http.Router<Text>) {
@@ -73,17 +72,6 @@ fn Comparison.check_within(self, period: Period) {
   }
 }
 
-// How many of the observations are in the first period.
-fn Comparison.middle_of(self, observations: [Observation]) -> Int {
-  proved require usage.is_oldest_first(observations)
-  claim every i, it in observations { (i < result) == (it.date < @split) }
-
-  observations.partition_point(passage => passage.date < @split)
-}
-
-data Spread { term: Flat<Spelling>, trend: Trend, strength: Strength?, before: Usage, after: Usage }
-Spread is Json { writes_null = true }
-
 fn show_spread(
   _: Researcher,
   request: Request,
@@ -93,49 +81,10 @@ fn show_spread(
 ) -> Spread {
   (term, slice) = question.read()
   comparison.check_within(slice.period)
-  database.read(request, state => spread_of(term, state.corpus.observe(term, slice), comparison))
-}
-
-fn spread_of(term: Term, observations: [Observation], comparison: Comparison) -> Spread {
-  proved require usage.is_oldest_first(observations)
-  claim result.before == usage.measure(observations.filter(it => it.date < comparison.split))
-  claim result.after == usage.measure(observations.filter(it => it.date >= comparison.split))
-  claim result.trend == trend.between(
-    Measured(observations.filter(it => it.date < comparison.split)),
-    Measured(observations.filter(it => it.date >= comparison.split)),
+  database.read(
+    request,
+    state => spread.of(term, state.corpus.observe(term, slice), comparison.split),
   )
-  claim if result.trend is :spreading { result.before.sources < result.after.sources }
-  claim strength.is_strength_of(result.strength, result.trend, result.before, result.after)
-
-  // Unless its users outgrew the text, a term that spreads has risen among everyone but any one.
-  claim if result.trend is :spreading
-      and result.after.sources * result.before.words <= result.before.sources * result.after.words {
-    every source: Text {
-      usage.is_more_frequent_without(
-        observations.filter(it => it.date >= comparison.split),
-        observations.filter(it => it.date < comparison.split),
-        source,
-      )
-    }
-  }
-
-  middle = comparison.middle_of(observations)
-  proof usage.filter_is_range(observations, it => it.date < comparison.split, 0, middle)
-  proof usage.filter_is_range(
-    observations,
-    it => it.date >= comparison.split,
-    middle,
-    observations.size,
-  )
-  (before, after) = (Measured(observations[..middle]), Measured(observations[middle..]))
-  direction = trend.between(before, after)
-  Spread {
-    term: Flat(term.spelling()),
-    trend: direction,
-    strength: strength.of(direction, before.usage, after.usage),
-    before: before.usage,
-    after: after.usage,
-  }
 }
 
 // A list takes a core and much memory for seconds, so many at once would starve appends and counts.
@@ -205,7 +154,7 @@ fn show_neighbors(
   comparison.check_within(slice.period)
   database.read(request, state => {
     observations = state.corpus.observe(term, slice)
-    middle = comparison.middle_of(observations)
+    middle = usage.count_before(observations, comparison.split)
     before = tally_neighbors(researcher, state.corpus, term, observations[..middle])
     after = tally_neighbors(researcher, state.corpus, term, observations[middle..])
     Neighbors {

@@ -17,6 +17,14 @@ pub data Observation {
 
 pub fn Observation.is_original_use(self) -> Bool { not @is_copy and @uses > 0 }
 
+// How many of the observations are dated before the split.
+pub fn count_before(observations: [Observation], split: Date) -> Int {
+  proved require is_oldest_first(observations)
+  claim every i, it in observations { (i < result) == (it.date < split) }
+
+  observations.partition_point(passage => passage.date < split)
+}
+
 pub type Rate = Decimal(3)
 pub type Share = Decimal(4)
 

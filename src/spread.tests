@@ -1,6 +1,8 @@
 // Compares trends with the plain model, on more sources than its drafts have.
 import random
+import ./periods { Period }
 import ./plain_model { Original, january }
+import ./timeline
 
 // Each of five sources may have a few short passages, so that rates are often close or equal.
 fn drawn_day(edit rng: random.Rng, day: plain_model.Day) -> List<Observation> {
@@ -33,7 +35,7 @@ test "a spread and a timeline have the model's trend and strength" (seed: u64) {
   for _ in 0..50 {
     (earlier, later) = (drawn_day(edit rng, 1), drawn_day(edit rng, 2))
     expected = plain_model.trend(originals(earlier), originals(later))
-    spread = spread_of(Term.parse(["rizz"]), earlier + later, Comparison { split: january(2) })
+    spread = of(Term.parse(["rizz"]), earlier + later, split: january(2))
     expect spread.trend.name == expected
     point = timeline.points(earlier + later, days)[1]
     expect point.trend.name == expected
