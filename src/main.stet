@@ -19,6 +19,7 @@ import ./passages
 import ./reports
 import ./roles { Role }
 import ./state { database }
+import ./trending
 
 // A stored passage can only be opened for a researcher or an admin, whichever route tries.
 claim never uses private_rows.read_as except [access.Researcher.read]
@@ -51,7 +52,7 @@ fn main() {
   // Check the settings first, since opening the data may upgrade it, and that can't be undone.
   http_config.validate(host)
   with saved_state.Store = saved_state_disk.open(database),
-      reports.ListTurns = Semaphore(reports.lists_at_once) {
+      trending.ListTurns = Semaphore(trending.lists_at_once) {
     members.add_admin_from_env("ADMIN_NAME", "ADMIN_PASSWORD", database, Role.admin.level)
     cores.each(config.core_count(port), _ => {
       http.serve(

@@ -1,25 +1,66 @@
 // The words that stand next to a term, and how they differ between two periods.
 import json { Json }
+import time { Date }
+import ./access { Researcher }
+import ./corpus { Corpus, Slice }
 import ./phrases { Form }
 import ./terms { Term }
-import ./usage { Rate, Share }
+import ./usage { Observation, Rate, Share }
 import ./words { Sentence }
 
 pub type Side = left | right
 
-// What one period's passages have next to the term.
-pub type Tally {
-  pub readonly uses: Size = 0,
-  pub readonly words: Int = 0,
-  pub readonly beside: Map<(Side, Text), Int> = Map(),
+// Compares the slice's passages before `split` with those from it on.
+pub fn list(
+  researcher: Researcher,
+  corpus: Corpus,
+  term: Term,
+  slice: Slice,
+  split: Date,
+) -> List<Neighbor> {
+  observations = corpus.observe(term, slice)
+  middle = usage.count_before(observations, split)
+  before = tally_text(researcher, corpus, term, observations[..middle])
+  after = tally_text(researcher, corpus, term, observations[middle..])
+  compare(before, after)
 }
+
+// Neighbors would give the text away, so they aren't in the tables that guests' counts come from.
+fn tally_text(
+  researcher: Researcher,
+  corpus: Corpus,
+  term: Term,
+  observations: [Observation],
+) -> Tally {
+  // Reading the text again finds just the uses and words that the stored counts have.
+  // `observations_match_the_text` proves the condition.
+  claim result.words == usage.original_words(observations)
+  claim if every it in observations { corpus.has_uses_in_text(it, term) } {
+    result.uses == usage.original_uses(observations)
+  }
+
+  var tally = Tally(usage.measure(observations).words)
+  spec counts_are_right = every it in observations { corpus.has_uses_in_text(it, term) }
+  for done, observation in observations {
+    invariant if counts_are_right { tally.uses == usage.original_uses(observations[..done]) }
+
+    if not observation.is_original_use() { continue }
+    passage = researcher.read(corpus, observation.id) else panic("every sample has a passage")
+    tally.add_all(term, words.split(passage.text))
+  }
+
+  tally
+}
+
+// What one period's passages have next to the term.
+type Tally { uses: Size = 0, words: Int = 0, beside: Map<(Side, Text), Int> = Map() }
   claim every _, count in @beside { 0 < count <= @uses }
 
 // `words` is the amount of the period's text, with or without the term.
-pub fn Tally.new(words: Int) -> Tally { Tally { words } }
+fn Tally.new(words: Int) -> Tally { Tally { words } }
 
 // A neighbor is just left or right of the form that was used, and always in its sentence.
-pub fn Tally.add(edit self, form: Form, sentence: Sentence) {
+fn Tally.add(edit self, form: Form, sentence: Sentence) {
   claim @words == old @words
   claim @uses == old @uses + phrases.uses_before(sentence, form.words, sentence.size)
   claim every neighbor: (Side, Text) {
@@ -43,7 +84,7 @@ pub fn Tally.add(edit self, form: Form, sentence: Sentence) {
   }
 }
 
-pub fn Tally.add_all(edit self, term: Term, sentences: [Sentence]) {
+fn Tally.add_all(edit self, term: Term, sentences: [Sentence]) {
   claim @words == old @words
   claim @uses == old @uses + term.uses_in(sentences)
 
@@ -53,7 +94,7 @@ pub fn Tally.add_all(edit self, term: Term, sentences: [Sentence]) {
 }
 
 // Of the uses that begin in the sentence's first `limit` words, how many have this neighbor.
-pub spec fn uses_beside(neighbor: (Side, Text), form: Form, sentence: [Text], limit: Int) -> Int {
+spec fn uses_beside(neighbor: (Side, Text), form: Form, sentence: [Text], limit: Int) -> Int {
   (side, word) = neighbor
   range_list(0, limit).count(start => {
     phrases.is_at(form.words, sentence, start)
@@ -76,7 +117,7 @@ pub data Neighbor { word: Text, side: Side, before: Presence, after: Presence, c
 pub Neighbor is Json { writes_null = true }
 
 // Returns the largest changes first, up or down, and among equal ones the most frequent.
-pub fn compare(earlier: Tally, later: Tally) -> List<Neighbor> {
+fn compare(earlier: Tally, later: Tally) -> List<Neighbor> {
   var found = List<Neighbor>()
   for neighbor in Set.of(earlier.beside.keys() + later.beside.keys()) {
     (before, after) = (earlier.presence(neighbor), later.presence(neighbor))

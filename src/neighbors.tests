@@ -1,5 +1,3 @@
-import ./words
-
 // The term's forms are parted by slashes.
 fn changes(term: Str, before: Str, after: Str) -> List<Text> {
   compare(tally_of(term, before), tally_of(term, after)).map(it => {

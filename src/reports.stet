@@ -1,25 +1,20 @@
 // The routes for researchers' reports.
-import error
 import format { Flat }
 import json { Json }
-import semaphore { Semaphore }
-import tasks
 import time { Date }
 import server/http { Request }
 import server/verbs { Verbs }
 import ./access { Researcher }
-import ./corpus { Corpus, Slice }
-import ./neighbors { Neighbor, Tally }
+import ./neighbors { Neighbor }
 import ./periods { Period, Unit, max_periods }
 import ./questions { Extent, ListSize, Only, Question, bad_field }
 import ./regions { Adoption }
 import ./spread { Spread }
 import ./state { database }
-import ./terms { Spelling, Term }
+import ./terms { Spelling }
 import ./timeline { Point }
 import ./trending { Criteria, Trending }
 import ./usage { Observation, Usage }
-import ./words
 
 pub fn add_routes(edit router: http.Router<Text>) {
   router.with(questions.limits, group => {
@@ -87,10 +82,6 @@ fn show_spread(
   )
 }
 
-// A list takes a core and much memory for seconds, so many at once would starve appends and counts.
-pub locked port ListTurns = Semaphore
-pub const lists_at_once = 2
-
 fn show_trending(
   researcher: Researcher,
   request: Request,
@@ -101,19 +92,12 @@ fn show_trending(
 ) -> Trending {
   slice = extent.read()
   comparison.check_within(slice.period)
-  eve = comparison.split.plus_days(-1) else panic("the split is after another day")
-  earlier = Slice { ..slice, period: Period { from: slice.period.from, to: eve } }
-  later = Slice { ..slice, period: Period { from: comparison.split, to: slice.period.to } }
-
-  semaphore.with_permit(ListTurns, () => {
+  trending.in_turn(() => {
     // All of it is one read, so that it's of the corpus at one moment.
-    database.read(
-      request,
-      state => trending.list(researcher, state.corpus, earlier, later, criteria),
-    )
-  }) catch tasks.CancelReason(_) {
-    fail error.unavailable(code: "busy")
-  }
+    database.read(request, state => {
+      trending.list(researcher, state.corpus, slice, comparison.split, criteria)
+    })
+  })
 }
 
 type SourceCount = Int where it >= 1
@@ -153,40 +137,7 @@ fn show_neighbors(
   (term, slice) = question.read()
   comparison.check_within(slice.period)
   database.read(request, state => {
-    observations = state.corpus.observe(term, slice)
-    middle = usage.count_before(observations, comparison.split)
-    before = tally_neighbors(researcher, state.corpus, term, observations[..middle])
-    after = tally_neighbors(researcher, state.corpus, term, observations[middle..])
-    Neighbors {
-      term: Flat(term.spelling()),
-      neighbors: neighbors.compare(before, after).first_items(top.limit),
-    }
+    found = neighbors.list(researcher, state.corpus, term, slice, comparison.split)
+    Neighbors { term: Flat(term.spelling()), neighbors: found.first_items(top.limit) }
   })
-}
-
-// Neighbors would give the text away, so they aren't in the tables that guests' counts come from.
-fn tally_neighbors(
-  researcher: Researcher,
-  corpus: Corpus,
-  term: Term,
-  observations: [Observation],
-) -> Tally {
-  // Reading the text again finds just the uses and words that the stored counts have.
-  // `observations_match_the_text` proves the condition.
-  claim result.words == usage.original_words(observations)
-  claim if every it in observations { corpus.has_uses_in_text(it, term) } {
-    result.uses == usage.original_uses(observations)
-  }
-
-  var tally = Tally(usage.measure(observations).words)
-  spec counts_are_right = every it in observations { corpus.has_uses_in_text(it, term) }
-  for done, observation in observations {
-    invariant if counts_are_right { tally.uses == usage.original_uses(observations[..done]) }
-
-    if not observation.is_original_use() { continue }
-    passage = researcher.read(corpus, observation.id) else panic("every sample has a passage")
-    tally.add_all(term, words.split(passage.text))
-  }
-
-  tally
 }

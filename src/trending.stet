@@ -1,8 +1,13 @@
 // The list of the terms that really moved between two periods.
+import error
 import json { Json }
+import semaphore { Semaphore }
+import tasks
+import time { Date }
 import server/http
 import ./access { Researcher }
 import ./corpus { Corpus, Slice }
+import ./periods { Period }
 import ./phrases { Fingerprint, Form }
 import ./questions { ListSize }
 import ./ranking { Qualified }
@@ -36,13 +41,29 @@ pub data Entry {
 pub data Trending { total: Int, terms: List<Entry> }
 pub Trending is Json
 
+// A list takes a core and much memory for seconds, so many at once would starve appends and counts.
+pub locked port ListTurns = Semaphore
+pub const lists_at_once = 2
+
+// Waits for a turn to make a list.
+pub fn in_turn<E>(make_list: fn() -> Trending fails E) -> Trending {
+  semaphore.with_permit(ListTurns, make_list) catch tasks.CancelReason(_) {
+    fail error.unavailable(code: "busy")
+  }
+}
+
+// Compares the slice's passages before `split` with those from it on. The slice has to have a day
+// on each side.
 pub fn list(
   researcher: Researcher,
   corpus: Corpus,
-  earlier: Slice,
-  later: Slice,
+  slice: Slice,
+  split: Date,
   criteria: Criteria,
 ) -> Trending {
+  eve = split.plus_days(-1) else panic("the split is after another day")
+  earlier = Slice { ..slice, period: Period { from: slice.period.from, to: eve } }
+  later = Slice { ..slice, period: Period { from: split, to: slice.period.to } }
   (before, after) = (Survey(corpus, earlier), Survey(corpus, later))
   rises = match criteria.trend {
     :spreading => survey.rises(corpus, before, after, criteria.min_strength)
