@@ -181,16 +181,16 @@ pub fn uses_beside(
   totals(drafts, longer, scope).uses
 }
 
-pub fn every_term() -> List<Text> {
+pub fn every_form() -> List<Text> {
   ones: List<Text> = Word.all.map(word => "{word}")
   twos = ones.flat_map(start => ones.map(word => "{start} {word}"))
   ones + twos + twos.flat_map(start => ones.map(word => "{start} {word}"))
 }
 
-// A term that qualifies for the trending list, with its strength in hundredths.
+// A form that qualifies for the trending list, with its strength in hundredths.
 pub data Candidate { spelling: Text, strength: Int }
 
-// Each entry's term, followed by those that are related to it.
+// Each entry's form, followed by those that are related to it.
 pub fn listed(candidates: [Candidate]) -> List<List<Text>> {
   ordered = candidates
     .sorted_by(it => it.spelling.char_list().map(c => Int(c)))
@@ -198,15 +198,15 @@ pub fn listed(candidates: [Candidate]) -> List<List<Text>> {
     .sorted_by(it => -it.strength)
 
   var entries = List<List<Text>>()
-  for term in ordered.map(it => it.spelling) {
-    if entries.find_where(it => contains(it[0], term) or contains(term, it[0])) is some(at) {
-      entries[at].push(term)
+  for form in ordered.map(it => it.spelling) {
+    if entries.find_where(it => contains(it[0], form) or contains(form, it[0])) is some(at) {
+      entries[at].push(form)
     } else {
-      entries.push([term])
+      entries.push([form])
     }
   }
 
   entries.map(entry => copy entry.first_items(21))
 }
 
-fn contains(term: Str, other: Str) -> Bool { " {term} ".contains(" {other} ") }
+fn contains(form: Str, other: Str) -> Bool { " {form} ".contains(" {other} ") }

@@ -1,21 +1,21 @@
 import random
 import ./plain_model { Candidate }
 
-// Each entry's term, followed by those that are related to it.
+// Each group's form, followed by those that are related to it.
 fn listed(candidates: [Candidate]) -> List<List<Text>> {
-  terms = candidates.map(it => Qualified {
-    term: Form { words: it.spelling.split(' ').map(word => copy word) },
+  forms = candidates.map(it => Qualified {
+    form: Form { words: it.spelling.split(' ').map(word => copy word) },
     spelling: it.spelling,
     strength: Strength.units(it.strength),
   })
 
-  entries(terms).map(entry => [copy entry.leader.spelling] + entry.related)
+  groups(forms).map(group => [copy group.leader.spelling] + group.related)
 }
 
-// The terms are given from the strongest to the weakest.
-fn shown(terms: [Str]) -> Text {
-  candidates = List.filled_by(terms.size, i => Candidate { spelling: terms[i], strength: 900 - i })
-  listed(candidates).map(entry => entry.join(", ")).join(" | ")
+// The forms are given from the strongest to the weakest.
+fn shown(forms: [Str]) -> Text {
+  candidates = List.filled_by(forms.size, i => Candidate { spelling: forms[i], strength: 900 - i })
+  listed(candidates).map(group => group.join(", ")).join(" | ")
 }
 
 expect shown([]) == ""
@@ -24,12 +24,12 @@ expect shown(["big", "rizz", "rizz is big"]) == "big, rizz is big | rizz"
 expect shown(["a b", "b c", "b"]) == "a b, b | b c"
 expect shown(["rizz", "rizzler", "a b c", "a c"]) == "rizz | rizzler | a b c | a c"
 
-test "equally strong terms go by their number of words, and then by code point" {
-  terms = ["𐐨", "z", "ﭏ", "é", "y x", "y0 w"].map(it => Candidate { spelling: it, strength: 400 })
-  expect listed(terms).map(entry => entry[0]) == ["y x", "y0 w", "z", "é", "ﭏ", "𐐨"]
+test "equally strong forms go by their number of words, and then by code point" {
+  forms = ["𐐨", "z", "ﭏ", "é", "y x", "y0 w"].map(it => Candidate { spelling: it, strength: 400 })
+  expect listed(forms).map(group => group[0]) == ["y x", "y0 w", "z", "é", "ﭏ", "𐐨"]
 }
 
-test "an entry shows 20 related terms, and the rest get no entries of their own" {
+test "an entry shows 20 related forms, and the rest get no entries of their own" {
   variants = List.filled_by(30, i => Candidate { spelling: "rizz {i}", strength: 400 - i })
   expect listed(variants + [Candidate { spelling: "rizz", strength: 500 }])
     == [List.filled_by(21, i => if i == 0 { "rizz" } else { "rizz {i - 1}" })]

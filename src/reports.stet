@@ -103,22 +103,22 @@ fn show_trending(
 type SourceCount = Int where it >= 1
 
 // By default, one source can't take up a term for its whole region.
-data Threshold is http.Query { min_sources: SourceCount = 2 }
+data MinSources is http.Query { min_sources: SourceCount = 2 }
 data Regions is Json { term: Flat<Spelling>, regions: List<Adoption> }
 
 fn show_regions(
   _: Researcher,
   request: Request,
-  _: Only<Question, Threshold>,
+  _: Only<Question, MinSources>,
   question: Question,
-  threshold: Threshold,
+  needed: MinSources,
 ) -> Regions {
   (term, slice) = question.read()
   database.read(request, state => {
     observations = state.corpus.observe(term, slice)
     Regions {
       term: Flat(term.spelling()),
-      regions: regions.in_order(observations, threshold.min_sources),
+      regions: regions.in_order(observations, needed.min_sources),
     }
   })
 }

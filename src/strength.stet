@@ -27,7 +27,7 @@ pub fn of(direction: Trend, before: Usage, after: Usage) -> Strength? {
 
 // Both periods have to have text.
 pub fn of_rise(from: Reach, to: Reach) -> Strength {
-  claim is_rise_of(result.units, from, to)
+  claim fits_formula(result.units, from, to)
 
   // With p as part / whole, the formula's square is a ratio of whole numbers.
   (part, whole) = expected_share(from, to)

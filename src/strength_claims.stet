@@ -8,8 +8,8 @@ pub spec fn is_strength_of(
   after: Usage,
 ) -> Bool {
   match direction {
-    :spreading => shown is some(it) and is_rise_of(it.units, reach_of(before), reach_of(after))
-    :receding => shown is some(it) and is_rise_of(it.units, reach_of(after), reach_of(before))
+    :spreading => shown is some(it) and fits_formula(it.units, reach_of(before), reach_of(after))
+    :receding => shown is some(it) and fits_formula(it.units, reach_of(after), reach_of(before))
     else => shown is none
   }
 }
@@ -24,7 +24,7 @@ spec fn reach_of(measured: Usage) -> Reach {
 
 // As README.md has it: (b − np) / √(np(1 − p)) is at least this many hundredths, and under one
 // more.
-spec fn is_rise_of(hundredths: Int, from: Reach, to: Reach) -> Bool {
+spec fn fits_formula(hundredths: Int, from: Reach, to: Reach) -> Bool {
   (b, n) = (to.sources, from.sources + to.sources)
   (p, whole) = largest_share(from, to)
   (above, variance) = (100 * (b * whole - n * p), n * p * (whole - p))
@@ -59,7 +59,7 @@ pub fn strong_rise_is_a_trend(earlier: [Observation], later: [Observation]) -> B
 }
 
 proof fn strong_rise_outgrows_sampling(hundredths: Int, from: Reach, to: Reach) {
-  require is_rise_of(hundredths, from, to) and hundredths >= 200
+  require fits_formula(hundredths, from, to) and hundredths >= 200
   require from.words > 0 and to.words > 0
   require from.sources <= from.sampled_sources and to.sources <= to.sampled_sources
   claim to.sources > from.sources and to.sources >= 2

@@ -94,7 +94,7 @@ pub fn rises(corpus: Corpus, from: Survey, to: Survey, least: Strength) -> Map<F
     result.is_empty()
   } else {
     every phrase: Fingerprint {
-      is_rise_of(result.get(phrase), corpus, phrase, from, to, least)
+      is_right_finding(result.get(phrase), corpus, phrase, from, to, least)
     }
   }
 
@@ -120,7 +120,9 @@ pub fn rises(corpus: Corpus, from: Survey, to: Survey, least: Strength) -> Map<F
     }
 
     invariant every other: Fingerprint {
-      if other < phrase { is_rise_of(found.get(other), corpus, other, from, to, least) }
+      if other < phrase {
+        is_right_finding(found.get(other), corpus, other, from, to, least)
+      }
     }
 
     (next, date, id) = row.key()
@@ -128,7 +130,7 @@ pub fn rises(corpus: Corpus, from: Survey, to: Survey, least: Strength) -> Map<F
       if rise_in(passages, from, to, least) is some(rise) { found[phrase] = rise }
       proof users_are_in(corpus, phrase, passages, from)
       proof users_are_in(corpus, phrase, passages, to)
-      prove is_rise_of(found.get(phrase), corpus, phrase, from, to, least)
+      prove is_right_finding(found.get(phrase), corpus, phrase, from, to, least)
       prove every key: (Fingerprint, Date, PassageId) {
         if _rest.rows_left().get(key) is not none { key.0 >= next }
       }
@@ -138,7 +140,7 @@ pub fn rises(corpus: Corpus, from: Survey, to: Survey, least: Strength) -> Map<F
       }
 
       prove every other: Fingerprint {
-        if phrase < other < next { is_rise_of(none, corpus, other, from, to, least) }
+        if phrase < other < next { is_right_finding(none, corpus, other, from, to, least) }
       } by {
         unused_phrase_has_no_rise(corpus, other, from, to, least)
       }
@@ -153,9 +155,9 @@ pub fn rises(corpus: Corpus, from: Survey, to: Survey, least: Strength) -> Map<F
   if rise_in(passages, from, to, least) is some(rise) { found[phrase] = rise }
   proof users_are_in(corpus, phrase, passages, from)
   proof users_are_in(corpus, phrase, passages, to)
-  prove is_rise_of(found.get(phrase), corpus, phrase, from, to, least)
+  prove is_right_finding(found.get(phrase), corpus, phrase, from, to, least)
   prove every other: Fingerprint {
-    if phrase < other { is_rise_of(none, corpus, other, from, to, least) }
+    if phrase < other { is_right_finding(none, corpus, other, from, to, least) }
   } by {
     unused_phrase_has_no_rise(corpus, other, from, to, least)
   }

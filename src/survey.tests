@@ -29,17 +29,17 @@ fn drawn_corpus(seed: u64) -> Corpus {
   corpus
 }
 
-fn every_term() -> List<Form> {
-  var terms = List<Form>()
+fn every_form() -> List<Form> {
+  var forms = List<Form>()
   for first in vocabulary {
-    terms.push(Form { words: [first] })
+    forms.push(Form { words: [first] })
     for second in vocabulary {
-      terms.push(Form { words: [first, second] })
-      for third in vocabulary { terms.push(Form { words: [first, second, third] }) }
+      forms.push(Form { words: [first, second] })
+      for third in vocabulary { forms.push(Form { words: [first, second, third] }) }
     }
   }
 
-  terms
+  forms
 }
 
 // Two periods in either order, which leave out the last day.
@@ -53,12 +53,12 @@ fn each_pair_of_slices() -> (Slice, Slice) {
 test "a survey finds just the phrases that are spreading strongly enough" (seed: u64) {
   (corpus, (from, to)) = (drawn_corpus(seed), each_pair_of_slices())
   var expected = Map<Fingerprint, Strength>()
-  for term in every_term() {
-    (earlier, later) = (corpus.observe(Term.of(term), from), corpus.observe(Term.of(term), to))
+  for form in every_form() {
+    (earlier, later) = (corpus.observe(Term.of(form), from), corpus.observe(Term.of(form), to))
     (before, after) = (Measured(earlier), Measured(later))
     if trend.between(before, after) is not :spreading { continue }
     if strength.of(:spreading, before.usage, after.usage) is some(it) and it >= 2.0 {
-      expected[phrases.fingerprint(term.words)] = it
+      expected[phrases.fingerprint(form.words)] = it
     }
   }
 
@@ -66,10 +66,10 @@ test "a survey finds just the phrases that are spreading strongly enough" (seed:
   expect Map.of_pairs(found.map((phrase, rise) => (phrase, rise.strength))) == expected
 }
 
-test "a survey measures each term as a count does" (seed: u64) {
+test "a survey measures each form as a count does" (seed: u64) {
   (corpus, (slice, _)) = (drawn_corpus(seed), each_pair_of_slices())
   survey = Survey(corpus, slice)
-  for term in every_term() {
-    expect survey.measure(corpus, term) == usage.measure(corpus.observe(Term.of(term), slice))
+  for form in every_form() {
+    expect survey.measure(corpus, form) == usage.measure(corpus.observe(Term.of(form), slice))
   }
 }

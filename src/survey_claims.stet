@@ -113,7 +113,7 @@ spec fn Survey.reach_of(self, corpus: Corpus, phrase: Fingerprint) -> Reach {
 }
 
 // It has the phrase's strength if that's enough, and is none if it isn't.
-pub spec fn is_rise_of(
+pub spec fn is_right_finding(
   rise: Rise?,
   corpus: Corpus,
   phrase: Fingerprint,
@@ -134,7 +134,7 @@ proof fn unused_phrase_has_no_rise(
   least: Strength,
 ) {
   require least > 0.0 and every at: Position { not is_used_at(corpus, phrase, at) }
-  claim is_rise_of(none, corpus, phrase, from, to, least)
+  claim is_right_finding(none, corpus, phrase, from, to, least)
 
   prove from.reach_of(corpus, phrase).sources == 0 and to.reach_of(corpus, phrase).sources == 0
 }

@@ -19,11 +19,11 @@ import ./words
 pub type Direction = spreading | receding
 
 // Below 2, a rise needn't be a trend. See `strength.strong_rise_is_a_trend`.
-pub type Threshold = Strength where it >= 2.0, "must be at least 2"
+pub type MinStrength = Strength where it >= 2.0, "must be at least 2"
 
 pub data Criteria {
   trend: Direction = :spreading,
-  min_strength: Threshold = 3.5,
+  min_strength: MinStrength = 3.5,
   limit: ListSize = 50,
 }
 
@@ -70,23 +70,23 @@ pub fn list(
     :receding => survey.rises(corpus, after, before, criteria.min_strength)
   }
 
-  entries = ranking.entries(find_terms(researcher, corpus, rises))
+  groups = ranking.groups(find_forms(researcher, corpus, rises))
   Trending {
-    total: entries.size,
-    terms: entries.first_items(criteria.limit).map(entry => Entry {
-      term: entry.leader.spelling,
+    total: groups.size,
+    terms: groups.first_items(criteria.limit).map(group => Entry {
+      term: group.leader.spelling,
       trend: criteria.trend,
-      strength: entry.leader.strength,
-      before: before.measure(corpus, entry.leader.term),
-      after: after.measure(corpus, entry.leader.term),
-      related: entry.related,
+      strength: group.leader.strength,
+      before: before.measure(corpus, group.leader.form),
+      after: after.measure(corpus, group.leader.form),
+      related: group.related,
     }),
   }
 }
 
 // The counts only have a phrase's fingerprint, so its words come from a passage that uses it. One
 // that only older rules found there isn't in the text by today's, and is left out.
-fn find_terms(
+fn find_forms(
   researcher: Researcher,
   corpus: Corpus,
   take rises: Map<Fingerprint, Rise>,
@@ -98,7 +98,7 @@ fn find_terms(
     for phrase in phrases.phrases_in(sentences) {
       rise = rises.swap_remove(phrases.fingerprint(phrase)) else continue
       spelling = words.join_exactly(phrase) else continue  // No question could name it.
-      found.push(Qualified { term: Form { words: phrase }, spelling, strength: rise.strength })
+      found.push(Qualified { form: Form { words: phrase }, spelling, strength: rise.strength })
     }
   }
 

@@ -143,8 +143,8 @@ test "the list has every term that its spread qualifies, grouped as in the plain
       _ = append(head, [in_2023, in_2024][i % 2], "s{rng.below(20)}", text.join(" "))
     }
 
-    spreads = plain_model.every_term().map(term => {
-      head.get("/spread?split=2024-01-01&term={term.percent_encode()}")
+    spreads = plain_model.every_form().map(form => {
+      head.get("/spread?split=2024-01-01&term={form.percent_encode()}")
     })
 
     for trend in ["spreading", "receding"] {
