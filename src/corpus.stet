@@ -1,15 +1,13 @@
 // The collected passages, and the counts that are made from them. Only this module can change the
 // tables, so the two can't drift apart.
-part corpus_claims, proofs/corpus
+part corpus_claims, corpus_upgrades, proofs/corpus
 
 import time { Date }
 import server/private_rows { Private }
 import server/store
 import ./copies { Overlap }
-import ./dotted_i { undot }
 import ./periods { Period, all_time }
 import ./phrases { Fingerprint, Form }
-import ./tags { with_plain_marks }
 import ./terms { Term }
 import ./usage { Observation }
 import ./words
@@ -17,72 +15,11 @@ import ./words
 // Passages are numbered from 1, in the order that they arrive.
 pub type PassageId = Int
 
+// This and `Sample` are stored, so a change to either needs a version in corpus_upgrades.stet.
 pub data Passage { date: Date, source: Text, region: Text, genre: Text, text: Text }
 
 // What a count needs to know of a passage.
 pub data Sample { source: Text, region: Text, genre: Text, words: u32, overlap: Overlap }
-
-// The first release kept each tag's quotes and dashes as they were typed.
-data PassageV1 { date: Date, source: Text, region: Text, genre: Text, text: Text }
-data SampleV1 { source: Text, region: Text, genre: Text, words: u32, overlap: Overlap }
-pub PassageV1 is store.Row
-pub SampleV1 is store.Row
-
-// Version 2 kept the dot of İ in each tag.
-data PassageV2 { date: Date, source: Text, region: Text, genre: Text, text: Text }
-data SampleV2 { source: Text, region: Text, genre: Text, words: u32, overlap: Overlap }
-
-pub PassageV2 is store.Row {
-  version = 2
-  fn upgrade(take old: PassageV1) -> PassageV2 {
-    PassageV2 {
-      date: old.date,
-      source: with_plain_marks(old.source),
-      region: with_plain_marks(old.region),
-      genre: with_plain_marks(old.genre),
-      text: old.text,
-    }
-  }
-}
-
-pub SampleV2 is store.Row {
-  version = 2
-  fn upgrade(take old: SampleV1) -> SampleV2 {
-    SampleV2 {
-      source: with_plain_marks(old.source),
-      region: with_plain_marks(old.region),
-      genre: with_plain_marks(old.genre),
-      words: old.words,
-      overlap: old.overlap,
-    }
-  }
-}
-
-pub Passage is store.Row {
-  version = 3
-  fn upgrade(take old: PassageV2) -> Passage {
-    Passage {
-      date: old.date,
-      source: undot(old.source),
-      region: undot(old.region),
-      genre: undot(old.genre),
-      text: old.text,
-    }
-  }
-}
-
-pub Sample is store.Row {
-  version = 3
-  fn upgrade(take old: SampleV2) -> Sample {
-    Sample {
-      source: undot(old.source),
-      region: undot(old.region),
-      genre: undot(old.genre),
-      words: old.words,
-      overlap: old.overlap,
-    }
-  }
-}
 
 // Passages are ordered by date, and within a day by when they arrived.
 pub type Position = (Date, PassageId)

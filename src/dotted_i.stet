@@ -5,6 +5,10 @@ import unicode
 const dot_above = '\u{307}'
 
 // Takes any added dot off each i. The text has to be in lower case and in NFC, and it stays so.
+//
+// corpus_upgrades.stet calls this too, so a change here changes how older releases' folders open,
+// but not those that were already upgraded. For a new rule about names, leave this as it is, and
+// add a step to `tags.key` and a row version that takes the same step.
 pub fn undot(text: Str) -> Text {
   if not text.contains("{dot_above}") { return text }
   var kept = "", is_on_i = false

@@ -19,6 +19,10 @@ pub fn key(name: Str) -> Text {
 }
 
 // Keyboards and editors differ in which quotes and dashes they type.
+//
+// corpus_upgrades.stet calls this too, so a change here changes how the first release's folders
+// open, but not those that were already upgraded. To read another mark alike, leave this as it is,
+// and add a step to `key` and a row version that takes the same step.
 pub fn with_plain_marks(name: Str) -> Text {
   var plain = ""
   for c in name.chars {

@@ -35,7 +35,7 @@ test "in a name, letters other than i keep their dots, and ı isn't i" {
   expect key(name) == name
 }
 
-// The upgrades in corpus.stet only have a name's old key to go by.
+// The upgrades in corpus_upgrades.stet only have a name's old key to go by.
 test "a name that an earlier release stored is upgraded to the key that it gets today" (seed: u64) {
   var rng = random.new(seed)
   chars = "iIİıịÍﬁzŉ’–ᾳ\u{307}\u{301}\u{323}\u{334}\u{345}".char_list()
