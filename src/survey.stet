@@ -101,6 +101,9 @@ pub fn rises(corpus: Corpus, from: Survey, to: Survey, least: Strength) -> Map<F
   var found = Map<Fingerprint, Rise>()
   if from.words == 0 or to.words == 0 { return found }
 
+  // The walk never comes to a phrase that has no rows.
+  proof unused_phrases_have_no_rise(corpus, from, to, least)
+
   // The rows of one phrase are next to each other, so only one phrase's are held at a time.
   var phrase: Fingerprint = [0; 16], passages = List<Position>()
   for row in corpus.uses.all() {
@@ -127,22 +130,13 @@ pub fn rises(corpus: Corpus, from: Survey, to: Survey, least: Strength) -> Map<F
 
     (next, date, id) = row.key()
     if next != phrase {
-      if rise_in(passages, from, to, least) is some(rise) { found[phrase] = rise }
-      proof users_are_in(corpus, phrase, passages, from)
-      proof users_are_in(corpus, phrase, passages, to)
-      prove is_right_finding(found.get(phrase), corpus, phrase, from, to, least)
+      if rise_of(corpus, phrase, passages, from, to, least) is some(rise) { found[phrase] = rise }
       prove every key: (Fingerprint, Date, PassageId) {
         if _rest.rows_left().get(key) is not none { key.0 >= next }
       }
 
       prove every key: (Fingerprint, Date, PassageId) {
         if corpus.uses.row(key) is not none { key.0 <= phrase or key.0 >= next }
-      }
-
-      prove every other: Fingerprint {
-        if phrase < other < next { is_right_finding(none, corpus, other, from, to, least) }
-      } by {
-        unused_phrase_has_no_rise(corpus, other, from, to, least)
       }
 
       phrase = next
@@ -152,22 +146,25 @@ pub fn rises(corpus: Corpus, from: Survey, to: Survey, least: Strength) -> Map<F
     if row.value() > 0 { passages.push((date, id)) }
   }
 
-  if rise_in(passages, from, to, least) is some(rise) { found[phrase] = rise }
-  proof users_are_in(corpus, phrase, passages, from)
-  proof users_are_in(corpus, phrase, passages, to)
-  prove is_right_finding(found.get(phrase), corpus, phrase, from, to, least)
-  prove every other: Fingerprint {
-    if phrase < other { is_right_finding(none, corpus, other, from, to, least) }
-  } by {
-    unused_phrase_has_no_rise(corpus, other, from, to, least)
-  }
-
+  if rise_of(corpus, phrase, passages, from, to, least) is some(rise) { found[phrase] = rise }
   found
 }
 
-fn rise_in(passages: [Position], from: Survey, to: Survey, least: Strength) -> Rise? {
+// `passages` are all those that use the phrase. Only the claims need the corpus and the phrase.
+fn rise_of(
+  corpus: Corpus,
+  phrase: Fingerprint,
+  passages: [Position],
+  from: Survey,
+  to: Survey,
+  least: Strength,
+) -> Rise? {
   proved require from.lists_its_sources() and to.lists_its_sources()
+  proved require every at: Position { passages.has(at) == is_used_at(corpus, phrase, at) }
+  claim is_right_finding(result, corpus, phrase, from, to, least)
 
+  proof users_are_in(corpus, phrase, passages, from)
+  proof users_are_in(corpus, phrase, passages, to)
   measured = strength.of_rise(from.reach(passages), to.reach(passages))
   if measured < least { return none }
   example = passages.map(it => it.1).max() else panic("a phrase that rose has a passage")

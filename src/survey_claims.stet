@@ -126,6 +126,17 @@ pub spec fn is_right_finding(
   }
 }
 
+proof fn unused_phrases_have_no_rise(corpus: Corpus, from: Survey, to: Survey, least: Strength) {
+  require least > 0.0
+  claim every phrase: Fingerprint {
+    if every at: Position { not is_used_at(corpus, phrase, at) } {
+      is_right_finding(none, corpus, phrase, from, to, least)
+    }
+  } by {
+    unused_phrase_has_no_rise(corpus, phrase, from, to, least)
+  }
+}
+
 proof fn unused_phrase_has_no_rise(
   corpus: Corpus,
   phrase: Fingerprint,
