@@ -43,6 +43,8 @@ fn run_start(text: [Text]) -> Int? {
   none
 }
 
+// `runs_in` and its claim both call this, so a slip here would change them alike. The claim below
+// rules that out. It can't be a spec function, whose lists may be too long for `fingerprint`.
 fn all_words(sentences: [Sentence]) -> List<Text> {
   claim result == sentences.flat_map(sentence => sentence)
 
