@@ -4,8 +4,8 @@ import tasks
 // The server's own limit on a request, which `uncanceled` would otherwise lift.
 const time_limit = 30s
 
-// These are at least twice what was measured. That leaves room for the last tenth of the hold, by
-// which `passes_or_waits` needs the check to be done.
+// These are at least twice what was measured. `passes_or_waits` only hides a check that's done
+// within nine tenths of the hold.
 const check_time_per_phrase = 1ms
 const check_time_per_passage = 1us
 
