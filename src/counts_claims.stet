@@ -19,6 +19,9 @@ pub fn tells_only_counts(level: Int, a: Corpus, b: Corpus, term: Term, slice: Sl
     corpus.alike_are_as_rare(a, b, phrases.fingerprint(form.words))
   }
 
+  // This makes the proof quicker.
+  prove rare_phrases.is_withheld(level, a, term) == rare_phrases.is_withheld(level, b, term)
+
   (from_a, from_b) = (counts_for(level, a, term, slice), counts_for(level, b, term, slice))
   prove (from_a is none) == (from_b is none)
   from_a == from_b

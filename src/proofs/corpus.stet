@@ -47,8 +47,8 @@ proof fn slices_join(
 
   // Both sides have the same passages, and both are oldest first.
   prove every it in whole { earlier.has(it) or later.has(it) }
-  prove every it in earlier { whole.has(it) }
-  prove every it in later { whole.has(it) }  // The prover finds this, but it's half of the reason.
+  prove every it in earlier { whole.has(it) }  // The prover finds these two, but they're half of
+  prove every it in later { whole.has(it) }    // the reason.
 
   same_members_sorted(whole, earlier + later, (a, b) => (a.date, a.id) < (b.date, b.id))
 }
