@@ -1,9 +1,9 @@
+import ./plain_model { january }
+
 type Name = a | b | c
 type Day = Int where 1 <= it <= 4
 type Needed = Int where 1 <= it <= 3
 data Drawn { day: Day, source: Name, region: Name, is_copy: Bool, has_term: Bool }
-
-fn january(day: Day) -> Date { Date { year: 2024, month: 1, day } }
 
 // A plain model, which tries each day in turn.
 fn model_day(drawn: [Drawn], region: Str, needed: Int) -> Date? {
